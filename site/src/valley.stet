@@ -1,0 +1,39 @@
+// The shape of a valley, which never changes during a game.
+//
+// A valley is a network of cells, each with room for one unit of ice. Cells are numbered so that
+// ice always flows to a higher number, and every route ends in a lake.
+
+// Where ice goes when it leaves a cell.
+pub type Outlet = onward(Int) | fork(Int, Int) | lake
+
+// A reach is an unbranched stretch of valley, and all of its cells have the same floor, in meters.
+pub data Cell { outlet: Outlet, reach: Int = 0, floor: Int = 0 }
+
+// A cirque is a hollow at the head of the valley, where the snow gathers.
+pub data Valley { cells: List<Cell>, cirques: List<Int> } where is_sound(cells, cirques)
+
+fn is_sound(cells: [Cell], cirques: [Int]) -> Bool {
+  every cell in 0..cells.size { drains(cells[cell].outlet, cell, cells.size) }
+    and cirques.all(cirque => 0 <= cirque < cells.size)
+}
+
+fn drains(outlet: Outlet, cell: Int, size: Int) -> Bool {
+  match outlet {
+    :onward(next) => cell < next < size
+    :fork(left, right) => cell < left < size and cell < right < size
+    :lake => true
+  }
+}
+
+pub fn Valley.has(self, cell: Int) -> Bool { 0 <= cell < @cells.size }
+
+pub fn Valley.is_lake(self, cell: Int) -> Bool { @cells[cell].outlet is :lake }
+
+// The cells that ice can enter straight from this one.
+pub fn Valley.exits(self, cell: Int) -> List<Int> {
+  match @cells[cell].outlet {
+    :onward(next) => [next]
+    :fork(left, right) => [left, right]
+    :lake => []
+  }
+}
