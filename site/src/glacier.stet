@@ -126,6 +126,13 @@ pub fn Glacier.add_snow(edit self, cirque: Int) {
     }
   }
 
+  // Whatever the course, a boulder only moves downhill, and only with ice behind it.
+  claim every i, boulder in before.boulders {
+    @boulders[i] == boulder or (@boulders[i].cell > boulder.cell and @ice[boulder.cell])
+  }
+
+  claim every cell in 0..@ice.size { @ice[cell] or not before.ice[cell] }
+
   course = @course(cirque)
   front = course[course.size - 1]
   @boulders = @boulders.map(boulder => @shifted(boulder, course, front))
