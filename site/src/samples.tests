@@ -1,5 +1,6 @@
 // Small valleys for the tests of the rules.
 import ./glacier { Boulder, Glacier, Start }
+import ./puzzle { Puzzle }
 import ./valley { Cell, Valley }
 
 // 0 1 2 3 4 5 lake
@@ -58,4 +59,11 @@ pub fn glacier_in(valley: Valley, icy_cells: [Int], boulders: [Boulder]) -> Glac
 
 pub fn icy_cells(glacier: Glacier) -> List<Int> {
   List.filled_by(glacier.ice.size, cell => cell).filter(cell => glacier.ice[cell])
+}
+
+pub fn puzzle_of(glacier: Glacier, meadows: [Int]) -> Puzzle {
+  Puzzle {
+    start: Start { valley: glacier.valley, ice: glacier.ice, boulders: glacier.boulders },
+    meadows,
+  }
 }

@@ -37,3 +37,8 @@ pub fn Valley.exits(self, cell: Int) -> List<Int> {
     :lake => []
   }
 }
+
+// Whether ice could ever get from one cell to the other, whichever way it turned at the forks.
+pub fn Valley.leads_to(self, from: Int, to: Int) -> Bool {
+  from == to or (from < to and @exits(from).any(exit => @leads_to(exit, to)))
+}
