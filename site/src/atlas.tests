@@ -1,5 +1,6 @@
 import ./glacier { boulder_height }
 import ./landform { map_breadth, map_length }
+import ./point { distance }
 
 test "reaches become numbered cells, with a cirque wherever nothing flows in" {
   valley = crossing.valley()
@@ -25,8 +26,8 @@ test "cells are on the map, evenly spaced, and never on top of each other" {
     (valley, centers) = (landform.valley(), landform.centers())
     for cell, center in centers {
       expect 80.0 < center.x < map_length - 80.0 and 80.0 < center.y < map_breadth - 80.0
-      for other in 0..cell { expect center.distance(centers[other]) > 54.0 }
-      for exit in valley.exits(cell) { expect center.distance(centers[exit]) < 88.0 }
+      for other in 0..cell { expect distance(center, centers[other]) > 54.0 }
+      for exit in valley.exits(cell) { expect distance(center, centers[exit]) < 88.0 }
     }
   }
 }

@@ -62,10 +62,10 @@ pub fn Landform.centers(self) -> List<Point> {
 
 // A reach is an arc of a circle, which keeps its cells evenly spaced however much it bends.
 fn Reach.center_of(self, step: Int) -> Point {
-  half_chord = @to.minus(@from).times(0.5)
+  half_chord = (@to - @from) * 0.5
   half_angle = 2.0 * @bend.atan2(half_chord.length())
   angle = half_angle * (2.0 * F64(step) / F64(@cells - 1) - 1.0)
-  along = half_chord.times(1.0 + angle.sin() / half_angle.sin())
-  aside = half_chord.turned().times((angle.cos() - half_angle.cos()) / half_angle.sin())
-  @from.plus(along).plus(aside)
+  along = half_chord * (1.0 + angle.sin() / half_angle.sin())
+  aside = half_chord.perpendicular() * ((angle.cos() - half_angle.cos()) / half_angle.sin())
+  @from + along + aside
 }

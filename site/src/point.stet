@@ -1,24 +1,22 @@
 // Places on the map. It's measured in units of its own, whatever the size of the screen.
-pub data Point { x: F64, y: F64 }
+import vectors { Vec2 }
+
+pub type Point = Vec2<F64>
 
 pub fn point(x: F64, y: F64) -> Point { Point { x, y } }
 
-pub fn Point.plus(self, other: Point) -> Point { point(@x + other.x, @y + other.y) }
+pub fn distance(a: Point, b: Point) -> F64 { (a - b).length() }
 
-pub fn Point.minus(self, other: Point) -> Point { point(@x - other.x, @y - other.y) }
+// The point at a distance from the origin, in a direction that's given in radians.
+pub fn polar(angle: F64, radius: F64) -> Point { point(angle.cos(), angle.sin()) * radius }
 
-pub fn Point.times(self, factor: F64) -> Point { point(@x * factor, @y * factor) }
+// Goes smoothly from 0 to 1 as the value goes from `low` to `high`.
+pub fn ramp(value: F64, low: F64, high: F64) -> F64 {
+  share = ((value - low) / (high - low)).clamp(0.0, 1.0)
+  share * share * (3.0 - 2.0 * share)
+}
 
-pub fn Point.length(self) -> F64 { (@x * @x + @y * @y).sqrt() }
-
-pub fn Point.distance(self, other: Point) -> F64 { @minus(other).length() }
-
-pub fn Point.unit(self) -> Point { @times(1.0 / @length()) }
-
-// A quarter turn clockwise, as it's seen on the screen.
-pub fn Point.turned(self) -> Point { point(-@y, @x) }
-
-// The point that's this share of the way to another.
-pub fn Point.toward(self, other: Point, share: F64) -> Point {
-  @plus(other.minus(self).times(share))
+// A number from 0 to 1 that looks random, but is always the same for the same two numbers.
+pub fn scatter(a: Int, b: Int) -> F64 {
+  ((F64(a) * 127.1 + F64(b) * 311.7 + 1.3).sin() * 43758.5453).floor_mod(1.0)
 }

@@ -1,0 +1,15 @@
+import ./campaign { levels }
+
+test "a link runs from the middle of one cell to the middle of the next" {
+  chart = Chart(levels[0], false)
+  for link in chart.links {
+    expect distance(chart.along(link, 0.0), chart.centers[link.from]) < 0.001
+    expect distance(chart.along(link, 1.0), chart.centers[link.to]) < 0.001
+  }
+}
+
+test "a map can be mirrored, and stood upright for a phone" {
+  expect distance(Chart(levels[0], false).centers[0], point(110.0, 260.0)) < 0.001
+  expect distance(Chart(levels[2], false).centers[0], point(110.0, 420.0)) < 0.001
+  expect distance(Chart(levels[2], true).centers[0], point(420.0, 110.0)) < 0.001
+}
