@@ -4,3 +4,5 @@
 @palette { color: #2a5bd7 }
 
 .map canvas { width: 100% }
+.map { display: grid }
+.map canvas { grid-area: 1 / 1 }

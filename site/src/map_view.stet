@@ -1,16 +1,27 @@
-// The map of the valley.
+// The map is two canvases. The land is painted once for a level, and the ice is painted over it.
 import browser
 import ./chart { Chart }
+import ./level { Level }
 import ./paint/land { paint_land }
 import ./paint/pen { density, fresh_pen }
+import ./paint/picture { paint_scene }
+import ./scene { Scene }
 
-pub view MapView(chart: Chart) {
+pub view MapView(chart: Chart, level: Level, scene: Scene) {
   task draw_land {
     restart on chart
 
     await next_draw()
-    canvas = document.element("canvas#land")
-    if fresh_pen(canvas) is some(pen) { paint_land(pen, chart) }
+    if fresh_pen(document.element("canvas#land")) is some(pen) { paint_land(pen, chart) }
+  }
+
+  task draw_scene {
+    restart on chart, level, scene
+
+    await next_draw()
+    if fresh_pen(document.element("canvas#scene")) is some(pen) {
+      paint_scene(pen, chart, level, scene)
+    }
   }
 
   <div class="map">
@@ -19,6 +30,13 @@ pub view MapView(chart: Chart) {
       width={chart.width * density}
       height={chart.height * density}
       aria-hidden="true"
+    ></canvas>
+    <canvas
+      id="scene"
+      width={chart.width * density}
+      height={chart.height * density}
+      role="img"
+      aria-label="A map of the valley"
     ></canvas>
   </div>
 }

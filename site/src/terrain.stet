@@ -37,8 +37,10 @@ pub fn Terrain.new(chart: Chart) -> Terrain {
   rows = survey_rows(chart)
   var facets = List<Facet>(), trees = List<Tree>()
   for row in 1..rows.size {
-    (back, front) = (rows[row - 1], rows[row])
-    (outer, inner) = if row % 2 == 0 { (front, back) } else { (back, front) }
+    // Odd rows are set in by half a column.
+    outer = rows[row - row % 2]
+    inner = rows[row - 1 + row % 2]
+    front = rows[row]
     for column in 1..front.size {
       facets.push(facet_of(chart, outer[column - 1], outer[column], inner[column - 1]))
       facets.push(facet_of(chart, inner[column - 1], inner[column], outer[column]))

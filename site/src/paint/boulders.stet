@@ -1,0 +1,76 @@
+// Paints the boulders, and the ridges that they make.
+import browser
+import ../chart { Chart }
+import ../level { Level }
+import ../point { Point, point }
+import ../rocks { Rock }
+import ../scene { Pose, Scene }
+import ./pen { Pen, fill_shape, ink, lump, stroke, stroke_line, write }
+
+const rubble_color = "#8b8d92"
+
+// A ridge is a bank of earth that's wider than the ice, so that its ends show when it's overrun.
+pub fn paint_ridges(pen: Pen, chart: Chart, scene: Scene) {
+  for cell, center in chart.centers {
+    size = scene.ridge_in(cell)
+    if size == 0.0 { continue }
+    heading = chart.headings[cell]
+    for (drop, span, width, color) in [
+      (5.0, 38.0, 27.0, "#5f4a3a"), (0.0, 37.0, 24.0, "#94734f"), (-3.0, 36.0, 11.0, "#b8966a"),
+    ] {
+      crest = List.filled_by(9, step => {
+        across = span * size * (F64(step) / 4.0 - 1.0)
+        center
+          + heading.perpendicular() * across
+          + heading * (3.0 - across * across / 130.0)
+          + point(0.0, drop)
+      })
+
+      stroke_line(pen, crest, color, width * size)
+    }
+  }
+}
+
+// Those on the ice are painted last, and the marked rocks are painted over the rubble.
+pub fn paint_boulders(pen: Pen, chart: Chart, scene: Scene, level: Level) {
+  poses = List.filled_by(scene.after.boulders.size, boulder => scene.pose_of(chart, boulder))
+  for is_riding in [false, true] {
+    for boulder, pose in reverse poses {
+      if (pose.lift > 0.5) != is_riding { continue }
+      pen.global_alpha = 1.0 - 0.5 * pose.burial
+      paint_boulder(pen, pose, level.errands.get(boulder)?.rock, boulder)
+    }
+  }
+
+  pen.global_alpha = 1.0
+}
+
+pub fn paint_boulder(pen: Pen, pose: Pose, rock: Rock?, seed: Int) {
+  radius = if rock is none { 14.0 } else { 17.5 }
+  center = pose.at - point(0.0, 2.0 + 6.0 * pose.lift)
+  spin = point(pose.roll.cos(), pose.roll.sin())
+  corners = lump(point(0.0, 0.0), radius, 7, seed + 20).map(corner => center + corner.rotate(spin))
+  fill_shape(pen, corners.map(corner => corner + point(3.0, 5.0)), "rgb(25 45 70 / 0.3)")
+  fill_shape(pen, corners, rock?.color else rubble_color)
+  stroke(pen, ink, 1.8)
+  paint_faces(pen, center, corners)
+  if rock is some(kind) {
+    write(pen, kind.initial(), center - point(1.0, 1.5), 17.0, "white")
+  }
+}
+
+// The faces round a boulder's flat top are lit from the upper left.
+fn paint_faces(pen: Pen, center: Point, corners: [Point]) {
+  top = center - point(2.5, 3.5)
+  for i, corner in corners {
+    next = corners[(i + 1) % corners.size]
+    light = (corner.mix(next, 0.5) - center).normalize_or_zero().dot(point(-0.7, -0.7))
+    color = if light > 0.0 {
+      "rgb(255 255 255 / {0.42 * light})"
+    } else {
+      "rgb(20 20 50 / {-0.42 * light})"
+    }
+
+    fill_shape(pen, [corner, next, next.mix(top, 0.38), corner.mix(top, 0.38)], color)
+  }
+}

@@ -1,0 +1,36 @@
+import ./campaign { levels }
+import ./point { distance }
+import ./samples { glacier_in, lying, riding }
+
+const first_chart = Chart(levels[0], false)
+
+test "halfway through a step, the snout and its rider are halfway to the next cell" {
+  before = glacier_in(first_chart.valley, [0, 1], [riding(1), lying(5)])
+  var after = before
+  after.add_snow(0)
+  scene = Scene { before, after, course: [0, 1, 2], share: 0.5 }
+  expect scene.cover(Link { from: 0, to: 1 }) == some((0.0, 1.0))
+  expect scene.cover(Link { from: 1, to: 2 }) == some((0.0, 0.5))
+  expect scene.cover(Link { from: 2, to: 3 }) is none
+  expect distance(
+    scene.pose_of(first_chart, 0).at,
+    first_chart.centers[1].mix(first_chart.centers[2], 0.5),
+  ) < 3.0
+  expect scene.pose_of(first_chart, 1).at == first_chart.centers[5]
+}
+
+test "no boulder in a ridge hides another" {
+  scene = Scene.still(glacier_in(first_chart.valley, [], List.filled(6, lying(3))))
+  for boulder in 1..6 {
+    expect distance(
+      scene.pose_of(first_chart, boulder).at,
+      scene.pose_of(first_chart, boulder - 1).at,
+    ) > 13.0
+  }
+}
+
+test "the route that's shown follows the ridges" {
+  expect routes_of(glacier_in(first_chart.valley, [0], [])).last()?.to == some(22)
+  expect routes_of(glacier_in(first_chart.valley, [0], [lying(17), lying(17)])).last()?.to
+    == some(14)
+}
