@@ -9,6 +9,11 @@ pub data Scene { before: Glacier, after: Glacier, course: List<Int> = [], share:
 
 pub fn Scene.still(glacier: Glacier) -> Scene { Scene { before: glacier, after: glacier } }
 
+// The glacier as it was when it last came to rest, which is what the signs and flags go by.
+pub fn Scene.settled(self) -> read Glacier {
+  if @share < 1.0 { @before } else { @after }
+}
+
 fn Scene.blend(self, measure: fn(Glacier) -> F64) -> F64 {
   measure(@before) * (1.0 - @share) + measure(@after) * @share
 }

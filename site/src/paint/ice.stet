@@ -1,6 +1,7 @@
 // Paints the glacier, and the meltwater that shows which way it will go.
 import browser
 import ../chart { Chart, Link }
+import ../glacier { Glacier }
 import ../point { Point, point, scatter }
 import ../scene { Scene, routes_of }
 import ./pen { Pen, add_circle, add_line, fill, stroke, stroke_line }
@@ -12,9 +13,9 @@ const discs_in_a_link = 14
 // The ice is a chain of overlapping discs, which merge smoothly at forks and meetings.
 data Disc { center: Point, radius: F64, is_fed: Bool }
 
-pub fn paint_streams(pen: Pen, chart: Chart, scene: Scene) {
+pub fn paint_streams(pen: Pen, chart: Chart, glacier: Glacier) {
   pen.begin_path()
-  for link in routes_of(scene.after) {
+  for link in routes_of(glacier) {
     end = if chart.valley.is_lake(link.to) { 7 } else { 12 }
     add_line(pen, List.filled_by(end + 1, step => meander(chart, link, F64(step) / 12.0)))
   }
@@ -29,7 +30,7 @@ fn meander(chart: Chart, link: Link, share: F64) -> Point {
 }
 
 pub fn paint_ice(pen: Pen, chart: Chart, scene: Scene) {
-  routes = routes_of(scene.after)
+  routes = routes_of(scene.settled())
   discs = discs_of(chart, scene, routes)
   paint_discs(pen, discs, point(3.0, 8.0), 1.06, "rgb(30 55 80 / 0.3)")
   paint_discs(pen, discs, point(0.0, 4.0), 1.0, "#4f9fcf")

@@ -4,11 +4,20 @@ import ../level { Level }
 import ../scene { Scene }
 import ./boulders { paint_boulders, paint_ridges }
 import ./ice { paint_ice, paint_streams }
+import ./markers { paint_flag, paint_fork_signs, paint_meadow, paint_meadow_ring }
 import ./pen { Pen }
 
 pub fn paint_scene(pen: Pen, chart: Chart, level: Level, scene: Scene) {
-  paint_streams(pen, chart, scene)
+  glacier = scene.settled()
+  puzzle = level.puzzle()
+  is_delivered =
+    List.filled_by(level.errands.size, rock => puzzle.standing(glacier, rock) == :delivered)
+  for errand in level.errands { paint_meadow(pen, chart, errand) }
+  paint_streams(pen, chart, glacier)
   paint_ridges(pen, chart, scene)
   paint_ice(pen, chart, scene)
+  for rock, errand in level.errands { paint_meadow_ring(pen, chart, errand, is_delivered[rock]) }
+  paint_fork_signs(pen, chart, glacier)
   paint_boulders(pen, chart, scene, level)
+  for rock, errand in level.errands { paint_flag(pen, chart, errand, is_delivered[rock]) }
 }
