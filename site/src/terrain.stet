@@ -87,7 +87,11 @@ fn height_at(chart: Chart, at: Point, clearance: F64) -> F64 {
 }
 
 // The valley itself falls from one end of the map to the other, which lowers the snow line.
-fn altitude(chart: Chart, spot: Spot) -> F64 { spot.height + 42.0 * (1.0 - chart.descent(spot.at)) }
+// Snow also lies low down round each cirque.
+fn altitude(chart: Chart, spot: Spot) -> F64 {
+  from_cirque = nearest(spot.at, chart.valley.cirques.map(cell => chart.centers[cell]))
+  spot.height + 42.0 * (1.0 - chart.descent(spot.at)) + 74.0 * ramp(from_cirque, 230.0, 30.0)
+}
 
 fn facet_of(chart: Chart, a: Spot, b: Spot, c: Spot) -> Facet {
   normal = (b.in_space() - a.in_space()).cross(c.in_space() - a.in_space()).normalize_or_zero()

@@ -2,16 +2,16 @@
 import browser
 import ../chart { Chart, Link }
 import ../glacier { Glacier }
-import ../point { Point, point, scatter }
+import ../point { Point, point, polar, scatter }
 import ../scene { Scene, routes_of }
-import ./pen { Pen, add_circle, add_line, fill, stroke, stroke_line }
+import ./pen { Pen, add_line, fill, fill_shape, lump, stroke, stroke_line }
 
-const tongue_radius = 29.0
-const cirque_radius = 50.0
-const discs_in_a_link = 14
+const tongue_radius = 32.0
+const cirque_radius = 56.0
+const slabs_in_a_link = 5
 
-// The ice is a chain of overlapping discs, which merge smoothly at forks and meetings.
-data Disc { center: Point, radius: F64, is_fed: Bool }
+// The ice is a chain of overlapping slabs, which merge at forks and meetings.
+data Slab { center: Point, radius: F64, seed: Int, is_fed: Bool }
 
 pub fn paint_streams(pen: Pen, chart: Chart, glacier: Glacier) {
   pen.begin_path()
@@ -31,50 +31,53 @@ fn meander(chart: Chart, link: Link, share: F64) -> Point {
 
 pub fn paint_ice(pen: Pen, chart: Chart, scene: Scene) {
   routes = routes_of(scene.settled())
-  discs = discs_of(chart, scene, routes)
-  paint_discs(pen, discs, point(3.0, 8.0), 1.06, "rgb(30 55 80 / 0.3)")
-  paint_discs(pen, discs, point(0.0, 4.0), 1.0, "#4f9fcf")
-  paint_discs(pen, discs, point(0.0, 0.0), 1.0, "#8fd0ee")
+  slabs = chart.valley.cirques.map(cell => cirque_slab(chart, scene, cell))
+    + chart.links.flat_map(link => slabs_along(chart, scene, link, routes.has(link)))
+  paint_slabs(pen, slabs, point(4.0, 8.0), 1.05, "rgb(30 55 80 / 0.3)")
+  paint_slabs(pen, slabs, point(0.0, 5.0), 1.0, "#3f8fc4")
+  paint_slabs(pen, slabs, point(0.0, 1.0), 1.0, "#7cc6ea")
 
   // A tongue that has been cut off from its snow turns dull.
-  (fed, dead) = (discs.filter(disc => disc.is_fed), discs.filter(disc => not disc.is_fed))
-  paint_discs(pen, dead, point(0.0, -3.0), 0.94, "#b4cddb")
-  paint_discs(pen, dead, point(-1.0, -5.0), 0.66, "#c6d9e3")
-  paint_discs(pen, fed, point(0.0, -3.0), 0.94, "#d3eefb")
-  paint_discs(pen, fed, point(-1.0, -5.0), 0.66, "#f0faff")
+  (fed, dead) = (slabs.filter(slab => slab.is_fed), slabs.filter(slab => not slab.is_fed))
+  paint_slabs(pen, dead, point(0.0, -3.0), 0.95, "#a9c3d2")
+  paint_slabs(pen, dead, point(-1.0, -5.0), 0.64, "#bdd1dc")
+  paint_slabs(pen, fed, point(0.0, -3.0), 0.95, "#c9eafb")
+  paint_slabs(pen, fed, point(-1.0, -5.0), 0.64, "#f0faff")
+  for slab in slabs { paint_glints(pen, slab) }
   for link in chart.links { paint_crevasses(pen, chart, scene, link) }
 }
 
-fn discs_of(chart: Chart, scene: Scene, routes: [Link]) -> List<Disc> {
-  var discs = chart.valley.cirques.map(cell => {
-    fullness = scene.ice_in(cell)
-    Disc {
-      center: chart.centers[cell] - chart.headings[cell] * 12.0,
-      radius: cirque_radius * fullness,
-      is_fed: true,
-    }
-  })
-
-  for link in chart.links {
-    (from, to) = scene.cover(link) else continue
-    is_first = chart.valley.cirques.has(link.from)
-    for step in 0..=discs_in_a_link {
-      share = from + (to - from) * F64(step) / F64(discs_in_a_link)
-      center = chart.along(link, share)
-      swell = (center.x * 0.047 + center.y * 0.031).sin() * 1.8
-        + (center.x * 0.11 - center.y * 0.13).sin() * 0.7
-      flare = if is_first { 15.0 * (1.0 - share) * (1.0 - share) } else { 0.0 }
-      discs.push(Disc { center, radius: tongue_radius + swell + flare, is_fed: routes.has(link) })
-    }
-  }
-
-  discs
+fn cirque_slab(chart: Chart, scene: Scene, cell: Int) -> Slab {
+  center = chart.centers[cell] - chart.headings[cell] * 10.0
+  Slab { center, radius: cirque_radius * scene.ice_in(cell), seed: cell, is_fed: true }
 }
 
-fn paint_discs(pen: Pen, discs: [Disc], offset: Point, scale: F64, color: Str) {
+// The slabs keep their places as the ice grows and shrinks, apart from those at its very end.
+fn slabs_along(chart: Chart, scene: Scene, link: Link, is_fed: Bool) -> List<Slab> {
+  (from, to) = scene.cover(link) else return []
+  List.filled_by(slabs_in_a_link, step => {
+    share = (F64(step + 1) / F64(slabs_in_a_link)).clamp(from, to)
+    flare = if chart.valley.cirques.has(link.from) { 20.0 * (1.0 - share) } else { 0.0 }
+    seed = link.to * slabs_in_a_link + step
+    radius = tongue_radius + flare + 4.0 * (scatter(seed, 2) - 0.5)
+    Slab { center: chart.along(link, share), radius, seed, is_fed }
+  })
+}
+
+fn paint_slabs(pen: Pen, slabs: [Slab], offset: Point, scale: F64, color: Str) {
   pen.begin_path()
-  for disc in discs { add_circle(pen, disc.center + offset, disc.radius * scale) }
+  for slab in slabs {
+    add_line(pen, lump(slab.center + offset, slab.radius * scale, 9, slab.seed))
+  }
+
   fill(pen, color)
+}
+
+fn paint_glints(pen: Pen, slab: Slab) {
+  for side, color in ["rgb(255 255 255 / 0.5)", "rgb(110 185 230 / 0.2)"] {
+    at = slab.center + polar(scatter(slab.seed, side) * 6.3, slab.radius * 0.45) - point(0.0, 3.0)
+    fill_shape(pen, lump(at, slab.radius * 0.42, 3, slab.seed + side), color)
+  }
 }
 
 // A deep crevasse parts each unit of ice from the next, and they all travel with the flow.
@@ -82,7 +85,7 @@ fn paint_crevasses(pen: Pen, chart: Chart, scene: Scene, link: Link) {
   (from, to) = scene.cover(link) else return
   drift = if scene.is_moving(link) { scene.share } else { 0.0 }
   for (start, span, width, color) in [
-    (0.5, 24.0, 2.6, "#5eadd8"),
+    (0.5, 27.0, 2.6, "#5eadd8"),
     (0.36, 15.0, 1.3, "#9bd0ec"),
     (0.64, 11.0, 1.3, "#9bd0ec"),
   ] {
