@@ -1,8 +1,147 @@
 @import "stet/look";
 
-/* The build works out the page's colors from this one. `stet doc PAGE-PARTS.look` has the other settings, and the classes. */
-@palette { color: #2a5bd7 }
+@palette { color: #2b83c6 }
 
-.map canvas { width: 100% }
-.map { display: grid }
-.map canvas { grid-area: 1 / 1 }
+:root {
+  --font-heading: "Iowan Old Style", "Palatino Linotype", Palatino, Georgia, "Liberation Serif", serif;
+  --radius: 10px;
+  --night: #142433;
+  --paper: #fbf6e9;
+  --ink: #22303c;
+  --pencil: #6b6252;
+  --rule: #e3d9c0;
+  --gold: #f5bd3a;
+  background: var(--night);
+}
+
+body { background: var(--night) }
+
+.snowy { --tint: #cfe9ff; --shade: #7fb6e6; --mark: #17629c }
+.mild { --tint: #dcf0c8; --shade: #94bd72; --mark: #3d6b22 }
+.warm { --tint: #ffdfae; --shade: #e5a04f; --mark: #a34a08 }
+
+/* The frame fills the window, with the map on the left and the notebook on the right. */
+.game {
+  display: grid;
+  grid-template-rows: auto minmax(0, 1fr);
+  gap: 10px;
+  height: 100dvh;
+  min-height: 21rem;
+  max-width: 116rem;
+  margin: auto;
+  padding: 10px 18px 16px;
+  background: var(--night);
+  color: #e8f1f8;
+}
+
+.game > header { display: flex; align-items: center; gap: 4px; min-height: 36px }
+
+h1 { display: flex; align-items: center; gap: 10px; margin: 0 auto 0 0; font-size: 1.4rem }
+h1 svg { width: 26px; height: 26px; color: #8fd0ee }
+
+.game > main {
+  display: grid;
+  grid-template:
+    "stage brief" auto
+    "stage notebook" minmax(0, 1fr)
+    "controls notebook" auto
+    / minmax(0, 1fr) clamp(15rem, 23vw, 21rem);
+  column-gap: 16px;
+  padding: 0;
+}
+
+/* The map is as large as its shape allows. */
+.stage { grid-area: stage; display: grid; place-items: center; container-type: size }
+
+.map {
+  --shape: 1080 / 680;
+  position: relative;
+  width: min(100cqw, 100cqh * var(--shape));
+  aspect-ratio: var(--shape);
+  overflow: hidden;
+  border-radius: 12px;
+  box-shadow: 0 0 0 1px #ffffff26, 0 10px 30px #0006;
+}
+
+.map canvas { position: absolute; inset: 0; width: 100%; height: 100% }
+
+.controls {
+  grid-area: controls;
+  display: flex;
+  align-items: center;
+  justify-content: center;
+  gap: 8px 16px;
+  padding-top: 14px;
+}
+
+.centuries { display: grid; flex: 1; grid-template-columns: repeat(3, 1fr); gap: 10px; max-width: 44rem }
+
+button.century {
+  position: relative;
+  display: grid;
+  grid-template-columns: auto 1fr;
+  align-content: center;
+  align-items: center;
+  gap: 0 10px;
+  height: 66px;
+  padding: 0 12px;
+  border-radius: 12px;
+  background: var(--tint);
+  box-shadow: 0 4px 0 var(--shade);
+  color: var(--ink);
+  text-align: start;
+  touch-action: manipulation;
+  transition: translate 80ms, box-shadow 80ms, filter 120ms;
+}
+
+button.century:hover { filter: brightness(1.06) }
+button.century:active { translate: 0 3px; box-shadow: 0 1px 0 var(--shade) }
+.century svg { grid-row: span 2; width: 32px; height: 32px; color: var(--mark) }
+.century strong { font: 700 1.25rem / 1.15 var(--font-heading) }
+.century small { color: var(--mark); font-size: 0.78rem; white-space: nowrap }
+
+.century kbd {
+  position: absolute;
+  inset: 6px 6px auto auto;
+  border: 0;
+  background: #fff9;
+  box-shadow: none;
+  color: var(--mark);
+}
+
+.tools { display: flex }
+
+.tools button {
+  flex-direction: column;
+  gap: 3px;
+  height: 58px;
+  padding: 0 10px;
+  font-size: 0.75rem;
+  touch-action: manipulation;
+}
+
+.tools svg { width: 20px; height: 20px }
+
+@media (hover: none) {
+  .century kbd { display: none }
+}
+
+/* On a small screen the buttons lose their icons, to leave room for their words. */
+@media (max-width: 68rem) {
+  button.century { grid-template-columns: 1fr; height: 54px; padding: 0 4px; text-align: center }
+  .century svg, .century kbd { display: none }
+  .tools button { height: 48px; padding: 0 6px }
+}
+
+/* On an upright screen the valley flows downward, and the notebook comes after the buttons. */
+@media (orientation: portrait) {
+  .game { height: auto; gap: 6px; padding: 6px 10px 14px }
+  h1 { gap: 6px; font-size: 1rem }
+  .game > main { grid-template: "brief" "stage" "controls" "notebook" / minmax(0, 1fr) }
+  .stage { height: max(20rem, min(100svh - 16.5rem, (100vw - 20px) * 1080 / 680)) }
+  .map { --shape: 680 / 1080 }
+  .controls { flex-direction: column; align-items: stretch; padding: 10px 0 6px }
+  .centuries { gap: 8px; max-width: none }
+  .tools { justify-content: space-around }
+  .tools button { flex-direction: row; gap: 5px; height: 40px }
+}

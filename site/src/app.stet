@@ -1,17 +1,33 @@
-import ./campaign { levels }
+import icons { Icon }
+import widgets/shortcuts
 import ./chart { Chart }
-import ./glacier { Glacier }
+import ./commands { obey }
+import ./controls { Centuries, Tools }
 import ./map_view { MapView }
+import ./play
 import ./scene { Scene }
+import ./screen
 
-live chart = Chart(levels[0], false)
+live current_chart = Chart(play.level, screen.is_upright)
 
 view Page() {
-  <main>
-    <MapView
-      chart={@chart}
-      level={levels[0]}
-      scene={Scene.still(Glacier(levels[0].puzzle().start))}
-    />
-  </main>
+  var listener = shortcuts.Listener()
+
+  <div
+    class="game dark"
+    on.keydown={if @listener.press(event, commands.commands) is some(order) { obey(order) }}
+  >
+    <header>
+      <h1><Icon name={icons.mountain_snow}/>"A Boulder Rides the Glacier"</h1>
+    </header>
+    <main>
+      <div class="stage">
+        <MapView chart={@current_chart} level={play.level} scene={Scene.still(play.game.glacier)}/>
+      </div>
+      <div class="controls">
+        <Centuries/>
+        <Tools/>
+      </div>
+    </main>
+  </div>
 }

@@ -1,20 +1,42 @@
-import test_tabs { BrowserTab, TestColor, css, open_tab }
+import test_tabs { TestColor, css, wait }
+import ./playing { color_on, open_game, painted_ice, play_centuries }
+import ./point { point }
 
 with test_tabs
 
-// The color of one of the map's canvases, at a point in the map's own units.
-fn color_on(tab: BrowserTab, canvas: Str, x: F64, y: F64) -> TestColor {
-  scale = tab.bounding_box(css(canvas)).width / 1080.0
-  tab.color_at(css(canvas), x * scale, y * scale)
-}
-
 test "the map shows a lake at the end of the valley" {
-  water = color_on(open_tab("/"), "#land", 975.0, 545.0)
+  water = color_on(open_game(), "#land", point(975.0, 545.0))
   expect water.b > water.r + 60
 }
 
 test "the map shows the ice, and marks the lower route with a blue sign" {
-  tab = open_tab("/")
-  expect color_on(tab, "#scene", 110.0, 255.0) == TestColor { r: 240, g: 250, b: 255, a: 255 }
-  expect color_on(tab, "#scene", 459.0, 416.0) == TestColor { r: 23, g: 98, b: 156, a: 255 }
+  tab = open_game()
+  expect painted_ice(tab, 1) == [0, 1, 2, 3, 4, 5]
+  expect color_on(tab, "#scene", point(459.0, 416.0)) == TestColor { r: 23, g: 98, b: 156, a: 255 }
+}
+
+test "centuries move the ice on the map, and Undo, Redo and Start over move it back and forth" {
+  tab = open_game()
+  expect tab.is_disabled("Undo") and tab.is_disabled("Redo") and tab.is_disabled("Start over")
+  play_centuries(tab, "S")
+  expect painted_ice(tab, 1) == [0, 1, 2, 3, 4, 5, 6, 15]
+  play_centuries(tab, "WW")
+  expect painted_ice(tab, 1) == [0, 1, 2, 3]
+  tab.click("Start over")
+  wait(1s)
+  expect painted_ice(tab, 1).size == 6
+  for _ in 0..3 { tab.click("Undo") }
+  tab.click("Redo")
+  wait(1s)
+  expect painted_ice(tab, 1).size == 6
+}
+
+test "the page fits a phone, where the map stands upright" {
+  tab = open_game()
+  tab.resize(390, 800)
+  wait(1s)
+  map = tab.bounding_box(css("#scene"))
+  expect map.height > map.width * 1.5 and tab.attribute(css("#scene"), "width") == some("1360")
+  expect not tab.overflows_horizontally(css("html"))
+  expect tab.bounding_box("Undo").y < 770.0
 }

@@ -44,7 +44,7 @@ pub fn take_step(edit glacier: Glacier, step: Step) {
 
 pub fn pass_century(edit glacier: Glacier, climate: Climate) {
   spec before = old glacier
-  claim glacier.valley == before.valley
+  claim glacier.valley == before.valley and glacier.first_ice == before.first_ice
   claim glacier.snowfall == before.snowfall + climate.snow * before.valley.cirques.size
   claim glacier.melt >= before.melt
   claim glacier.units() - before.units()

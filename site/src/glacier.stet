@@ -32,7 +32,7 @@ fn is_possible(valley: Valley, ice: [Bool], boulders: [Boulder]) -> Bool {
 
 pub fn Glacier.new(start: Start) -> Glacier {
   claim result.ice == start.ice and result.boulders == start.boulders
-  claim result.snowfall == 0 and result.melt == 0
+  claim result.valley == start.valley and result.snowfall == 0 and result.melt == 0
 
   first_ice = start.ice.count(is_icy => is_icy)
   Glacier { valley: start.valley, ice: start.ice, boulders: start.boulders, first_ice }

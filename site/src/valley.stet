@@ -29,6 +29,17 @@ pub fn Valley.has(self, cell: Int) -> Bool { 0 <= cell < @cells.size }
 
 pub fn Valley.is_lake(self, cell: Int) -> Bool { @cells[cell].outlet is :lake }
 
+pub fn Valley.forks(self) -> List<Int> {
+  claim every cell in result { @has(cell) and not @is_lake(cell) }
+
+  var forks = List<Int>()
+  for number, cell in @cells {
+    if cell.outlet is :fork(_, _) { forks.push(number) }
+  }
+
+  forks
+}
+
 // The cells that ice can enter straight from this one.
 pub fn Valley.exits(self, cell: Int) -> List<Int> {
   match @cells[cell].outlet {

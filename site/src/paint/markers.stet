@@ -49,18 +49,18 @@ pub fn paint_flag(pen: Pen, chart: Chart, errand: Errand, is_delivered: Bool) {
 }
 
 pub fn paint_fork_signs(pen: Pen, chart: Chart, glacier: Glacier) {
-  for link in chart.links {
-    if chart.valley.exits(link.from).size < 2 { continue }
-    is_taken = glacier.next_cell(link.from) == link.to
-    paint_sign(pen, sign_place(chart, link), "{glacier.route_height(link.to)} m", is_taken)
-    if is_taken {
-      paint_arrow(pen, chart.along(link, 0.55), chart.heading_along(link, 0.55))
+  for fork in glacier.valley.forks() {
+    taken = Link { from: fork, to: glacier.next_cell(fork) }
+    paint_arrow(pen, chart.along(taken, 0.55), chart.heading_along(taken, 0.55))
+    for exit in glacier.valley.exits(fork) {
+      place = sign_place(chart, Link { from: fork, to: exit })
+      paint_sign(pen, place, "{glacier.route_height(exit)} m", exit == taken.to)
     }
   }
 }
 
 // A sign stands on the outer bank of its arm, just above the fork.
-pub fn sign_place(chart: Chart, link: Link) -> Point {
+fn sign_place(chart: Chart, link: Link) -> Point {
   heading = chart.headings[link.from]
   side = heading.cross(chart.centers[link.to] - chart.centers[link.from]).sign()
   clearance = if chart.is_upright { 80.0 } else { 66.0 }

@@ -1,0 +1,53 @@
+// The buttons under the map.
+import icons { Icon }
+import ./century { Climate }
+import ./play
+
+pub view ClimateIcon(climate: Climate) {
+  match climate {
+    :snowy => <Icon name={icons.snowflake}/>
+    :mild => <Icon name={icons.cloud_sun}/>
+    :warm => <Icon name={icons.sun}/>
+  }
+}
+
+pub view Centuries() {
+  <div class="centuries" role="group" aria-label="Choose the next century">
+    for climate in Climate.all { <CenturyButton climate={climate}/> }
+  </div>
+}
+
+view CenturyButton(climate: Climate) {
+  <button
+    class="plain century {climate.name}"
+    aria-label="{climate.label} century"
+    aria-describedby="effect-{climate.name}"
+    disabled={play.game.is_won()}
+    on.click={play.choose(climate)}
+  >
+    <ClimateIcon climate={climate}/>
+    <strong>{climate.label}</strong>
+    <small id="effect-{climate.name}">{effect_of(climate)}</small>
+    <kbd>"{Int(climate) + 1}"</kbd>
+  </button>
+}
+
+fn effect_of(climate: Climate) -> Text {
+  if climate.melt == 0 { return "Snow pushes {climate.snow}" }
+  if climate.snow == 0 { return "Ends melt {climate.melt}" }
+  "Melt {climate.melt}, push {climate.snow}"
+}
+
+pub view Tools() {
+  <div class="tools">
+    <button class="ghost" disabled={not play.history.can_undo()} on.click={play.step_back()}>
+      <Icon name={icons.undo_2}/>"Undo"
+    </button>
+    <button class="ghost" disabled={not play.history.can_redo()} on.click={play.step_forward()}>
+      <Icon name={icons.redo_2}/>"Redo"
+    </button>
+    <button class="ghost" disabled={play.game.climates.is_empty()} on.click={play.start_over()}>
+      <Icon name={icons.rotate_ccw}/>"Start over"
+    </button>
+  </div>
+}

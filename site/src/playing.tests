@@ -1,0 +1,39 @@
+// Helpers for the page tests.
+import test_tabs { BrowserTab, TestColor, css, open_tab, wait }
+import ./campaign { levels }
+import ./chart { Chart }
+import ./point { Point, point }
+
+pub fn open_game() -> BrowserTab {
+  tab = open_tab("/")
+  tab.set_frame_rate(10)
+  tab
+}
+
+// Clicks a century for each letter of a text such as "SSW", and waits for the ice to stop.
+pub fn play_centuries(tab: BrowserTab, letters: Str) {
+  for letter in letters.chars {
+    tab.click(match letter {
+      'S' => "Snowy century"
+      'M' => "Mild century"
+      else => "Warm century"
+    })
+  }
+
+  wait(4s)
+}
+
+// The color of one of the map's canvases, at a point in the map's own units.
+pub fn color_on(tab: BrowserTab, canvas: Str, at: Point) -> TestColor {
+  scale = tab.bounding_box(css(canvas)).width / 1080.0
+  tab.color_at(css(canvas), at.x * scale, at.y * scale)
+}
+
+// The cells of a valley that the map paints as ice. It looks beside the middle, where boulders sit.
+pub fn painted_ice(tab: BrowserTab, valley: Int) -> List<Int> {
+  centers = Chart(levels[valley - 1], false).centers
+  List.filled_by(centers.size, cell => cell).filter(cell => {
+    color = color_on(tab, "#scene", centers[cell] + point(0.0, 19.0))
+    color.a == 255 and color.b > 205 and color.b > color.r + 5
+  })
+}
