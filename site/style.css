@@ -122,6 +122,72 @@ button.century:active { translate: 0 3px; box-shadow: 0 1px 0 var(--shade) }
 
 .tools svg { width: 20px; height: 20px }
 
+.brief, .notebook { padding: 0 18px; background: var(--paper); color: var(--ink) }
+.brief { grid-area: brief; padding-top: 16px; border-radius: 12px 12px 0 0 }
+.brief h2 { margin: 0 0 6px; font: 700 1.6rem / 1.15 var(--font-heading) }
+.brief p { margin: 0 0 12px; font-size: 0.9rem; line-height: 1.4 }
+.notebook { grid-area: notebook; overflow-y: auto; border-radius: 0 0 12px 12px }
+.notebook section { padding: 11px 0 12px; border-top: 1px solid var(--rule) }
+.notebook :is(ul, ol, dl, li) { margin: 0; padding: 0; list-style: none }
+
+.notebook h3, .brief .eyebrow {
+  display: flex;
+  justify-content: space-between;
+  margin: 0 0 7px;
+  color: var(--pencil);
+  font: 600 0.7rem / 1.3 var(--font-sans);
+  letter-spacing: 0.07em;
+  text-transform: uppercase;
+}
+
+.brief .eyebrow { margin-bottom: 2px }
+.tally { color: var(--ink); font-size: 0.8rem; letter-spacing: 0; text-transform: none }
+
+.rocks { display: grid; gap: 7px }
+.rocks li { display: grid; grid-template-columns: auto 1fr; gap: 0 10px; line-height: 1.25 }
+.rocks small { color: var(--pencil) }
+.rocks .delivered small { color: #2c6e1f }
+.rocks .stranded small { color: #b3261e; font-weight: 600 }
+
+.specimen {
+  display: grid;
+  grid-row: span 2;
+  place-items: center;
+  width: 34px;
+  height: 34px;
+  background-image: linear-gradient(135deg, #fff5 22%, transparent 22% 72%, #0003 72%);
+  clip-path: polygon(32% 3%, 76% 6%, 100% 44%, 88% 86%, 46% 100%, 6% 80%, 0 34%);
+  color: white;
+  font-weight: 700;
+}
+
+.timeline { display: flex; flex-wrap: wrap; gap: 3px }
+
+.timeline li {
+  display: grid;
+  place-items: center;
+  width: 23px;
+  height: 26px;
+  border: 1px solid var(--shade);
+  border-radius: 6px;
+  background: var(--tint);
+  color: var(--mark);
+}
+
+.timeline li.unused { border: 1px dashed #bdb08f }
+.timeline svg { width: 15px; height: 15px }
+
+.notebook .routes + .routes { margin-top: 8px }
+.notebook .routes li { display: flex; align-items: baseline; gap: 6px; padding: 2px 8px; font-size: 0.85rem }
+.routes span { margin-right: auto; white-space: nowrap }
+.routes small { color: inherit; font-size: 0.72rem }
+.routes b { white-space: nowrap }
+.routes .taken { border-radius: 6px; background: #17629c; color: white }
+
+.ledger { display: flex; justify-content: space-between; text-align: center }
+.ledger dt { color: var(--pencil); font-size: 0.75rem }
+.ledger dd { margin: 0; font: 700 1.2rem / 1.2 var(--font-heading) }
+
 @media (hover: none) {
   .century kbd { display: none }
 }
@@ -140,6 +206,12 @@ button.century:active { translate: 0 3px; box-shadow: 0 1px 0 var(--shade) }
   .game > main { grid-template: "brief" "stage" "controls" "notebook" / minmax(0, 1fr) }
   .stage { height: max(20rem, min(100svh - 16.5rem, (100vw - 20px) * 1080 / 680)) }
   .map { --shape: 680 / 1080 }
+  .brief { margin-bottom: 8px; padding: 8px 12px 0; border-radius: 12px }
+  .brief h2 { display: inline; font-size: 1.1rem }
+  .brief .eyebrow { float: right; margin-top: 4px }
+  .brief p { margin-bottom: 8px; font-size: 0.8rem; line-height: 1.3 }
+  .notebook { border-radius: 12px }
+  .notebook section:first-child { border: 0 }
   .controls { flex-direction: column; align-items: stretch; padding: 10px 0 6px }
   .centuries { gap: 8px; max-width: none }
   .tools { justify-content: space-around }

@@ -4,6 +4,7 @@ import ./chart { Chart }
 import ./commands { obey }
 import ./controls { Centuries, Tools }
 import ./map_view { MapView }
+import ./notebook { Brief, Notebook }
 import ./play
 import ./scene { Scene }
 import ./screen
@@ -21,6 +22,7 @@ view Page() {
       <h1><Icon name={icons.mountain_snow}/>"A Boulder Rides the Glacier"</h1>
     </header>
     <main>
+      <Brief/>
       <div class="stage">
         <MapView chart={@current_chart} level={play.level} scene={Scene.still(play.game.glacier)}/>
       </div>
@@ -28,6 +30,7 @@ view Page() {
         <Centuries/>
         <Tools/>
       </div>
+      <Notebook/>
     </main>
   </div>
 }

@@ -1,6 +1,7 @@
 // The map is two canvases. The land is painted once for a level, and the ice is painted over it.
 import browser
 import ./chart { Chart }
+import ./description { describe }
 import ./level { Level }
 import ./paint/land { paint_land }
 import ./paint/pen { density, fresh_pen }
@@ -36,7 +37,7 @@ pub view MapView(chart: Chart, level: Level, scene: Scene) {
       width={chart.width * density}
       height={chart.height * density}
       role="img"
-      aria-label="A map of the valley"
+      aria-label={describe(level, scene.after)}
     ></canvas>
   </div>
 }

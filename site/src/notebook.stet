@@ -1,0 +1,91 @@
+// The geologist's notebook, which says in words what the map shows.
+import ./controls { ClimateIcon }
+import ./play
+
+pub view Brief() {
+  <section class="brief light">
+    <p class="eyebrow">"Valley {play.level.id}"</p>
+    <h2>{play.level.title}</h2>
+    <p>{play.level.lesson}</p>
+  </section>
+}
+
+pub view Notebook() {
+  <aside class="notebook light" aria-label="Field notebook">
+    <Rocks/>
+    <Timeline/>
+    <Routes/>
+    <IceLedger/>
+  </aside>
+}
+
+view Rocks() {
+  <section>
+    <h3>"Rocks to deliver"</h3>
+    <ul class="rocks" aria-live="polite">
+      for number, errand in play.level.errands key number {
+        standing = play.game.standing(number)
+        <li class.delivered={standing == :delivered} class.stranded={standing.is_stranded}>
+          <span class="specimen" style.background-color={errand.rock.color} aria-hidden="true">
+            {errand.rock.initial()}
+          </span>
+          <strong>{errand.rock.label}</strong>
+          <small>{standing.label}</small>
+        </li>
+      }
+    </ul>
+  </section>
+}
+
+view Timeline() {
+  <section>
+    <h3>
+      "Centuries" <span class="tally">"{play.game.climates.size} used, par {play.level.par}"</span>
+    </h3>
+    <ol class="timeline">
+      for number, climate in play.game.climates key number {
+        <li class="{climate.name}" aria-label={climate.label}><ClimateIcon climate={climate}/></li>
+      }
+      for _unused in play.game.climates.size..play.level.par {
+        <li class="unused" aria-hidden="true"></li>
+      }
+    </ol>
+  </section>
+}
+
+view Routes() {
+  live glacier = play.game.glacier
+  live forks = @glacier.valley.forks()
+
+  if @forks.is_empty() { return }
+  <section>
+    <h3>"Ice takes the lower route"</h3>
+    for fork in @forks {
+      <ul class="routes">
+        for exit in @glacier.valley.exits(fork) {
+          cell = @glacier.valley.cells[exit]
+          ridges = @glacier.ridge_height(exit)
+          <li class.taken={@glacier.next_cell(fork) == exit}>
+            <span>{play.level.landform.reaches[cell.reach].name}</span>
+            if ridges > 0 { <small>"{cell.floor} + {ridges} of ridge"</small> }
+            <b>"{@glacier.route_height(exit)} m"</b>
+          </li>
+        }
+      </ul>
+    }
+  </section>
+}
+
+view IceLedger() {
+  live glacier = play.game.glacier
+
+  <section>
+    <h3>"Units of ice"</h3>
+    <dl class="ledger">
+      <div><dt>"At first"</dt><dd>"{@glacier.first_ice}"</dd></div>
+      <div><dt>"Snowfall"</dt><dd>"+{@glacier.snowfall}"</dd></div>
+      <div><dt>"Melt"</dt><dd>"−{@glacier.melt}"</dd></div>
+      <div><dt>"Now"</dt><dd>"{@glacier.units()}"</dd></div>
+    </dl>
+  </section>
+}
