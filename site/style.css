@@ -50,20 +50,34 @@ h1 svg { width: 26px; height: 26px; color: #8fd0ee }
   padding: 0;
 }
 
-/* The map is as large as its shape allows. */
-.stage { grid-area: stage; display: grid; place-items: center; container-type: size }
-
-.map {
-  --shape: 1080 / 680;
+/* The map is as large as its shape allows, and the land round it fills the rest of the stage. */
+.stage {
   position: relative;
-  width: min(100cqw, 100cqh * var(--shape));
-  aspect-ratio: var(--shape);
-  overflow: hidden;
+  grid-area: stage;
+  display: grid;
+  place-items: center;
+  overflow: clip;
   border-radius: 12px;
-  box-shadow: 0 0 0 1px #ffffff26, 0 10px 30px #0006;
+  container-type: size;
 }
 
-.map canvas { position: absolute; inset: 0; width: 100%; height: 100% }
+.map {
+  --across: 1080;
+  --down: 680;
+  --unit: min(100cqw / var(--across), 100cqh / var(--down));
+  position: relative;
+  width: calc(var(--across) * var(--unit));
+  height: calc(var(--down) * var(--unit));
+}
+
+.map canvas {
+  --bleed: calc(160 * var(--unit));
+  position: absolute;
+  inset: calc(-1 * var(--bleed));
+  width: calc(100% + 2 * var(--bleed));
+  max-width: none;
+  height: calc(100% + 2 * var(--bleed));
+}
 
 .controls {
   grid-area: controls;
@@ -205,7 +219,7 @@ button.century:active { translate: 0 3px; box-shadow: 0 1px 0 var(--shade) }
   h1 { gap: 6px; font-size: 1rem }
   .game > main { grid-template: "brief" "stage" "controls" "notebook" / minmax(0, 1fr) }
   .stage { height: max(20rem, min(100svh - 16.5rem, (100vw - 20px) * 1080 / 680)) }
-  .map { --shape: 680 / 1080 }
+  .map { --across: 680; --down: 1080 }
   .brief { margin-bottom: 8px; padding: 8px 12px 0; border-radius: 12px }
   .brief h2 { display: inline; font-size: 1.1rem }
   .brief .eyebrow { float: right; margin-top: 4px }

@@ -35,8 +35,8 @@ test "the page fits a phone, where the map stands upright" {
   tab = open_game()
   tab.resize(390, 800)
   wait(1s)
-  map = tab.bounding_box(css("#scene"))
-  expect map.height > map.width * 1.5 and tab.attribute(css("#scene"), "width") == some("1360")
+  map = tab.bounding_box(css(".map"))
+  expect map.height > map.width * 1.5 and tab.attribute(css("#scene"), "width") == some("2000")
   expect not tab.overflows_horizontally(css("html"))
   expect tab.bounding_box("Undo").y < 770.0
 }

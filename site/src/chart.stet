@@ -70,5 +70,5 @@ pub fn Chart.lakes(self) -> List<Int> {
 
 // How far down the map a point is, from 0 at the high end to 1 at the low one.
 pub fn Chart.descent(self, at: Point) -> F64 {
-  (if @is_upright { at.y } else { at.x }) / map_length
+  ((if @is_upright { at.y } else { at.x }) / map_length).clamp(0.0, 1.0)
 }

@@ -7,6 +7,7 @@ import ./paint/land { paint_land }
 import ./paint/pen { density, fresh_pen }
 import ./paint/picture { paint_scene }
 import ./scene { Scene }
+import ./terrain { bleed }
 
 pub view MapView(chart: Chart, level: Level, scene: Scene) {
   task draw_land {
@@ -25,17 +26,15 @@ pub view MapView(chart: Chart, level: Level, scene: Scene) {
     }
   }
 
+  live width = (chart.width + 2.0 * bleed) * density
+  live height = (chart.height + 2.0 * bleed) * density
+
   <div class="map">
-    <canvas
-      id="land"
-      width={chart.width * density}
-      height={chart.height * density}
-      aria-hidden="true"
-    ></canvas>
+    <canvas id="land" width={@width} height={@height} aria-hidden="true"></canvas>
     <canvas
       id="scene"
-      width={chart.width * density}
-      height={chart.height * density}
+      width={@width}
+      height={@height}
       role="img"
       aria-label={describe(level, scene.after)}
     ></canvas>

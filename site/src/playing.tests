@@ -3,6 +3,7 @@ import test_tabs { BrowserTab, TestColor, css, open_tab, wait }
 import ./campaign { levels }
 import ./chart { Chart }
 import ./point { Point, point }
+import ./terrain { bleed }
 
 pub fn open_game() -> BrowserTab {
   tab = open_tab("/")
@@ -25,8 +26,8 @@ pub fn play_centuries(tab: BrowserTab, letters: Str) {
 
 // The color of one of the map's canvases, at a point in the map's own units.
 pub fn color_on(tab: BrowserTab, canvas: Str, at: Point) -> TestColor {
-  scale = tab.bounding_box(css(canvas)).width / 1080.0
-  tab.color_at(css(canvas), at.x * scale, at.y * scale)
+  scale = tab.bounding_box(css(canvas)).width / (1080.0 + 2.0 * bleed)
+  tab.color_at(css(canvas), (at.x + bleed) * scale, (at.y + bleed) * scale)
 }
 
 // The cells of a valley that the map paints as ice. It looks beside the middle, where boulders sit.

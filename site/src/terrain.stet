@@ -4,6 +4,10 @@ import extra/perlin
 import ./chart { Chart }
 import ./point { Point, distance, point, ramp, scatter }
 
+// The land runs on this far past each edge of the map, to fill a frame of another shape.
+// site/style.css makes room for the same amount.
+pub const bleed = 160.0
+
 const column_width = 19.0
 const row_height = 16.0
 const floor_radius = 40.0
@@ -54,16 +58,16 @@ pub fn Terrain.new(chart: Chart) -> Terrain {
   Terrain { facets, trees }
 }
 
-// A rough grid of triangles. It reaches past the map's edges, since the tilt lifts the last rows.
+// A rough grid of triangles. It has extra rows at the front, since the tilt lifts those into view.
 fn survey_rows(chart: Chart) -> List<List<Spot>> {
   floor = chart.links.flat_map(link => chart.trace(link, 3))
   basins = (chart.valley.cirques + chart.lakes()).map(cell => chart.centers[cell])
-  row_count = ((chart.height + 130.0) / row_height).to_int_clamped()
-  column_count = (chart.width / column_width).to_int_clamped() + 5
+  row_count = ((chart.height + 2.0 * bleed + 110.0) / row_height).to_int_clamped()
+  column_count = ((chart.width + 2.0 * bleed) / column_width).to_int_clamped() + 5
   List.filled_by(row_count, row => List.filled_by(column_count, column => {
     x = F64(column - 2) + F64(row % 2) * 0.5 + scatter(row, column) * 0.6
     y = F64(row - 1) + scatter(column, row + 99) * 0.6
-    at = point(x * column_width, y * row_height)
+    at = point(x * column_width - bleed, y * row_height - bleed)
     clearance = min(nearest(at, floor), nearest(at, basins) - 18.0) - floor_radius
     Spot { at, height: height_at(chart, at, clearance), clearance }
   }))

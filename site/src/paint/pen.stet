@@ -2,6 +2,7 @@
 import browser
 import math { tau }
 import ../point { Point, point, polar, scatter }
+import ../terrain { bleed }
 
 pub type Pen = CanvasRenderingContext2D
 
@@ -17,6 +18,7 @@ pub fn fresh_pen(canvas: HTMLCanvasElement) -> Pen? {
   pen.reset_transform()
   pen.clear_rect(0, 0, canvas.width, canvas.height)
   pen.scale(density, density)
+  pen.translate(bleed, bleed)
   pen.line_cap = :round
   pen.line_join = :round
   pen
