@@ -1,15 +1,9 @@
 import icons { Icon }
 import widgets/shortcuts
-import ./chart { Chart }
 import ./commands { obey }
 import ./controls { Centuries, Tools }
 import ./map_view { MapView }
 import ./notebook { Brief, Notebook }
-import ./play
-import ./scene { Scene }
-import ./screen
-
-live current_chart = Chart(play.level, screen.is_upright)
 
 view Page() {
   var listener = shortcuts.Listener()
@@ -23,9 +17,7 @@ view Page() {
     </header>
     <main>
       <Brief/>
-      <div class="stage">
-        <MapView chart={@current_chart} level={play.level} scene={Scene.still(play.game.glacier)}/>
-      </div>
+      <div class="stage"><MapView/></div>
       <div class="controls">
         <Centuries/>
         <Tools/>

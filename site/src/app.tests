@@ -40,3 +40,21 @@ test "the page fits a phone, where the map stands upright" {
   expect not tab.overflows_horizontally(css("html"))
   expect tab.bounding_box("Undo").y < 770.0
 }
+
+test "the ice takes time to arrive, and Undo cuts its journey short" {
+  tab = open_game()
+  tab.click("Snowy century")
+  wait(650ms)
+  expect painted_ice(tab, 1) == [0, 1, 2, 3, 4, 5, 6]
+  tab.click("Undo")
+  wait(2s)
+  expect painted_ice(tab, 1) == [0, 1, 2, 3, 4, 5]
+}
+
+test "the ice arrives at once for someone who asks for less motion" {
+  tab = open_game()
+  tab.set_reduced_motion(true)
+  tab.click("Snowy century")
+  wait(100ms)
+  expect painted_ice(tab, 1) == [0, 1, 2, 3, 4, 5, 6, 15]
+}

@@ -2,41 +2,51 @@
 import browser
 import ./chart { Chart }
 import ./description { describe }
-import ./level { Level }
 import ./paint/land { paint_land }
 import ./paint/pen { density, fresh_pen }
 import ./paint/picture { paint_scene }
+import ./paint/weather { Weather, paint_weather }
+import ./play
+import ./projector
 import ./scene { Scene }
+import ./screen
 import ./terrain { bleed }
 
-pub view MapView(chart: Chart, level: Level, scene: Scene) {
-  task draw_land {
-    restart on chart
+live layout = Chart(play.level, screen.is_upright)
+live width = (@layout.width + 2.0 * bleed) * density
+live height = (@layout.height + 2.0 * bleed) * density
+live label = describe(play.level, play.game.glacier)
+
+pub view MapView() {
+  task keep_land_painted {
+    restart on @layout
 
     await next_draw()
-    if fresh_pen(document.element("canvas#land")) is some(pen) { paint_land(pen, chart) }
+    if fresh_pen(document.element("canvas#land")) is some(pen) { paint_land(pen, @layout) }
   }
 
-  task draw_scene {
-    restart on chart, level, scene
+  task keep_scene_painted {
+    restart on @layout, play.game, projector.progress, projector.is_playing
 
     await next_draw()
-    if fresh_pen(document.element("canvas#scene")) is some(pen) {
-      paint_scene(pen, chart, level, scene)
-    }
+    repaint_scene()
   }
-
-  live width = (chart.width + 2.0 * bleed) * density
-  live height = (chart.height + 2.0 * bleed) * density
 
   <div class="map">
     <canvas id="land" width={@width} height={@height} aria-hidden="true"></canvas>
-    <canvas
-      id="scene"
-      width={@width}
-      height={@height}
-      role="img"
-      aria-label={describe(level, scene.after)}
-    ></canvas>
+    <canvas id="scene" width={@width} height={@height} role="img" aria-label={@label}></canvas>
   </div>
+}
+
+fn repaint_scene() {
+  pen = fresh_pen(document.element("canvas#scene")) else return
+  if projector.reel.first() is some(film) {
+    paint_scene(pen, @layout, play.level, film.scene_at(projector.progress))
+
+    // When the films are racing to catch up, their weather would only flicker.
+    weather = Weather { climate: film.climate, progress: projector.progress }
+    if projector.reel.size <= 2 { paint_weather(pen, @layout, weather) }
+  } else {
+    paint_scene(pen, @layout, play.level, Scene.still(play.game.glacier))
+  }
 }

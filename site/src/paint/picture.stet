@@ -6,6 +6,7 @@ import ./boulders { paint_boulders, paint_ridges }
 import ./ice { paint_ice, paint_streams }
 import ./markers { paint_flag, paint_fork_signs, paint_meadow, paint_meadow_ring }
 import ./pen { Pen }
+import ./weather { paint_spray }
 
 pub fn paint_scene(pen: Pen, chart: Chart, level: Level, scene: Scene) {
   glacier = scene.settled()
@@ -16,6 +17,7 @@ pub fn paint_scene(pen: Pen, chart: Chart, level: Level, scene: Scene) {
   paint_streams(pen, chart, glacier)
   paint_ridges(pen, chart, scene)
   paint_ice(pen, chart, scene)
+  paint_spray(pen, chart, scene)
   for rock, errand in level.errands { paint_meadow_ring(pen, chart, errand, is_delivered[rock]) }
   paint_fork_signs(pen, chart, glacier)
   paint_boulders(pen, chart, scene, level)
