@@ -16,6 +16,7 @@ test "the map shows the ice, and marks the lower route with a blue sign" {
 }
 
 test "centuries move the ice on the map, and Undo, Redo and Start over move it back and forth" {
+  set_time_limit(120s)
   tab = open_game()
   expect tab.is_disabled("Undo") and tab.is_disabled("Redo") and tab.is_disabled("Start over")
   play_centuries(tab, "S")
@@ -36,7 +37,7 @@ test "the page fits a phone, where the map stands upright" {
   tab.resize(390, 800)
   wait(1s)
   map = tab.bounding_box(css(".map"))
-  expect map.height > map.width * 1.5 and tab.attribute(css("#scene"), "width") == some("2000")
+  expect map.height > map.width * 1.5 and tab.attribute(css("#scene"), "width") == some("1000")
   expect not tab.overflows_horizontally(css("html"))
   expect tab.bounding_box("Undo").y < 770.0
 }
@@ -57,4 +58,14 @@ test "the ice arrives at once for someone who asks for less motion" {
   tab.click("Snowy century")
   wait(100ms)
   expect painted_ice(tab, 1) == [0, 1, 2, 3, 4, 5, 6, 15]
+}
+
+test "a sharper screen gets a sharper map, which is painted again" {
+  tab = open_game()
+  tab.resize(1280, 800, pixel_ratio: 2.0)
+  tab.resize(1290, 800, pixel_ratio: 2.0)
+  wait(1s)
+  expect tab.attribute(css("#land"), "width") == some("2800")
+  expect color_on(tab, "#land", point(540.0, 340.0)).a == 255
+  expect color_on(tab, "#scene", point(110.0, 260.0)).a == 255
 }

@@ -3,7 +3,7 @@ import browser
 import ./chart { Chart }
 import ./description { describe }
 import ./paint/land { paint_land }
-import ./paint/pen { density, fresh_pen }
+import ./paint/pen { fresh_pen }
 import ./paint/picture { paint_scene }
 import ./paint/weather { Weather, paint_weather }
 import ./play
@@ -13,20 +13,22 @@ import ./screen
 import ./terrain { bleed }
 
 live layout = Chart(play.level, screen.is_upright)
-live width = (@layout.width + 2.0 * bleed) * density
-live height = (@layout.height + 2.0 * bleed) * density
+live width = (@layout.width + 2.0 * bleed) * screen.density
+live height = (@layout.height + 2.0 * bleed) * screen.density
 live label = describe(play.level, play.game.glacier)
 
 pub view MapView() {
   task keep_land_painted {
-    restart on @layout
+    restart on @layout, screen.density
 
     await next_draw()
-    if fresh_pen(document.element("canvas#land")) is some(pen) { paint_land(pen, @layout) }
+    if fresh_pen(document.element("canvas#land"), screen.density) is some(pen) {
+      paint_land(pen, @layout)
+    }
   }
 
   task keep_scene_painted {
-    restart on @layout, play.game, projector.progress, projector.is_playing
+    restart on @layout, screen.density, play.game, projector.progress, projector.is_playing
 
     await next_draw()
     repaint_scene()
@@ -39,7 +41,7 @@ pub view MapView() {
 }
 
 fn repaint_scene() {
-  pen = fresh_pen(document.element("canvas#scene")) else return
+  pen = fresh_pen(document.element("canvas#scene"), screen.density) else return
   if projector.reel.first() is some(film) {
     paint_scene(pen, @layout, play.level, film.scene_at(projector.progress))
 

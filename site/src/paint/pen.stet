@@ -9,11 +9,8 @@ pub type Pen = CanvasRenderingContext2D
 pub const ink = "#22303c"
 pub const paper = "#fbf6e9"
 
-// A canvas has this many pixels to each unit of the map, which keeps it sharp on most screens.
-pub const density = 2.0
-
 // Wipes a canvas, and gives a pen that draws on it in the map's units.
-pub fn fresh_pen(canvas: HTMLCanvasElement) -> Pen? {
+pub fn fresh_pen(canvas: HTMLCanvasElement, density: F64) -> Pen? {
   pen = try canvas.get_context("2d")
   pen.reset_transform()
   pen.clear_rect(0, 0, canvas.width, canvas.height)
