@@ -202,6 +202,37 @@ button.century:active { translate: 0 3px; box-shadow: 0 1px 0 var(--shade) }
 .ledger dt { color: var(--pencil); font-size: 0.75rem }
 .ledger dd { margin: 0; font: 700 1.2rem / 1.2 var(--font-heading) }
 
+.stars { display: inline-flex; gap: 1px }
+.stars svg { width: 1.1em; height: 1.1em; color: #c4b896 }
+.stars .earned { color: #b9830a; fill: var(--gold) }
+
+dialog.sheet { width: min(56rem, 100vw - 20px); max-width: none; background: var(--paper); color: var(--ink) }
+.sheet > header { display: flex; flex-direction: row; align-items: center; gap: 14px }
+.sheet > header h2 { margin: 0 auto 0 0; font: 700 1.6rem var(--font-heading) }
+.earned-stars { margin: 0; color: var(--pencil) }
+
+.valleys { display: grid; grid-template-columns: repeat(auto-fill, minmax(min(11.5rem, 44%), 1fr)); gap: 8px }
+
+button.valley {
+  display: grid;
+  grid-template-columns: minmax(0, 1fr);
+  align-content: start;
+  gap: 3px;
+  padding: 6px;
+  border-radius: 12px;
+  font-size: 0.85rem;
+  text-align: start;
+}
+
+button.valley:hover { background: #efe6cf }
+button.valley[aria-current="true"] { background: #dcebf5; box-shadow: inset 0 0 0 2px #17629c }
+.record { display: flex; align-items: center; justify-content: space-between; color: var(--pencil) }
+
+.valley .sketch { width: 100%; height: auto; border-radius: 8px; background: linear-gradient(100deg, #8390b3, #6f8a80 45%, #5c9160) }
+.sketch line { stroke: #d9d2b2; stroke-width: 44; stroke-linecap: round }
+.sketch line.icy { stroke: #eaf7ff; stroke-width: 72 }
+.sketch .meadow { stroke: white; stroke-width: 10 }
+
 @media (hover: none) {
   .century kbd { display: none }
 }

@@ -4,9 +4,11 @@ import ./commands { obey }
 import ./controls { Centuries, Tools }
 import ./map_view { MapView }
 import ./notebook { Brief, Notebook }
+import ./valley_picker { ValleyPicker }
 
 view Page() {
   var listener = shortcuts.Listener()
+  var is_picking = false
 
   <div
     class="game dark"
@@ -14,6 +16,9 @@ view Page() {
   >
     <header>
       <h1><Icon name={icons.mountain_snow}/>"A Boulder Rides the Glacier"</h1>
+      <button class="ghost" aria-label="Valleys" on.click={@is_picking = true}>
+        <Icon name={icons.map}/><span class="wide-only">"Valleys"</span>
+      </button>
     </header>
     <main>
       <Brief/>
@@ -24,5 +29,6 @@ view Page() {
       </div>
       <Notebook/>
     </main>
+    if @is_picking { <ValleyPicker on.close={@is_picking = false}/> }
   </div>
 }

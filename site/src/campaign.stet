@@ -44,12 +44,12 @@ pub const levels: List<Level> = [
     id: 4,
     title: "Turned Aside",
     lesson: "Two boulders in one place make a ridge. "
-      + "Pile the grey ones in the lower arm, and the ice will take the other.",
+      + "Pile up the grey ones in the lower arm, and the ice will take the other.",
     landform: atlas.two_arms,
-    ice: [6],
-    errands: [Errand { rock: :blueschist, cell: 2, meadow: 9 }],
-    rubble: [3, 5],
-    par: 6,
+    ice: [8],
+    errands: [Errand { rock: :blueschist, cell: 3, meadow: 9 }],
+    rubble: [6, 15],
+    par: 5,
   },
   Level {
     id: 5,
@@ -165,3 +165,8 @@ pub const levels: List<Level> = [
     par: 10,
   },
 ]
+
+// A number that no valley has, as a damaged save might, gives the first one.
+pub fn level_numbered(id: Int) -> Level {
+  levels.first_where(level => level.id == id) else levels[0]
+}

@@ -1,4 +1,5 @@
 // A century is the player's only move. First every tongue melts, and then the snow pushes.
+import json { Json }
 import ./glacier { Glacier }
 import ./valley { Valley }
 
@@ -8,6 +9,8 @@ pub table Climate | label: Str | snow: Int | melt: Int {
   mild            | "Mild"     | 1         | 1
   warm            | "Warm"     | 0         | 2
 }
+
+Climate is Json
 
 // A century happens a unit at a time, and the page shows it in the same steps.
 pub type Step = melt | snow(cirque: Int)

@@ -1,34 +1,65 @@
 // The game that's being played, and all that the player can do to it.
+import storage
 import extra/undo
-import ./campaign { levels }
+import ./campaign { level_numbered }
 import ./century { Climate }
 import ./film { Film }
 import ./game { Game }
+import ./journal { Bookmark, Records }
 import ./projector
 
-pub var level = levels[0]
-pub var game = Game(levels[0].puzzle())
+live saved_records = storage.slot("glacier.records", Records {})
+live bookmark = storage.slot("glacier.bookmark", Bookmark {})
+
+pub var level = level_numbered(@bookmark.value.valley)
+pub var game = Game(@level.puzzle())
 pub var history = undo.History<Game>.new()
+
+pub live records = @saved_records.value
+
+// The centuries are played again, and not just restored, so that they can still be undone.
+task resume {
+  for climate in copy @bookmark.value.climates {
+    @history.change(edit @game, it => it.choose(climate))
+  }
+}
+
+pub fn open_valley(id: Int) {
+  @level = level_numbered(id)
+  @game = Game(@level.puzzle())
+  @history.clear()
+  jump()
+}
 
 pub fn choose(climate: Climate) {
   if @game.is_won() { return }
   projector.show(Film(@game.glacier, climate))
   @history.change(edit @game, it => it.choose(climate))
+  save()
 }
 
 pub fn step_back() {
-  if @history.undo(edit @game) { cut() }
+  if @history.undo(edit @game) { jump() }
 }
 
 pub fn step_forward() {
-  if @history.redo(edit @game) { cut() }
+  if @history.redo(edit @game) { jump() }
 }
 
 // Starting over is a step like any other, so it can be undone.
 pub fn start_over() {
   @history.change(edit @game, it => it.start_over())
-  cut()
+  jump()
 }
 
-// After a jump in time, whatever the map was showing no longer applies.
-fn cut() { projector.stop() }
+// After a jump in time or place, whatever the map was playing no longer applies.
+fn jump() {
+  projector.stop()
+  save()
+}
+
+fn save() {
+  (valley, centuries) = (@level.id, @game.climates.size)
+  @bookmark.set(Bookmark { valley, climates: @game.climates })
+  if @game.is_won() { @saved_records.change(it => it.add(valley, centuries)) }
+}

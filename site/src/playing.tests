@@ -38,3 +38,10 @@ pub fn painted_ice(tab: BrowserTab, valley: Int) -> List<Int> {
     color.a == 255 and color.b > 205 and color.b > color.r + 5
   })
 }
+
+pub fn open_valley(title: Str) -> BrowserTab {
+  tab = open_game()
+  tab.click("Valleys")
+  tab.click(title)
+  tab
+}

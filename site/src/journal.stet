@@ -1,0 +1,20 @@
+// What's kept from one visit to the next.
+import json { Json }
+import ./century { Climate }
+
+// The fewest centuries in which each valley has been solved, by the valley's id.
+pub data Records { best: Map<Int, Int> = Map() }
+Records is Json
+
+pub fn Records.add(edit self, valley: Int, centuries: Int) {
+  claim @best.get(valley) == some(min(centuries, old @best.get(valley) else centuries))
+
+  // A record is never lost, and never gets worse.
+  claim every other, best in old @best { @best.get(other) is some(now) and now <= best }
+
+  @best[valley] = min(centuries, @best.get(valley) else centuries)
+}
+
+// The game that was last on the screen.
+pub data Bookmark { valley: Int = 1, climates: List<Climate> = [] }
+Bookmark is Json
