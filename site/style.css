@@ -233,6 +233,47 @@ button.valley[aria-current="true"] { background: #dcebf5; box-shadow: inset 0 0 
 .sketch line.icy { stroke: #eaf7ff; stroke-width: 72 }
 .sketch .meadow { stroke: white; stroke-width: 10 }
 
+.triumph {
+  display: flex;
+  flex: 1;
+  align-items: center;
+  gap: 14px;
+  max-width: 44rem;
+  height: 66px;
+  padding: 0 14px;
+  border-radius: 12px;
+  background: var(--paper);
+  color: var(--ink);
+}
+
+.triumph .stars { font-size: 1.7rem }
+.triumph div { display: grid; flex: 1 }
+.triumph strong { font: 700 1.25rem / 1.15 var(--font-heading) }
+.triumph small { color: var(--pencil) }
+
+.notice { position: absolute; inset: auto 10px 10px; display: grid; place-items: center; pointer-events: none }
+
+.notice p {
+  margin: 0;
+  padding: 9px 16px;
+  border-radius: 10px;
+  background: #142433f0;
+  box-shadow: 0 0 0 2px var(--gold);
+  font-size: 0.92rem;
+  line-height: 1.3;
+  text-align: center;
+}
+
+@keyframes arrive {
+  from { opacity: 0; scale: 0.3 }
+}
+
+@media (prefers-reduced-motion: no-preference) {
+  .triumph .earned { animation: arrive 400ms cubic-bezier(0.3, 1.8, 0.6, 1) backwards }
+  .triumph .earned:nth-child(2) { animation-delay: 160ms }
+  .triumph .earned:nth-child(3) { animation-delay: 320ms }
+}
+
 @media (hover: none) {
   .century kbd { display: none }
 }
@@ -241,6 +282,10 @@ button.valley[aria-current="true"] { background: #dcebf5; box-shadow: inset 0 0 
 @media (max-width: 68rem) {
   button.century { grid-template-columns: 1fr; height: 54px; padding: 0 4px; text-align: center }
   .century svg, .century kbd { display: none }
+  .triumph { gap: 8px; height: 54px; padding: 0 8px }
+  .triumph .stars { font-size: 1rem }
+  .triumph strong { font-size: 0.95rem }
+  .triumph button svg { display: none }
   .tools button { height: 48px; padding: 0 6px }
 }
 
@@ -258,7 +303,7 @@ button.valley[aria-current="true"] { background: #dcebf5; box-shadow: inset 0 0 
   .notebook { border-radius: 12px }
   .notebook section:first-child { border: 0 }
   .controls { flex-direction: column; align-items: stretch; padding: 10px 0 6px }
-  .centuries { gap: 8px; max-width: none }
+  .centuries, .triumph { flex: none; gap: 8px; max-width: none }
   .tools { justify-content: space-around }
   .tools button { flex-direction: row; gap: 5px; height: 40px }
 }

@@ -5,6 +5,8 @@ import ./controls { Centuries, Tools }
 import ./map_view { MapView }
 import ./notebook { Brief, Notebook }
 import ./valley_picker { ValleyPicker }
+import ./play
+import ./verdict { Notice, Triumph }
 
 view Page() {
   var listener = shortcuts.Listener()
@@ -22,9 +24,9 @@ view Page() {
     </header>
     <main>
       <Brief/>
-      <div class="stage"><MapView/></div>
+      <div class="stage"><MapView/><Notice/></div>
       <div class="controls">
-        <Centuries/>
+        if play.is_found { <Triumph/> } else { <Centuries/> }
         <Tools/>
       </div>
       <Notebook/>

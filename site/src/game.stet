@@ -20,6 +20,8 @@ pub fn Game.is_won(self) -> Bool { @puzzle.is_solved(@glacier) }
 
 pub fn Game.standing(self, rock: Int) -> Standing { @puzzle.standing(@glacier, rock) }
 
+pub fn Game.stranded_rock(self) -> Int? { @puzzle.stranded_rock(@glacier) }
+
 // Time stops once the game is won, so that one press too many can't spoil it.
 pub fn Game.choose(edit self, climate: Climate) {
   if @is_won() { return }

@@ -2,6 +2,7 @@
 import browser
 import ./chart { Chart }
 import ./description { describe }
+import ./paint/geologist { paint_geologist }
 import ./paint/land { paint_land }
 import ./paint/pen { fresh_pen }
 import ./paint/picture { paint_scene }
@@ -50,5 +51,6 @@ fn repaint_scene() {
     if projector.reel.size <= 2 { paint_weather(pen, @layout, weather) }
   } else {
     paint_scene(pen, @layout, play.level, Scene.still(play.game.glacier))
+    if play.is_found { paint_geologist(pen, @layout, play.level) }
   }
 }

@@ -21,7 +21,9 @@ pub view Notebook() {
 
 view Rocks() {
   <section>
-    <h3>"Rocks to deliver"</h3>
+    <h3>
+      if play.is_found { "The geologist's notes" } else { "Rocks to deliver" }
+    </h3>
     <ul class="rocks" aria-live="polite">
       for number, errand in play.level.errands key number {
         standing = play.game.standing(number)
@@ -30,7 +32,9 @@ view Rocks() {
             {errand.rock.initial()}
           </span>
           <strong>{errand.rock.label}</strong>
-          <small>{standing.label}</small>
+          <small>
+            if play.is_found { {errand.rock.field_note} } else { {standing.label} }
+          </small>
         </li>
       }
     </ul>

@@ -17,6 +17,10 @@ pub var history = undo.History<Game>.new()
 
 pub live records = @saved_records.value
 
+// The page holds back its verdicts until the map has caught up with the game.
+pub live is_at_rest = not projector.is_playing
+pub live is_found = @is_at_rest and @game.is_won()
+
 // The centuries are played again, and not just restored, so that they can still be undone.
 task resume {
   for climate in copy @bookmark.value.climates {

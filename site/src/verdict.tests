@@ -1,0 +1,47 @@
+import test_tabs { css, wait }
+import ./playing { open_game, open_valley, play_centuries }
+
+with test_tabs
+
+test "a win in par earns three stars, and leads on to the next valley" {
+  tab = open_game()
+  play_centuries(tab, "SSW")
+  expect tab.is_visible("Found, after 3 centuries") and tab.is_visible("It can't be done in fewer.")
+  expect tab.count(css(".triumph .earned")) == 3
+  expect tab.has_text(css(".rocks"), "Pink with feldspar.")
+  tab.press("enter")
+  expect tab.texts(css("h2")) == ["The Conveyor"] and tab.texts(css(".tally")) == ["0 used, par 5"]
+}
+
+test "a slower win earns fewer, and can be undone" {
+  tab = open_game()
+  play_centuries(tab, "WWSSS")
+  expect tab.is_visible("Found, after 5 centuries") and tab.is_visible("It can be done in 3.")
+  expect tab.count(css(".triumph .earned")) == 2
+  tab.click("Undo")
+  expect tab.is_visible("Snowy century") and not tab.is_visible("Next valley")
+}
+
+test "the result waits for the ice, and a key too many doesn't spoil it" {
+  tab = open_game()
+  for key in ["1", "1", "3", "1", "1"] { tab.press(key) }
+  expect not tab.is_visible("Next valley")
+  wait(4s)
+  expect tab.is_visible("Found, after 3 centuries") and tab.is_visible("Next valley")
+}
+
+test "the page says when a rock has gone too far, until that's undone" {
+  tab = open_game()
+  play_centuries(tab, "SSS")
+  expect tab.has_text(css(".notice"), "The granite has missed its meadow")
+  play_centuries(tab, "SS")
+  expect tab.has_text(css(".notice"), "The granite has gone into a lake.")
+  for _ in 0..3 { tab.click("Undo") }
+  expect tab.count(css(".notice p")) == 0
+}
+
+test "the page names the rock that's caught in a ridge" {
+  tab = open_valley("The Conveyor")
+  play_centuries(tab, "MMMM")
+  expect tab.has_text(css(".notice"), "The sandstone is in a ridge")
+}
