@@ -206,9 +206,9 @@ button.century:active { translate: 0 3px; box-shadow: 0 1px 0 var(--shade) }
 .stars svg { width: 1.1em; height: 1.1em; color: #c4b896 }
 .stars .earned { color: #b9830a; fill: var(--gold) }
 
-dialog.sheet { width: min(56rem, 100vw - 20px); max-width: none; background: var(--paper); color: var(--ink) }
-.sheet > header { display: flex; flex-direction: row; align-items: center; gap: 14px }
-.sheet > header h2 { margin: 0 auto 0 0; font: 700 1.6rem var(--font-heading) }
+dialog.folio { width: min(56rem, 100vw - 20px); max-width: none; background: var(--paper); color: var(--ink) }
+.folio > header { display: flex; flex-direction: row; align-items: center; gap: 14px }
+.folio > header h2 { margin: 0 auto 0 0; font: 700 1.6rem var(--font-heading) }
 .earned-stars { margin: 0; color: var(--pencil) }
 
 .valleys { display: grid; grid-template-columns: repeat(auto-fill, minmax(min(11.5rem, 44%), 1fr)); gap: 8px }

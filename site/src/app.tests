@@ -12,7 +12,7 @@ test "the map shows a lake at the end of the valley" {
 test "the map shows the ice, and marks the lower route with a blue sign" {
   tab = open_game()
   expect painted_ice(tab, 1) == [0, 1, 2, 3, 4, 5]
-  expect color_on(tab, "#scene", point(459.0, 416.0)) == TestColor { r: 23, g: 98, b: 156, a: 255 }
+  expect color_on(tab, "#scene", point(451.0, 418.0)) == TestColor { r: 23, g: 98, b: 156, a: 255 }
 }
 
 test "centuries move the ice on the map, and Undo, Redo and Start over move it back and forth" {

@@ -24,7 +24,7 @@ pub view MapView() {
 
     await next_draw()
     if fresh_pen(document.element("canvas#land"), screen.density) is some(pen) {
-      paint_land(pen, @layout)
+      paint_land(pen, @layout, play.level)
     }
   }
 

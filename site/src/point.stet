@@ -7,6 +7,13 @@ pub fn point(x: F64, y: F64) -> Point { Point { x, y } }
 
 pub fn distance(a: Point, b: Point) -> F64 { (a - b).length() }
 
+// The distance to the nearest of some points.
+pub fn nearest(at: Point, others: [Point]) -> F64 {
+  var least = F64.infinity()
+  for other in others { least = min(least, distance(at, other)) }
+  least
+}
+
 // The point at a distance from the origin, in a direction that's given in radians.
 pub fn polar(angle: F64, radius: F64) -> Point { point(angle.cos(), angle.sin()) * radius }
 

@@ -2,7 +2,7 @@
 import vectors { Vec3, vec3 }
 import extra/perlin
 import ./chart { Chart }
-import ./point { Point, distance, point, ramp, scatter }
+import ./point { Point, nearest, point, ramp, scatter }
 
 // The land runs on this far past each edge of the map, to fill a frame of another shape.
 // site/style.css makes room for the same amount.
@@ -71,12 +71,6 @@ fn survey_rows(chart: Chart) -> List<List<Spot>> {
     clearance = min(nearest(at, floor), nearest(at, basins) - 18.0) - floor_radius
     Spot { at, height: height_at(chart, at, clearance), clearance }
   }))
-}
-
-fn nearest(at: Point, others: [Point]) -> F64 {
-  var least = F64.infinity()
-  for other in others { least = min(least, distance(at, other)) }
-  least
 }
 
 // Folding the noise at zero turns its gentle hills into sharp crests.

@@ -10,7 +10,7 @@ import ./stars { Stars }
 pub view ValleyPicker(on.close) {
   live earned = levels.sum(stars_in)
 
-  <dialog.Dialog class="sheet light" aria-label="Valleys" on.close={on.close()}>
+  <dialog.Dialog class="folio light" aria-label="Valleys" on.close={on.close()}>
     <header>
       <h2>"Valleys"</h2>
       <p class="earned-stars">"{@earned} of {3 * levels.size} stars"</p>

@@ -5,7 +5,7 @@ import ../level { Level }
 import ../point { Point, point }
 import ../rocks { Rock }
 import ../scene { Pose, Scene }
-import ./pen { Pen, fill_shape, ink, lump, stroke, stroke_line, write }
+import ./pen { Pen, fill_shape, ink, lump, stroke, write }
 
 const rubble_color = "#8b8d92"
 
@@ -15,18 +15,13 @@ pub fn paint_ridges(pen: Pen, chart: Chart, scene: Scene) {
     size = scene.ridge_in(cell)
     if size == 0.0 { continue }
     heading = chart.headings[cell]
-    for (drop, span, width, color) in [
-      (5.0, 38.0, 27.0, "#5f4a3a"), (0.0, 37.0, 24.0, "#94734f"), (-3.0, 36.0, 11.0, "#b8966a"),
-    ] {
-      crest = List.filled_by(9, step => {
-        across = span * size * (F64(step) / 4.0 - 1.0)
-        center
-          + heading.perpendicular() * across
-          + heading * (3.0 - across * across / 130.0)
-          + point(0.0, drop)
-      })
-
-      stroke_line(pen, crest, color, width * size)
+    for (drop, scale, color) in [(4.0, 1.0, "#5f4a3a"), (0.0, 0.94, "#94734f"), (-3.0, 0.55, "#b8966a")] {
+      for heap in 0..9 {
+        across = 42.0 * size * (F64(heap) / 4.0 - 1.0)
+        at = center + heading.perpendicular() * across + heading * (3.0 - across * across / 110.0)
+        radius = (22.0 - across.abs() * 0.3) * size * scale
+        fill_shape(pen, lump(at + point(0.0, drop), radius, 5, cell + heap), color)
+      }
     }
   }
 }

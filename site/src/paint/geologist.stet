@@ -2,13 +2,14 @@
 import browser
 import ../chart { Chart }
 import ../level { Level }
+import ../placement { visitor_place }
 import ../point { Point, point }
 import ./pen { Pen, fill_circle, fill_shape, ink, stroke, stroke_line }
 
-// She stands by the first meadow, on the other side from its flag.
+// She stands by the meadow that's furthest down the valley, where there's the most room.
 pub fn paint_geologist(pen: Pen, chart: Chart, level: Level) {
-  feet = chart.centers[level.errands[0].meadow]
-    + (if chart.is_upright { point(-46.0, 24.0) } else { point(-30.0, 62.0) })
+  errand = level.errands.max_by(it => (1000.0 * chart.descent(chart.centers[it.meadow])).to_int_clamped()) else return
+  feet = visitor_place(chart, errand.meadow) + point(0.0, 26.0)
   pen.save()
   pen.translate(feet.x, feet.y)
   pen.scale(1.15, 1.15)

@@ -2,11 +2,13 @@
 import browser
 import math { tau }
 import ../chart { Chart }
+import ../level { Level }
+import ../placement { name_place }
 import ../point { Point, point, polar, scatter }
 import ../terrain { Facet, Terrain, Tree }
-import ./pen { Pen, add_line, fill_circle, fill_shape, lump, stroke, stroke_line }
+import ./pen { Pen, add_line, fill_circle, fill_shape, lump, paper, stroke, stroke_line }
 
-pub fn paint_land(pen: Pen, chart: Chart) {
+pub fn paint_land(pen: Pen, chart: Chart, level: Level) {
   terrain = Terrain(chart)
   for facet in terrain.facets { paint_facet(pen, facet) }
   paint_bed(pen, chart)
@@ -15,6 +17,25 @@ pub fn paint_land(pen: Pen, chart: Chart) {
   }
 
   for tree in terrain.trees { paint_tree(pen, tree) }
+  for reach in 0..level.landform.reaches.size { paint_name(pen, chart, level, reach) }
+}
+
+// A name runs along its reach, as it would on a paper map.
+fn paint_name(pen: Pen, chart: Chart, level: Level, number: Int) {
+  reach = level.landform.reaches[number]
+  place = name_place(chart, level, number)
+  pen.save()
+  pen.translate(place.at.x, place.at.y)
+  pen.rotate((place.heading.y / place.heading.x).atan())
+  pen.font = "italic 700 {if chart.is_upright { 21 } else { 17 }}px Georgia, 'Liberation Serif', serif"
+  pen.text_align = :center
+  pen.text_baseline = :middle
+  pen.stroke_style = "rgb(24 44 52 / 0.72)"
+  pen.line_width = 4.0
+  pen.stroke_text(reach.name, 0, 0)
+  pen.fill_style = paper
+  pen.fill_text(reach.name, 0, 0)
+  pen.restore()
 }
 
 // The outline covers the hairline that would show between two facets.

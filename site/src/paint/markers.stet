@@ -3,6 +3,7 @@ import browser
 import ../chart { Chart, Link }
 import ../glacier { Glacier }
 import ../level { Errand }
+import ../placement { flag_place, sign_place }
 import ../point { Point, point, polar, scatter }
 import ./pen {
   Pen, add_circle, fill_circle, fill_shape, ink, lump, paper, stroke, stroke_line, write,
@@ -31,9 +32,8 @@ pub fn paint_meadow_ring(pen: Pen, chart: Chart, errand: Errand, is_delivered: B
 }
 
 pub fn paint_flag(pen: Pen, chart: Chart, errand: Errand, is_delivered: Bool) {
-  side = if chart.is_upright { point(31.0, 10.0) } else { point(8.0, -27.0) }
-  foot = chart.centers[errand.meadow] + side
-  top = foot - point(0.0, 44.0)
+  top = flag_place(chart, errand.meadow) - point(16.0, 12.0)
+  foot = top + point(0.0, 42.0)
   cloth = [
     point(0.0, 0.0), point(35.0, 1.0), point(29.0, 12.0), point(35.0, 23.0), point(0.0, 24.0),
   ]
@@ -57,14 +57,6 @@ pub fn paint_fork_signs(pen: Pen, chart: Chart, glacier: Glacier) {
       paint_sign(pen, place, "{glacier.route_height(exit)} m", exit == taken.to)
     }
   }
-}
-
-// A sign stands on the outer bank of its arm, just above the fork.
-fn sign_place(chart: Chart, link: Link) -> Point {
-  heading = chart.headings[link.from]
-  side = heading.cross(chart.centers[link.to] - chart.centers[link.from]).sign()
-  clearance = if chart.is_upright { 80.0 } else { 66.0 }
-  chart.centers[link.from] + heading.perpendicular() * (side * clearance) - heading * 6.0
 }
 
 fn paint_sign(pen: Pen, center: Point, text: Str, is_taken: Bool) {
