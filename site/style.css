@@ -110,6 +110,7 @@ button.century {
 
 button.century:hover { filter: brightness(1.06) }
 button.century:active { translate: 0 3px; box-shadow: 0 1px 0 var(--shade) }
+button.century.hinted { box-shadow: 0 4px 0 var(--shade), 0 2px 0 6px var(--gold) }
 .century svg { grid-row: span 2; width: 32px; height: 32px; color: var(--mark) }
 .century strong { font: 700 1.25rem / 1.15 var(--font-heading) }
 .century small { color: var(--mark); font-size: 0.78rem; white-space: nowrap }

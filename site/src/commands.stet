@@ -3,7 +3,7 @@ import widgets/shortcuts { Command }
 import ./century { Climate }
 import ./play
 
-pub type Order = choose(Climate) | undo | redo | start_over
+pub type Order = choose(Climate) | undo | redo | start_over | hint
 
 pub const commands: List<Command<Order>> = [
   Command { id: :choose(:snowy), label: "A snowy century", keys: "1" },
@@ -12,6 +12,7 @@ pub const commands: List<Command<Order>> = [
   Command { id: :undo, label: "Undo", keys: "z" },
   Command { id: :redo, label: "Redo", keys: "y" },
   Command { id: :start_over, label: "Start over", keys: "r" },
+  Command { id: :hint, label: "Hint", keys: "h" },
 ]
 
 pub fn obey(order: Order) {
@@ -20,5 +21,6 @@ pub fn obey(order: Order) {
     :undo => play.step_back()
     :redo => play.step_forward()
     :start_over => play.start_over()
+    :hint => play.ask_for_hint()
   }
 }

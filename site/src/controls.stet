@@ -20,6 +20,7 @@ pub view Centuries() {
 view CenturyButton(climate: Climate) {
   <button
     class="plain century {climate.name}"
+    class.hinted={play.advice is some(:choose(advised, _)) and advised == climate}
     aria-label="{climate.label} century"
     aria-describedby="effect-{climate.name}"
     disabled={play.game.is_won()}
@@ -48,6 +49,9 @@ pub view Tools() {
     </button>
     <button class="ghost" disabled={play.game.climates.is_empty()} on.click={play.start_over()}>
       <Icon name={icons.rotate_ccw}/>"Start over"
+    </button>
+    <button class="ghost" disabled={play.game.is_won()} on.click={play.ask_for_hint()}>
+      <Icon name={icons.lightbulb}/>"Hint"
     </button>
   </div>
 }

@@ -5,6 +5,7 @@ import ./campaign { level_numbered }
 import ./century { Climate }
 import ./film { Film }
 import ./game { Game }
+import ./hint { Hint, hint_for }
 import ./journal { Bookmark, Records }
 import ./projector
 
@@ -14,6 +15,7 @@ live bookmark = storage.slot("glacier.bookmark", Bookmark {})
 pub var level = level_numbered(@bookmark.value.valley)
 pub var game = Game(@level.puzzle())
 pub var history = undo.History<Game>.new()
+pub var advice: Hint? = none
 
 pub live records = @saved_records.value
 
@@ -37,6 +39,7 @@ pub fn open_valley(id: Int) {
 
 pub fn choose(climate: Climate) {
   if @game.is_won() { return }
+  @advice = none
   projector.show(Film(@game.glacier, climate))
   @history.change(edit @game, it => it.choose(climate))
   save()
@@ -56,9 +59,12 @@ pub fn start_over() {
   jump()
 }
 
-// After a jump in time or place, whatever the map was playing no longer applies.
+pub fn ask_for_hint() { @advice = hint_for(@game) }
+
+// After a jump in time or place, neither the film nor the hint applies any more.
 fn jump() {
   projector.stop()
+  @advice = none
   save()
 }
 

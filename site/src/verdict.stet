@@ -32,7 +32,9 @@ pub view Triumph() {
 
 pub view Notice() {
   <div class="notice" role="status">
-    if play.is_at_rest and play.game.stranded_rock() is some(rock) {
+    if play.advice is some(hint) {
+      <p>{hint.in_words()}</p>
+    } else if play.is_at_rest and play.game.stranded_rock() is some(rock) {
       <p>"{mishap(rock)} Undo, or start over."</p>
     }
   </div>

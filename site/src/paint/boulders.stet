@@ -15,7 +15,9 @@ pub fn paint_ridges(pen: Pen, chart: Chart, scene: Scene) {
     size = scene.ridge_in(cell)
     if size == 0.0 { continue }
     heading = chart.headings[cell]
-    for (drop, scale, color) in [(4.0, 1.0, "#5f4a3a"), (0.0, 0.94, "#94734f"), (-3.0, 0.55, "#b8966a")] {
+    for (drop, scale, color) in [
+      (4.0, 1.0, "#5f4a3a"), (0.0, 0.94, "#94734f"), (-3.0, 0.55, "#b8966a"),
+    ] {
       for heap in 0..9 {
         across = 42.0 * size * (F64(heap) / 4.0 - 1.0)
         at = center + heading.perpendicular() * across + heading * (3.0 - across * across / 110.0)

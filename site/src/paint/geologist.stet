@@ -8,7 +8,9 @@ import ./pen { Pen, fill_circle, fill_shape, ink, stroke, stroke_line }
 
 // She stands by the meadow that's furthest down the valley, where there's the most room.
 pub fn paint_geologist(pen: Pen, chart: Chart, level: Level) {
-  errand = level.errands.max_by(it => (1000.0 * chart.descent(chart.centers[it.meadow])).to_int_clamped()) else return
+  errand = level.errands.max_by(
+    it => (1000.0 * chart.descent(chart.centers[it.meadow])).to_int_clamped()
+  ) else return
   feet = visitor_place(chart, errand.meadow) + point(0.0, 26.0)
   pen.save()
   pen.translate(feet.x, feet.y)

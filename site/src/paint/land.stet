@@ -27,7 +27,8 @@ fn paint_name(pen: Pen, chart: Chart, level: Level, number: Int) {
   pen.save()
   pen.translate(place.at.x, place.at.y)
   pen.rotate((place.heading.y / place.heading.x).atan())
-  pen.font = "italic 700 {if chart.is_upright { 21 } else { 17 }}px Georgia, 'Liberation Serif', serif"
+  pen.font =
+    "italic 700 {if chart.is_upright { 21 } else { 17 }}px Georgia, 'Liberation Serif', serif"
   pen.text_align = :center
   pen.text_baseline = :middle
   pen.stroke_style = "rgb(24 44 52 / 0.72)"
