@@ -55,7 +55,7 @@ test "the ice takes time to arrive, and Undo cuts its journey short" {
 test "the ice arrives at once for someone who asks for less motion" {
   tab = open_game()
   tab.set_reduced_motion(true)
-  tab.click("Snowy century")
+  tab.press("1")
   wait(100ms)
   expect painted_ice(tab, 1) == [0, 1, 2, 3, 4, 5, 6, 15]
 }

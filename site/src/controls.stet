@@ -1,6 +1,7 @@
 // The buttons under the map.
 import icons { Icon }
 import ./century { Climate }
+import ./forecast
 import ./play
 
 pub view ClimateIcon(climate: Climate) {
@@ -12,7 +13,13 @@ pub view ClimateIcon(climate: Climate) {
 }
 
 pub view Centuries() {
-  <div class="centuries" role="group" aria-label="Choose the next century">
+  // A win takes these buttons away before they can hear the pointer leave.
+  <div
+    class="centuries"
+    role="group"
+    aria-label="Choose the next century"
+    on.mount={forecast.hide()}
+  >
     for climate in Climate.all { <CenturyButton climate={climate}/> }
   </div>
 }
@@ -25,6 +32,10 @@ view CenturyButton(climate: Climate) {
     aria-describedby="effect-{climate.name}"
     disabled={play.game.is_won()}
     on.click={play.choose(climate)}
+    on.pointerenter={forecast.show(climate)}
+    on.pointerleave={forecast.hide()}
+    on.keyup={if event.key == "Tab" { forecast.show(climate) }}
+    on.blur={if forecast.climate == climate { forecast.hide() }}
   >
     <ClimateIcon climate={climate}/>
     <strong>{climate.label}</strong>

@@ -2,9 +2,12 @@
 import browser
 import ./chart { Chart }
 import ./description { describe }
+import ./film { Film }
+import ./forecast
+import ./paint/outlook { paint_forecast }
 import ./paint/geologist { paint_geologist }
 import ./paint/land { paint_land }
-import ./paint/pen { fresh_pen }
+import ./paint/pen { Pen, fresh_pen }
 import ./paint/picture { paint_scene }
 import ./paint/weather { Weather, paint_weather }
 import ./play
@@ -29,7 +32,12 @@ pub view MapView() {
   }
 
   task keep_scene_painted {
-    restart on @layout, screen.density, play.game, projector.progress, projector.is_playing
+    restart on @layout,
+      screen.density,
+      play.game,
+      projector.progress,
+      projector.is_playing,
+      forecast.climate
 
     await next_draw()
     repaint_scene()
@@ -43,14 +51,22 @@ pub view MapView() {
 
 fn repaint_scene() {
   pen = fresh_pen(document.element("canvas#scene"), screen.density) else return
-  if projector.reel.first() is some(film) {
-    paint_scene(pen, @layout, play.level, film.scene_at(projector.progress))
+  if projector.reel.first() is some(film) { paint_in_motion(pen, film) } else { paint_at_rest(pen) }
+}
 
-    // When the films are racing to catch up, their weather would only flicker.
-    weather = Weather { climate: film.climate, progress: projector.progress }
-    if projector.reel.size <= 2 { paint_weather(pen, @layout, weather) }
-  } else {
-    paint_scene(pen, @layout, play.level, Scene.still(play.game.glacier))
-    if play.is_found { paint_geologist(pen, @layout, play.level) }
+fn paint_in_motion(pen: Pen, film: Film) {
+  paint_scene(pen, @layout, play.level, film.scene_at(projector.progress))
+
+  // When the films are racing to catch up, their weather would only flicker.
+  weather = Weather { climate: film.climate, progress: projector.progress }
+  if projector.reel.size <= 2 { paint_weather(pen, @layout, weather) }
+}
+
+fn paint_at_rest(pen: Pen) {
+  paint_scene(pen, @layout, play.level, Scene.still(play.game.glacier))
+  if play.is_found {
+    paint_geologist(pen, @layout, play.level)
+  } else if forecast.climate is some(climate) {
+    paint_forecast(pen, @layout, play.level, Film(play.game.glacier, climate))
   }
 }

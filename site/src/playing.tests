@@ -21,6 +21,8 @@ pub fn play_centuries(tab: BrowserTab, letters: Str) {
     })
   }
 
+  // The pointer is moved off the buttons, so that the map shows no forecast.
+  tab.hover(css("h1"))
   wait(4s)
 }
 

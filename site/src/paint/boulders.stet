@@ -7,7 +7,7 @@ import ../rocks { Rock }
 import ../scene { Pose, Scene }
 import ./pen { Pen, fill_shape, ink, lump, stroke, write }
 
-const rubble_color = "#8b8d92"
+pub fn color_of(rock: Rock?) -> Text { rock?.color else "#8b8d92" }
 
 // A ridge is a bank of earth that's wider than the ice, so that its ends show when it's overrun.
 pub fn paint_ridges(pen: Pen, chart: Chart, scene: Scene) {
@@ -42,13 +42,13 @@ pub fn paint_boulders(pen: Pen, chart: Chart, scene: Scene, level: Level) {
   pen.global_alpha = 1.0
 }
 
-pub fn paint_boulder(pen: Pen, pose: Pose, rock: Rock?, seed: Int) {
+fn paint_boulder(pen: Pen, pose: Pose, rock: Rock?, seed: Int) {
   radius = if rock is none { 14.0 } else { 17.5 }
   center = pose.at - point(0.0, 2.0 + 6.0 * pose.lift)
   spin = point(pose.roll.cos(), pose.roll.sin())
   corners = lump(point(0.0, 0.0), radius, 7, seed + 20).map(corner => center + corner.rotate(spin))
   fill_shape(pen, corners.map(corner => corner + point(3.0, 5.0)), "rgb(25 45 70 / 0.3)")
-  fill_shape(pen, corners, rock?.color else rubble_color)
+  fill_shape(pen, corners, color_of(rock))
   stroke(pen, ink, 1.8)
   paint_faces(pen, center, corners)
   if rock is some(kind) {

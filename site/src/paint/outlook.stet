@@ -1,0 +1,61 @@
+// Paints what a century would do, before the player has chosen it.
+import browser
+import ../chart { Chart }
+import ../film { Film }
+import ../level { Level }
+import ../point { Point, nearest, point }
+import ../scene { Scene }
+import ./boulders { color_of }
+import ./pen { Pen, add_circle, fill, fill_circle, fill_shape, lump, stroke, stroke_line }
+
+pub fn paint_forecast(pen: Pen, chart: Chart, level: Level, film: Film) {
+  (now, then) = (film.scene_at(0.0), film.scene_at(1.0))
+  for cell, center in chart.centers {
+    (is_icy, will_be_icy) = (now.before.ice[cell], then.after.ice[cell])
+    if is_icy != will_be_icy { paint_change(pen, center, will_be_icy) }
+  }
+
+  for boulder, place in reverse now.before.boulders {
+    if then.after.boulders[boulder].cell == place.cell { continue }
+    color = color_of(level.errands.get(boulder)?.rock)
+    (from, to) = (now.pose_of(chart, boulder).at, then.pose_of(chart, boulder).at)
+    paint_trail(pen, trail_of(chart, film, boulder).filter(at => nearest(at, [from, to]) > 19.0), color)
+    paint_ghost(pen, to, color, boulder)
+  }
+}
+
+// A cell that will gain ice is ringed in blue, and one that will lose it in orange.
+fn paint_change(pen: Pen, center: Point, is_gain: Bool) {
+  color = if is_gain { "#17629c" } else { "#d9690b" }
+  pen.begin_path()
+  add_circle(pen, center, 30.0)
+  fill(pen, if is_gain { "rgb(225 244 255 / 0.55)" } else { "rgb(255 170 60 / 0.35)" })
+  stroke(pen, color, 2.0)
+
+  badge = center + point(-20.0, 23.0)
+  fill_circle(pen, badge, 9.0, color)
+  stroke_line(pen, [badge - point(4.5, 0.0), badge + point(4.5, 0.0)], "white", 2.2)
+  if is_gain {
+    stroke_line(pen, [badge - point(0.0, 4.5), badge + point(0.0, 4.5)], "white", 2.2)
+  }
+}
+
+fn trail_of(chart: Chart, film: Film, boulder: Int) -> List<Point> {
+  film.scenes.flat_map(scene => List.filled_by(7, step => {
+    Scene { ..scene, share: F64(step) / 6.0 }.pose_of(chart, boulder).at
+  }))
+}
+
+fn paint_trail(pen: Pen, points: [Point], color: Str) {
+  pen.set_line_dash([0.1, 8.0])
+  stroke_line(pen, points, "white", 6.5)
+  stroke_line(pen, points, color, 4.0)
+  pen.set_line_dash(List<F64>())
+}
+
+// A ghost is hollow, since another boulder may be standing in its place for now.
+fn paint_ghost(pen: Pen, at: Point, color: Str, seed: Int) {
+  fill_shape(pen, lump(at - point(0.0, 3.0), 15.0, 7, seed + 20), "rgb(255 255 255 / 0.25)")
+  stroke(pen, "white", 6.0)
+  stroke(pen, color, 3.0)
+}
