@@ -275,6 +275,19 @@ button.valley[aria-current="true"] { background: #dcebf5; box-shadow: inset 0 0 
   .triumph .earned:nth-child(3) { animation-delay: 320ms }
 }
 
+.folio > .uncharted {
+  display: flex;
+  flex-wrap: wrap;
+  align-items: center;
+  gap: 8px;
+  margin-top: 10px;
+  padding-top: 12px;
+  border-top: 1px solid var(--rule);
+}
+
+.uncharted p { display: grid; flex: 1 1 14rem; margin: 0 }
+.uncharted small { color: var(--pencil) }
+
 @media (hover: none) {
   .century kbd { display: none }
 }

@@ -1,6 +1,7 @@
 // The valleys of the game, in the order that they teach it.
 import ./atlas
 import ./level { Errand, Level }
+import ./uncharted { uncharted_level }
 
 pub const levels: List<Level> = [
   Level {
@@ -166,7 +167,7 @@ pub const levels: List<Level> = [
   },
 ]
 
-// A number that no valley has, as a damaged save might, gives the first one.
+// A number below 1, as a damaged save might have, gives the first valley.
 pub fn level_numbered(id: Int) -> Level {
-  levels.first_where(level => level.id == id) else levels[0]
+  if id > levels.size { uncharted_level(id) } else { levels[max(id, 1) - 1] }
 }

@@ -15,6 +15,12 @@ pub fn Records.add(edit self, valley: Int, centuries: Int) {
   @best[valley] = min(centuries, @best.get(valley) else centuries)
 }
 
+pub fn Records.first_unsolved(self, from: Int) -> Int {
+  var valley = from
+  while @best.has(valley) { valley += 1 }
+  valley
+}
+
 // The game that was last on the screen.
 pub data Bookmark { valley: Int = 1, climates: List<Climate> = [] }
 Bookmark is Json

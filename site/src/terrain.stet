@@ -114,7 +114,7 @@ fn lit(color: Color, normal: Vec3<F64>) -> Color {
 }
 
 fn tree_at(chart: Chart, spot: Spot, luck: F64) -> Tree? {
-  woods = perlin.Noise { grid_spacing: 130.0, seed: u64.wrap(chart.seed + 3) }
+  woods = perlin.Noise { grid_spacing: 130.0, seed: u64.wrap(chart.seed) +% 3 }
   density = ramp(altitude(chart, spot), 64.0, 32.0) * (0.62 + woods.sample(spot.at.x, spot.at.y))
   if spot.clearance < 14.0 or luck > density { return none }
   Tree { foot: spot.on_map(), height: 13.0 + 9.0 * (luck * 37.0).floor_mod(1.0) }

@@ -9,6 +9,14 @@ import ./stars { Stars }
 
 pub view ValleyPicker(on.close) {
   live earned = levels.sum(stars_in)
+  live explored = play.records.best.count((id, _) => id > levels.size)
+  live frontier = play.records.first_unsolved(levels.size + 1)
+
+  // A game that's half played isn't thrown away by choosing its valley again.
+  fn pick(id: Int) {
+    if id != play.level.id or play.game.is_won() { play.open_valley(id) }
+    on.close()
+  }
 
   <dialog.Dialog class="folio light" aria-label="Valleys" on.close={on.close()}>
     <header>
@@ -19,16 +27,17 @@ pub view ValleyPicker(on.close) {
       </button>
     </header>
     <div class="valleys">
-      for level in levels {
-        <ValleyTile
-          level={level}
-          on.pick={
-            if level.id != play.level.id or play.game.is_won() { play.open_valley(level.id) }
-            on.close()
-          }
-        />
-      }
+      for level in levels { <ValleyTile level={level} on.pick={pick(level.id)}/> }
     </div>
+    <footer class="uncharted">
+      <p>
+        <strong>"Uncharted valleys"</strong>
+        <small>"They never run out, and each can be solved. {@explored} solved so far."</small>
+      </p>
+      <button on.click={pick(@frontier)}>
+        <Icon name={icons.compass}/>"Explore valley {@frontier}"
+      </button>
+    </footer>
   </dialog.Dialog>
 }
 

@@ -19,7 +19,11 @@ pub fn paint_forecast(pen: Pen, chart: Chart, level: Level, film: Film) {
     if then.after.boulders[boulder].cell == place.cell { continue }
     color = color_of(level.errands.get(boulder)?.rock)
     (from, to) = (now.pose_of(chart, boulder).at, then.pose_of(chart, boulder).at)
-    paint_trail(pen, trail_of(chart, film, boulder).filter(at => nearest(at, [from, to]) > 19.0), color)
+    paint_trail(
+      pen,
+      trail_of(chart, film, boulder).filter(at => nearest(at, [from, to]) > 19.0),
+      color,
+    )
     paint_ghost(pen, to, color, boulder)
   }
 }

@@ -1,0 +1,34 @@
+import test_tabs { css }
+import ./playing { open_game, open_valley, play_centuries }
+import ./solver { solve }
+
+test "an uncharted valley can be solved in par, and no sooner" {
+  set_time_limit(120s)
+  for id in List.filled_by(48, n => 13 + n) + [999_999, Int.max_value()] {
+    level = uncharted_level(id)
+    puzzle = level.puzzle()
+    expect 6 <= level.par <= 9
+    expect solve(puzzle, Glacier(puzzle.start))?.size == some(level.par)
+  }
+}
+
+test "the last charted valley leads to an uncharted one, which is the same after a reload"
+    with test_tabs {
+  tab = open_valley("The Trident")
+  play_centuries(tab, "SMWMSWMSSS")
+  tab.click("Next valley")
+  expect tab.texts(css(".eyebrow")) == ["Valley 13"]
+  tab.click("Snowy century")
+  map = tab.attribute(css("#scene"), "aria-label")
+  tab.reload()
+  expect tab.attribute(css("#scene"), "aria-label") == map
+}
+
+test "the picker opens the first uncharted valley that's unsolved" with test_tabs {
+  tab = open_game()
+  tab.store(:local, "glacier.records", `{"best":[[1,3],[13,9],[14,9],[16,9]]}`)
+  tab.click("Valleys")
+  expect tab.has_text(css(".uncharted"), "3 solved")
+  tab.click("Explore valley 15")
+  expect tab.texts(css(".eyebrow")) == ["Valley 15"]
+}
