@@ -288,8 +288,17 @@ button.valley[aria-current="true"] { background: #dcebf5; box-shadow: inset 0 0 
 .uncharted p { display: grid; flex: 1 1 14rem; margin: 0 }
 .uncharted small { color: var(--pencil) }
 
+.help p { margin: 0; line-height: 1.45 }
+.help h3 { margin: 0; font: 700 1.15rem var(--font-heading) }
+.climates, .rules { display: grid; grid-template-columns: repeat(auto-fit, minmax(13rem, 1fr)); margin: 14px 0 }
+.climates { gap: 10px; padding: 0; list-style: none }
+.climates li { margin: 0; padding: 10px 12px; border-radius: 10px; background: var(--tint); font-size: 0.88rem }
+.climates strong { display: flex; align-items: center; gap: 6px; color: var(--mark); font: 700 1.1rem / 1.6 var(--font-heading) }
+.rules { gap: 14px 26px; font-size: 0.88rem }
+.rules section { display: grid; align-content: start; gap: 7px }
+
 @media (hover: none) {
-  .century kbd { display: none }
+  .century kbd, .rules .keys { display: none }
 }
 
 /* On a small screen the buttons lose their icons, to leave room for their words. */
@@ -307,6 +316,8 @@ button.valley[aria-current="true"] { background: #dcebf5; box-shadow: inset 0 0 
 @media (orientation: portrait) {
   .game { height: auto; gap: 6px; padding: 6px 10px 14px }
   h1 { gap: 6px; font-size: 1rem }
+  .game > header { gap: 0 }
+  .game > header > button { padding-inline: 10px }
   .game > main { grid-template: "brief" "stage" "controls" "notebook" / minmax(0, 1fr) }
   .stage { height: max(20rem, min(100svh - 16.5rem, (100vw - 20px) * 1080 / 680)) }
   .map { --across: 680; --down: 1080 }

@@ -1,27 +1,24 @@
 import icons { Icon }
 import widgets/shortcuts
-import ./commands { obey }
+import ./commands { obey, shortcut_list }
 import ./controls { Centuries, Tools }
+import ./help { Help }
 import ./map_view { MapView }
 import ./notebook { Brief, Notebook }
-import ./valley_picker { ValleyPicker }
 import ./play
+import ./valley_picker { ValleyPicker }
 import ./verdict { Notice, Triumph }
 
-view Page() {
-  var listener = shortcuts.Listener()
-  var is_picking = false
+var listener = shortcuts.Listener()
 
-  <div
-    class="game dark"
-    on.keydown={if @listener.press(event, commands.commands) is some(order) { obey(order) }}
-  >
-    <header>
-      <h1><Icon name={icons.mountain_snow}/>"A Boulder Rides the Glacier"</h1>
-      <button class="ghost" aria-label="Valleys" on.click={@is_picking = true}>
-        <Icon name={icons.map}/><span class="wide-only">"Valleys"</span>
-      </button>
-    </header>
+// A key that's held down would spend a dozen centuries in a moment, so only its first press counts.
+fn press(key: KeyEvent) {
+  if not key.repeat and @listener.press(key, shortcut_list) is some(order) { obey(order) }
+}
+
+view Page() {
+  <div class="game dark" on.keydown={press(event)}>
+    <Masthead/>
     <main>
       <Brief/>
       <div class="stage"><MapView/><Notice/></div>
@@ -31,6 +28,22 @@ view Page() {
       </div>
       <Notebook/>
     </main>
-    if @is_picking { <ValleyPicker on.close={@is_picking = false}/> }
   </div>
+}
+
+view Masthead() {
+  var is_picking = false
+  var is_helping = false
+
+  <header>
+    <h1><Icon name={icons.mountain_snow}/>"A Boulder Rides the Glacier"</h1>
+    <button class="ghost" aria-label="Valleys" on.click={@is_picking = true}>
+      <Icon name={icons.map}/><span class="wide-only">"Valleys"</span>
+    </button>
+    <button class="ghost" aria-label="How to play" on.click={@is_helping = true}>
+      <Icon name={icons.book_open}/><span class="wide-only">"How to play"</span>
+    </button>
+  </header>
+  if @is_picking { <ValleyPicker on.close={@is_picking = false}/> }
+  if @is_helping { <Help on.close={@is_helping = false}/> }
 }

@@ -5,7 +5,7 @@ import ./play
 
 pub type Order = choose(Climate) | undo | redo | start_over | hint
 
-pub const commands: List<Command<Order>> = [
+pub const shortcut_list: List<Command<Order>> = [
   Command { id: :choose(:snowy), label: "A snowy century", keys: "1" },
   Command { id: :choose(:mild), label: "A mild century", keys: "2" },
   Command { id: :choose(:warm), label: "A warm century", keys: "3" },

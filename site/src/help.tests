@@ -1,0 +1,14 @@
+import test_tabs { css }
+import ./playing { open_game }
+
+test "the rules open over the game, which no key can play until they're closed" with test_tabs {
+  tab = open_game()
+  tab.click("How to play")
+  expect tab.has_text(css("dialog"), "Each boulder in a ridge adds 10 m")
+  expect tab.has_text(css("dialog"), "A mild century")
+  tab.press("1")
+  tab.press("escape")
+  expect tab.count(css("dialog")) == 0 and tab.texts(css(".tally")) == ["0 used, par 3"]
+  tab.press("1")
+  expect tab.texts(css(".tally")) == ["1 used, par 3"]
+}
