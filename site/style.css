@@ -36,6 +36,8 @@ body { background: var(--night) }
 
 .game > header { display: flex; align-items: center; gap: 4px; min-height: 36px }
 
+.game > header [aria-pressed]:not(:hover) { background: none; color: inherit }
+
 h1 { display: flex; align-items: center; gap: 10px; margin: 0 auto 0 0; font-size: 1.4rem }
 h1 svg { width: 26px; height: 26px; color: #8fd0ee }
 

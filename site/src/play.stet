@@ -8,6 +8,7 @@ import ./game { Game }
 import ./hint { Hint, hint_for }
 import ./journal { Bookmark, Records }
 import ./projector
+import ./sound
 
 live saved_records = storage.slot("glacier.records", Records {})
 live bookmark = storage.slot("glacier.bookmark", Bookmark {})
@@ -43,6 +44,14 @@ pub fn choose(climate: Climate) {
   projector.show(Film(@game.glacier, climate))
   @history.change(edit @game, it => it.choose(climate))
   save()
+  if @game.is_won() { celebrate() }
+}
+
+action celebrate() {
+  restart if running
+
+  await until @is_at_rest
+  if @is_found { sound.celebrate() }
 }
 
 pub fn step_back() {

@@ -5,8 +5,10 @@ import ./chart { Chart }
 import ./point { Point, point }
 import ./terrain { bleed }
 
+// Sound needs a real browser, and most tests are quicker without one.
 pub fn open_game() -> BrowserTab {
   tab = open_tab("/")
+  tab.store(:local, "glacier.sound", "false")
   tab.set_frame_rate(10)
   tab
 }

@@ -1,5 +1,6 @@
 // Plays each century on the map. The game itself never waits, so the films queue up behind it.
 import ./film { Film }
+import ./sound
 
 pub var reel = List<Film>()
 pub var progress = 0.0
@@ -7,7 +8,11 @@ pub var progress = 0.0
 pub live is_playing = not @reel.is_empty()
 
 pub fn show(take film: Film) {
-  if not Window.matches_media("(prefers-reduced-motion: reduce)") { @reel.push(film) }
+  if Window.matches_media("(prefers-reduced-motion: reduce)") {
+    sound.accompany(film.scene_at(1.0))
+  } else {
+    @reel.push(film)
+  }
 }
 
 pub fn stop() {
@@ -31,7 +36,12 @@ task run {
 // The further behind the map is, the faster it plays.
 fn advance(seconds: F64) {
   film = @reel.first() else return
+  earlier = @progress
   @progress += seconds * F64(@reel.size * @reel.size) / film.seconds()
+  if earlier == 0.0 or film.step_at(@progress) > film.step_at(earlier) {
+    sound.accompany(film.scene_at(@progress))
+  }
+
   if @progress >= 1.0 {
     _ = @reel.remove(0)
     @progress = 0.0

@@ -32,6 +32,11 @@ pub fn Scene.ridge_in(self, cell: Int) -> F64 {
   })
 }
 
+// Whether a boulder comes down off the ice in this step.
+pub fn Scene.has_landing(self) -> Bool {
+  any boulder, was in @before.boulders { was.is_riding and not @after.boulders[boulder].is_riding }
+}
+
 pub fn Scene.is_moving(self, link: Link) -> Bool { @course.has(link.from) and @course.has(link.to) }
 
 // The part of a link that's under ice, as two shares of its length.
