@@ -27,7 +27,7 @@ body { background: var(--night) }
   gap: 10px;
   height: 100dvh;
   min-height: 21rem;
-  max-width: 116rem;
+  max-width: 130rem;
   margin: auto;
   padding: 10px 18px 16px;
   background: var(--night);
@@ -142,7 +142,7 @@ button.century.hinted { box-shadow: 0 4px 0 var(--shade), 0 2px 0 6px var(--gold
 .brief, .notebook { padding: 0 18px; background: var(--paper); color: var(--ink) }
 .brief { grid-area: brief; padding-top: 16px; border-radius: 12px 12px 0 0 }
 .brief h2 { margin: 0 0 6px; font: 700 1.6rem / 1.15 var(--font-heading) }
-.brief p { margin: 0 0 12px; font-size: 0.9rem; line-height: 1.4 }
+.brief p { margin: 0 0 12px; font-size: 0.92rem; line-height: 1.4 }
 .notebook { grid-area: notebook; overflow-y: auto; border-radius: 0 0 12px 12px }
 .notebook section { padding: 11px 0 12px; border-top: 1px solid var(--rule) }
 .notebook :is(ul, ol, dl, li) { margin: 0; padding: 0; list-style: none }
@@ -158,6 +158,7 @@ button.century.hinted { box-shadow: 0 4px 0 var(--shade), 0 2px 0 6px var(--gold
 }
 
 .brief .eyebrow { margin-bottom: 2px }
+.pocket-tally { display: none }
 .tally { color: var(--ink); font-size: 0.8rem; letter-spacing: 0; text-transform: none }
 
 .rocks { display: grid; gap: 7px }
@@ -303,6 +304,11 @@ button.valley[aria-current="true"] { background: #dcebf5; box-shadow: inset 0 0 
   .century kbd, .rules .keys { display: none }
 }
 
+@media (min-width: 100rem) and (min-height: 54rem) {
+  html { font-size: 120% }
+  .timeline li { width: 28px; height: 31px }
+}
+
 /* On a small screen the buttons lose their icons, to leave room for their words. */
 @media (max-width: 68rem) {
   button.century { grid-template-columns: 1fr; height: 54px; padding: 0 4px; text-align: center }
@@ -325,7 +331,9 @@ button.valley[aria-current="true"] { background: #dcebf5; box-shadow: inset 0 0 
   .map { --across: 680; --down: 1080 }
   .brief { margin-bottom: 8px; padding: 8px 12px 0; border-radius: 12px }
   .brief h2 { display: inline; font-size: 1.1rem }
-  .brief .eyebrow { float: right; margin-top: 4px }
+  .brief .eyebrow { display: none }
+  .brief .pocket-tally { display: block; float: right; margin: 2px 0 0; font-weight: 600 }
+  .notice p { padding: 5px 8px; font-size: 0.8rem }
   .brief p { margin-bottom: 8px; font-size: 0.8rem; line-height: 1.3 }
   .notebook { border-radius: 12px }
   .notebook section:first-child { border: 0 }

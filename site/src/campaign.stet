@@ -7,8 +7,8 @@ pub const levels: List<Level> = [
   Level {
     id: 1,
     title: "The First Ride",
-    lesson: "Snow pushes the ice downhill, and the granite rides along. "
-      + "Carry it to its meadow, then melt the ice from under it.",
+    lesson: "Choose the weather, a century at a time. "
+      + "Snow carries the granite down to its flag, and warmth melts the ice from under it.",
     landform: atlas.two_arms,
     ice: [6],
     errands: [Errand { rock: :granite, cell: 4, meadow: 16 }],
@@ -69,7 +69,7 @@ pub const levels: List<Level> = [
   Level {
     id: 6,
     title: "Where Glaciers Meet",
-    lesson: "Each cirque adds its own snow, so shared ice moves twice as fast. "
+    lesson: "Each glacier adds its own snow, so shared ice moves twice as fast. "
       + "A side glacier can push a boulder onto it.",
     landform: atlas.meeting,
     ice: [6, 4],
@@ -154,7 +154,7 @@ pub const levels: List<Level> = [
   Level {
     id: 12,
     title: "The Trident",
-    lesson: "Three rocks, three arms and two forks. The far ridge has to come first.",
+    lesson: "Three rocks, three arms and two forks. Build the far ridge first.",
     landform: atlas.trident,
     ice: [8],
     errands: [

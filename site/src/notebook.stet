@@ -5,10 +5,14 @@ import ./play
 pub view Brief() {
   <section class="brief light">
     <p class="eyebrow">"Valley {play.level.id}"</p>
+    // On a phone the notebook is out of sight, so the count is repeated here.
+    <p class="pocket-tally" aria-hidden="true">{tally()}</p>
     <h2>{play.level.title}</h2>
     <p>{play.level.lesson}</p>
   </section>
 }
+
+fn tally() -> Text { "{play.game.climates.size} used, par {play.level.par}" }
 
 pub view Notebook() {
   <aside class="notebook light" aria-label="Field notebook">
@@ -44,7 +48,7 @@ view Rocks() {
 view Timeline() {
   <section>
     <h3>
-      "Centuries" <span class="tally">"{play.game.climates.size} used, par {play.level.par}"</span>
+      "Centuries" <span class="tally">{tally()}</span>
     </h3>
     <ol class="timeline">
       for number, climate in play.game.climates key number {

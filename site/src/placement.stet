@@ -7,7 +7,7 @@ import ./point { Point, nearest, point }
 pub fn sign_place(chart: Chart, link: Link) -> Point {
   heading = chart.headings[link.from]
   side = heading.cross(chart.centers[link.to] - chart.centers[link.from]).sign()
-  clearance = if chart.is_upright { 82.0 } else { 68.0 }
+  clearance = if chart.is_upright { 88.0 } else { 68.0 }
   chart.centers[link.from] + heading.perpendicular() * (side * clearance) - heading * 14.0
 }
 

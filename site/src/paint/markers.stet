@@ -49,22 +49,24 @@ pub fn paint_flag(pen: Pen, chart: Chart, errand: Errand, is_delivered: Bool) {
 }
 
 pub fn paint_fork_signs(pen: Pen, chart: Chart, glacier: Glacier) {
+  // An upright map is usually on a phone, where small writing couldn't be read.
+  size = if chart.is_upright { 1.3 } else { 1.0 }
   for fork in glacier.valley.forks() {
     taken = Link { from: fork, to: glacier.next_cell(fork) }
     paint_arrow(pen, chart.along(taken, 0.55), chart.heading_along(taken, 0.55))
     for exit in glacier.valley.exits(fork) {
       place = sign_place(chart, Link { from: fork, to: exit })
-      paint_sign(pen, place, "{glacier.route_height(exit)} m", exit == taken.to)
+      paint_sign(pen, place, size, "{glacier.route_height(exit)} m", exit == taken.to)
     }
   }
 }
 
-fn paint_sign(pen: Pen, center: Point, text: Str, is_taken: Bool) {
+fn paint_sign(pen: Pen, center: Point, size: F64, text: Str, is_taken: Bool) {
   corners = [point(-32.0, -9.0), point(-26.0, -15.0), point(26.0, -15.0), point(32.0, -9.0)]
-  outline = corners.map(corner => center + corner) + corners.map(corner => center - corner)
+  outline = corners.map(at => center + at * size) + corners.map(at => center - at * size)
   fill_shape(pen, outline, if is_taken { "#17629c" } else { paper })
   stroke(pen, if is_taken { "white" } else { "#94734f" }, 2.0)
-  write(pen, text, center, 17.0, if is_taken { "white" } else { "#5f4a3a" })
+  write(pen, text, center, 17.0 * size, if is_taken { "white" } else { "#5f4a3a" })
 }
 
 fn paint_arrow(pen: Pen, at: Point, heading: Point) {
