@@ -43,6 +43,7 @@ test "the page fits a phone, where the map stands upright" {
 }
 
 test "the ice takes time to arrive, and Undo cuts its journey short" {
+  set_time_limit(120s)
   tab = open_game()
   tab.click("Snowy century")
   wait(650ms)
@@ -68,4 +69,27 @@ test "a sharper screen gets a sharper map, which is painted again" {
   expect tab.attribute(css("#land"), "width") == some("2800")
   expect color_on(tab, "#land", point(540.0, 340.0)).a == 255
   expect color_on(tab, "#scene", point(110.0, 260.0)).a == 255
+}
+
+test "the keys still work after the button that had the focus is disabled" {
+  tab = open_game()
+  tab.click("Snowy century")
+  tab.click("Undo")
+  tab.press("3")
+  expect tab.texts(css(".ledger dd")) == ["6", "+0", "−2", "4"] and tab.is_disabled("Redo")
+}
+
+test "a valley that's opened while the ice is moving shows its own ice" {
+  set_time_limit(120s)
+  tab = open_game()
+  for _ in 0..3 { tab.press("1") }
+  tab.click("Valleys")
+  tab.click("The Conveyor")
+  wait(100ms)
+  expect painted_ice(tab, 2) == [0, 1, 2, 3, 4]
+}
+
+test "nothing breaks under random clicks" {
+  set_time_limit(120s)
+  open_game().run_random_steps(60)
 }

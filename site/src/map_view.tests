@@ -1,0 +1,52 @@
+import test_tabs { BrowserTab, TestColor }
+import ./campaign { levels }
+import ./chart { Link }
+import ./placement { flag_place, sign_place }
+import ./playing { color_on, open_valley, play_centuries }
+import ./point { Point, point }
+
+with test_tabs
+
+const amber = TestColor { r: 224, g: 138, b: 30, a: 255 }
+const blue = TestColor { r: 61, g: 111, b: 224, a: 255 }
+const sign_blue = TestColor { r: 23, g: 98, b: 156, a: 255 }
+
+// The spot is on a boulder's flat top, beside its letter.
+fn is_rock_at(tab: BrowserTab, at: Point, color: TestColor) -> Bool {
+  found = color_on(tab, "#scene", at + point(7.5, -4.0))
+  (found.r - color.r).abs() + (found.g - color.g).abs() + (found.b - color.b).abs() < 70
+}
+
+test "each rock is painted where the centuries left it, and each flag by its own meadow" {
+  set_time_limit(120s)
+  tab = open_valley("The Conveyor")
+  map = Chart(levels[1], false)
+
+  // The sandstone rides from cell 4 to 8 and is set down. The blueschist rides from 1 to 5.
+  play_centuries(tab, "SSW")
+  expect is_rock_at(tab, map.centers[8], amber) and not is_rock_at(tab, map.centers[4], amber)
+  expect is_rock_at(tab, map.centers[5] - point(0.0, 6.0), blue)
+  expect not is_rock_at(tab, map.centers[1] - point(0.0, 6.0), blue)
+  expect color_on(tab, "#scene", flag_place(map, 8) + point(-11.0, -7.0)) == amber
+  expect color_on(tab, "#scene", flag_place(map, 6) + point(-11.0, -7.0)) == blue
+}
+
+test "a ridge is painted, the blue sign changes sides, and the tongue that's cut off turns grey" {
+  set_time_limit(120s)
+  tab = open_valley("Turned Aside")
+  map = Chart(levels[3], false)
+  north_sign = sign_place(map, Link { from: 6, to: 7 }) - point(27.0, 0.0)
+  south_sign = sign_place(map, Link { from: 6, to: 15 }) - point(27.0, 0.0)
+  ridge_end = map.centers[16] + map.headings[16].perpendicular() * 36.0 - map.headings[16] * 8.0
+  tongue = map.centers[15] + point(14.0, 4.0)
+  expect color_on(tab, "#scene", south_sign) == sign_blue
+    and color_on(tab, "#scene", ridge_end).a == 0
+  fed = color_on(tab, "#scene", tongue)
+
+  play_centuries(tab, "MM")
+  expect color_on(tab, "#scene", north_sign) == sign_blue
+    and color_on(tab, "#scene", south_sign) != sign_blue
+  earth = color_on(tab, "#scene", ridge_end)
+  expect earth.a == 255 and earth.r > earth.b + 30
+  expect color_on(tab, "#scene", tongue).g < fed.g - 15
+}
