@@ -161,6 +161,9 @@ fn Glacier.shifted(self, boulder: Boulder, course: [Int], front: Int) -> Boulder
 
 // A snout is the end of a tongue of ice.
 pub fn Glacier.is_snout(self, cell: Int) -> Bool {
+  proved require @valley.has(cell)
+  claim result == (@ice[cell] and every exit in @valley.exits(cell) { not @ice[exit] })
+
   @ice[cell] and match @valley.cells[cell].outlet {
     :onward(next) => not @ice[next]
     :fork(left, right) => not @ice[left] and not @ice[right]

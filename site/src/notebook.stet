@@ -1,5 +1,6 @@
 // The geologist's notebook, which says in words what the map shows.
 import ./controls { ClimateIcon }
+import ./forks { forks_of }
 import ./play
 
 pub view Brief() {
@@ -62,21 +63,18 @@ view Timeline() {
 }
 
 view Routes() {
-  live glacier = play.game.glacier
-  live forks = @glacier.valley.forks()
+  live all_forks = forks_of(play.game.glacier)
 
-  if @forks.is_empty() { return }
+  if @all_forks.is_empty() { return }
   <section>
     <h3>"Ice takes the lower route"</h3>
-    for fork in @forks {
+    for fork in @all_forks {
       <ul class="routes">
-        for exit in @glacier.valley.exits(fork) {
-          cell = @glacier.valley.cells[exit]
-          ridges = @glacier.ridge_height(exit)
-          <li class.taken={@glacier.next_cell(fork) == exit}>
-            <span>{play.level.landform.reaches[cell.reach].name}</span>
-            if ridges > 0 { <small>"{cell.floor} + {ridges} of ridge"</small> }
-            <b>"{@glacier.route_height(exit)} m"</b>
+        for arm in fork.arms {
+          <li class.taken={arm.is_taken}>
+            <span>{play.level.landform.reaches[arm.reach].name}</span>
+            if arm.ridges > 0 { <small>"{arm.floor} + {arm.ridges} of ridge"</small> }
+            <b>"{arm.height()} m"</b>
           </li>
         }
       </ul>

@@ -1,6 +1,7 @@
 // Paints the meadows with their flags, and the signs that give each route's height at a fork.
 import browser
 import ../chart { Chart, Link }
+import ../forks { forks_of }
 import ../glacier { Glacier }
 import ../level { Errand }
 import ../placement { flag_place, sign_place }
@@ -51,12 +52,13 @@ pub fn paint_flag(pen: Pen, chart: Chart, errand: Errand, is_delivered: Bool) {
 pub fn paint_fork_signs(pen: Pen, chart: Chart, glacier: Glacier) {
   // An upright map is usually on a phone, where small writing couldn't be read.
   size = if chart.is_upright { 1.3 } else { 1.0 }
-  for fork in glacier.valley.forks() {
-    taken = Link { from: fork, to: glacier.next_cell(fork) }
-    paint_arrow(pen, chart.along(taken, 0.55), chart.heading_along(taken, 0.55))
-    for exit in glacier.valley.exits(fork) {
-      place = sign_place(chart, Link { from: fork, to: exit })
-      paint_sign(pen, place, size, "{glacier.route_height(exit)} m", exit == taken.to)
+  for fork in forks_of(glacier) {
+    for arm in fork.arms {
+      link = Link { from: fork.cell, to: arm.entrance }
+      paint_sign(pen, sign_place(chart, link), size, "{arm.height()} m", arm.is_taken)
+      if arm.is_taken {
+        paint_arrow(pen, chart.along(link, 0.55), chart.heading_along(link, 0.55))
+      }
     }
   }
 }

@@ -4,7 +4,6 @@ import ../chart { Chart }
 import ../film { Film }
 import ../level { Level }
 import ../point { Point, nearest, point }
-import ../scene { Scene }
 import ./boulders { color_of }
 import ./pen { Pen, add_circle, fill, fill_circle, fill_shape, lump, stroke, stroke_line }
 
@@ -45,9 +44,7 @@ fn paint_change(pen: Pen, center: Point, is_gain: Bool) {
 }
 
 fn trail_of(chart: Chart, film: Film, boulder: Int) -> List<Point> {
-  film.scenes.flat_map(scene => List.filled_by(7, step => {
-    Scene { ..scene, share: F64(step) / 6.0 }.pose_of(chart, boulder).at
-  }))
+  List.filled_by(25, step => film.scene_at(F64(step) / 24.0).pose_of(chart, boulder).at)
 }
 
 fn paint_trail(pen: Pen, points: [Point], color: Str) {
