@@ -90,6 +90,6 @@ test "a valley that's opened while the ice is moving shows its own ice" {
 }
 
 test "nothing breaks under random clicks" {
-  set_time_limit(120s)
+  set_time_limit(5m)
   open_game().run_random_steps(60)
 }

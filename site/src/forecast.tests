@@ -28,3 +28,15 @@ test "pointing at a century shows the cells that it would change, and changes no
   expect badged(tab, orange) == []
   expect tab.texts(css(".tally")) == ["0 used, par 3"]
 }
+
+test "the forecast outlines the granite where it would end up" with test_tabs {
+  set_time_limit(120s)
+  tab = open_game()
+  tab.hover("Snowy century")
+  wait(200ms)
+  center = Chart(levels[0], false).centers[6]
+  expect any reach in 11..18 {
+    color_on(tab, "#scene", center + point(F64(reach), -3.0))
+      == TestColor { r: 229, g: 104, b: 154, a: 255 }
+  }
+}

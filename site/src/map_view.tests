@@ -3,7 +3,7 @@ import ./campaign { levels }
 import ./chart { Link }
 import ./placement { flag_place, sign_place }
 import ./playing { color_on, open_valley, play_centuries }
-import ./point { Point, point }
+import ./point { Point, point, polar }
 
 with test_tabs
 
@@ -29,6 +29,11 @@ test "each rock is painted where the centuries left it, and each flag by its own
   expect not is_rock_at(tab, map.centers[1] - point(0.0, 6.0), blue)
   expect color_on(tab, "#scene", flag_place(map, 8) + point(-11.0, -7.0)) == amber
   expect color_on(tab, "#scene", flag_place(map, 6) + point(-11.0, -7.0)) == blue
+
+  // A meadow's dashed ring closes once its rock is delivered. This spot is between two dashes.
+  gap = polar(0.463, 27.0)
+  expect color_on(tab, "#scene", map.centers[8] + gap) == amber
+  expect color_on(tab, "#scene", map.centers[6] + gap) != blue
 }
 
 test "a ridge is painted, the blue sign changes sides, and the tongue that's cut off turns grey" {

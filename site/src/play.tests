@@ -22,6 +22,7 @@ test "a valley keeps its best result" {
     tab.click("Valleys")
     expect tab.texts(css("#record-1 small")) == [record]
     expect tab.texts(css(".earned-stars")) == ["{stars} of 36 stars"]
+    expect tab.count(css("#record-1 .earned")) == stars and tab.count(css("#record-2 .earned")) == 0
     tab.click("The First Ride")
   }
 }
