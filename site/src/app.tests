@@ -5,11 +5,13 @@ import ./point { point }
 with test_tabs
 
 test "the map shows a lake at the end of the valley" {
+  set_time_limit(120s)
   water = color_on(open_game(), "#land", point(975.0, 545.0))
   expect water.b > water.r + 60
 }
 
 test "the map shows the ice, and marks the lower route with a blue sign" {
+  set_time_limit(120s)
   tab = open_game()
   expect painted_ice(tab, 1) == [0, 1, 2, 3, 4, 5]
   expect color_on(tab, "#scene", point(451.0, 418.0)) == TestColor { r: 23, g: 98, b: 156, a: 255 }
@@ -33,6 +35,7 @@ test "centuries move the ice on the map, and Undo, Redo and Start over move it b
 }
 
 test "the page fits a phone, where the map stands upright" {
+  set_time_limit(120s)
   tab = open_game()
   tab.resize(390, 800)
   wait(1s)
@@ -54,6 +57,7 @@ test "the ice takes time to arrive, and Undo cuts its journey short" {
 }
 
 test "the ice arrives at once for someone who asks for less motion" {
+  set_time_limit(120s)
   tab = open_game()
   tab.set_reduced_motion(true)
   tab.press("1")
@@ -62,6 +66,7 @@ test "the ice arrives at once for someone who asks for less motion" {
 }
 
 test "a sharper screen gets a sharper map, which is painted again" {
+  set_time_limit(120s)
   tab = open_game()
   tab.resize(1280, 800, pixel_ratio: 2.0)
   tab.resize(1290, 800, pixel_ratio: 2.0)

@@ -35,7 +35,7 @@ test "the forecast outlines the granite where it would end up" with test_tabs {
   tab.hover("Snowy century")
   wait(200ms)
   center = Chart(levels[0], false).centers[6]
-  expect any reach in 11..18 {
+  expect any reach in 18..25 {
     color_on(tab, "#scene", center + point(F64(reach), -3.0))
       == TestColor { r: 229, g: 104, b: 154, a: 255 }
   }

@@ -5,7 +5,7 @@ import ../film { Film }
 import ../level { Level }
 import ../point { Point, nearest, point }
 import ./boulders { color_of }
-import ./pen { Pen, add_circle, fill, fill_circle, fill_shape, lump, stroke, stroke_line }
+import ./pen { Pen, add_circle, add_line, fill, fill_circle, lump, stroke, stroke_line }
 
 pub fn paint_forecast(pen: Pen, chart: Chart, level: Level, film: Film) {
   (now, then) = (film.scene_at(0.0), film.scene_at(1.0))
@@ -20,7 +20,7 @@ pub fn paint_forecast(pen: Pen, chart: Chart, level: Level, film: Film) {
     (from, to) = (now.pose_of(chart, boulder).at, then.pose_of(chart, boulder).at)
     paint_trail(
       pen,
-      trail_of(chart, film, boulder).filter(at => nearest(at, [from, to]) > 19.0),
+      trail_of(chart, film, boulder).filter(at => nearest(at, [from, to]) > 22.0),
       color,
     )
     paint_ghost(pen, to, color, boulder)
@@ -54,9 +54,11 @@ fn paint_trail(pen: Pen, points: [Point], color: Str) {
   pen.set_line_dash(List<F64>())
 }
 
-// A ghost is hollow, since another boulder may be standing in its place for now.
+// A ghost is wide and hollow, since another boulder may be standing in its place for now.
 fn paint_ghost(pen: Pen, at: Point, color: Str, seed: Int) {
-  fill_shape(pen, lump(at - point(0.0, 3.0), 15.0, 7, seed + 20), "rgb(255 255 255 / 0.25)")
-  stroke(pen, "white", 6.0)
+  pen.begin_path()
+  add_line(pen, lump(at - point(0.0, 5.0), 22.0, 7, seed + 20))
+  pen.close_path()
+  stroke(pen, "white", 5.5)
   stroke(pen, color, 3.0)
 }
