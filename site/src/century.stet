@@ -64,6 +64,11 @@ pub fn pass_century(edit glacier: Glacier, climate: Climate) {
     glacier.boulders[i].cell == boulder.cell or glacier.ice[boulder.cell]
   }
 
+  // A ridge stays where it is, and stays a ridge.
+  claim every i, boulder in before.boulders {
+    if before.is_piled(i) { glacier.boulders[i] == boulder and glacier.is_piled(i) }
+  }
+
   for done, step in steps_of(climate, glacier.valley) {
     invariant every i, boulder in before.boulders {
       glacier.boulders[i].cell == boulder.cell

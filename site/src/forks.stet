@@ -9,6 +9,21 @@ pub data Fork { key cell: Int, arms: List<Arm> }
 pub fn Arm.height(self) -> Int { @floor + @ridges }
 
 pub fn forks_of(glacier: Glacier) -> List<Fork> {
+  claim every cell, place in glacier.valley.cells {
+    (place.outlet is :fork(_, _)) == any fork in result { fork.cell == cell }
+  }
+
+  // Each arm is shown with its true height, and is marked just if the ice would take it.
+  claim every fork in result {
+    fork.arms.map(arm => arm.entrance) == glacier.valley.exits(fork.cell)
+      and every arm in fork.arms {
+        arm.floor == glacier.valley.cells[arm.entrance].floor
+          and arm.reach == glacier.valley.cells[arm.entrance].reach
+          and arm.height() == glacier.height_by_rule(arm.entrance)
+          and arm.is_taken == (arm.entrance == glacier.next_cell(fork.cell))
+      }
+  }
+
   glacier.valley.forks().map(cell => Fork { cell, arms: arms_at(glacier, cell) })
 }
 

@@ -44,18 +44,44 @@ pub fn Glacier.lying_in(self, cell: Int) -> Int {
   @boulders.count(boulder => boulder.cell == cell and not boulder.is_riding)
 }
 
+// What the claims mean by a ridge: a boulder that lies on land, with another lying in its cell.
+// This and the next two share nothing with the code below, so that a slip there can't hide.
+pub spec fn Glacier.is_piled(self, number: Int) -> Bool {
+  boulder = @boulders[number]
+  not boulder.is_riding
+    and @valley.cells[boulder.cell].outlet is not :lake
+    and any other in 0..@boulders.size { other != number and @boulders[other] == boulder }
+}
+
+pub spec fn Glacier.piled_along(self, reach: Int) -> Int {
+  range_list(0, @boulders.size).count(number => {
+    @valley.cells[@boulders[number].cell].reach == reach and @is_piled(number)
+  })
+}
+
+// A route is as high as its floor, plus 10 m for each boulder in a ridge anywhere along its reach.
+pub spec fn Glacier.height_by_rule(self, cell: Int) -> Int {
+  @valley.cells[cell].floor + 10 * @piled_along(@valley.cells[cell].reach)
+}
+
 // Two or more boulders that lie together on land make a ridge, which is too heavy to push.
 pub fn Glacier.is_in_ridge(self, boulder: Boulder) -> Bool {
+  claim every number, it in @boulders { it != boulder or result == @is_piled(number) }
+
   not boulder.is_riding and not @valley.is_lake(boulder.cell) and @lying_in(boulder.cell) >= 2
 }
 
 // The height that ridges add to the route through a cell, wherever they lie along its reach.
 pub fn Glacier.ridge_height(self, cell: Int) -> Int {
+  claim result == 10 * @piled_along(@valley.cells[cell].reach)
+
   reach = @valley.cells[cell].reach
   boulder_height * @boulders.count(it => @valley.cells[it.cell].reach == reach and @is_in_ridge(it))
 }
 
 pub fn Glacier.route_height(self, cell: Int) -> Int {
+  claim result == @height_by_rule(cell)
+
   @valley.cells[cell].floor + @ridge_height(cell)
 }
 
@@ -65,13 +91,20 @@ pub fn Glacier.next_cell(self, cell: Int) -> Int {
   claim cell < result < @ice.size and @valley.exits(cell).has(result)
 
   // No other way out is lower.
-  claim every exit in @valley.exits(cell) { @route_height(result) <= @route_height(exit) }
+  claim every exit in @valley.exits(cell) { @height_by_rule(result) <= @height_by_rule(exit) }
 
   match @valley.cells[cell].outlet {
     :onward(next) => next
     :fork(left, right) => if @route_height(right) < @route_height(left) { right } else { left }
     :lake => panic("nothing leaves a lake")
   }
+}
+
+// However the ridges lie, two routes can only be level if their floors differ by whole boulders.
+pub proof fn never_level(glacier: Glacier, left: Int, right: Int) {
+  require glacier.valley.has(left) and glacier.valley.has(right)
+  require (glacier.valley.cells[left].floor - glacier.valley.cells[right].floor) % 10 != 0
+  claim glacier.height_by_rule(left) != glacier.height_by_rule(right)
 }
 
 // The way that new snow pushes the ice: from a cirque, down to the first bare cell.
@@ -118,7 +151,7 @@ pub fn Glacier.add_snow(edit self, cirque: Int) {
     if boulder.is_riding and route.has(boulder.cell) {
       @boulders[i].cell == before.next_cell(boulder.cell)
         and @boulders[i].is_riding == not @valley.is_lake(@boulders[i].cell)
-    } else if boulder.cell == end and @ice[end] and not before.is_in_ridge(boulder) {
+    } else if boulder.cell == end and @ice[end] and not before.is_piled(i) {
       @boulders[i].cell == before.next_cell(end)
         and @boulders[i].is_riding == before.ice[@boulders[i].cell]
     } else {

@@ -42,6 +42,12 @@ test "a second ridge turns the ice back" {
   expect glacier.next_cell(1) == 6
 }
 
+test "every boulder in a ridge counts, and riders and lone boulders don't" {
+  ridges = [lying(6), lying(6), lying(6), lying(8), lying(8)]
+  glacier = glacier_in(forked, [0, 1, 6, 7], ridges + [riding(6), riding(7), riding(7), lying(3)])
+  expect glacier.route_height(6) == 60 and glacier.route_height(2) == 25
+}
+
 test "boulders in a lake make no ridge" {
   expect glacier_in(forked, [0, 1], [lying(9), lying(9)]).route_height(6) == 10
 }

@@ -27,10 +27,15 @@ fn drains(outlet: Outlet, cell: Int, size: Int) -> Bool {
 
 pub fn Valley.has(self, cell: Int) -> Bool { 0 <= cell < @cells.size }
 
-pub fn Valley.is_lake(self, cell: Int) -> Bool { @cells[cell].outlet is :lake }
+pub fn Valley.is_lake(self, cell: Int) -> Bool {
+  claim result == (@cells[cell].outlet == :lake)
+
+  @cells[cell].outlet is :lake
+}
 
 pub fn Valley.forks(self) -> List<Int> {
   claim every cell in result { @has(cell) and not @is_lake(cell) }
+  claim every number, cell in @cells { result.has(number) == (cell.outlet is :fork(_, _)) }
 
   var forks = List<Int>()
   for number, cell in @cells {
@@ -42,6 +47,10 @@ pub fn Valley.forks(self) -> List<Int> {
 
 // The cells that ice can enter straight from this one.
 pub fn Valley.exits(self, cell: Int) -> List<Int> {
+  claim if @cells[cell].outlet is :onward(next) { result == [next] }
+  claim if @cells[cell].outlet is :fork(left, right) { result == [left, right] }
+  claim result.is_empty() == (@cells[cell].outlet == :lake)
+
   match @cells[cell].outlet {
     :onward(next) => [next]
     :fork(left, right) => [left, right]
