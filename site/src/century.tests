@@ -1,3 +1,4 @@
+import ./atlas { twins }
 import ./glacier { Boulder }
 import ./samples { forked, glacier_in, icy_cells, joined, lying, riding, straight }
 
@@ -19,6 +20,16 @@ test "below two cirques the ice moves twice as fast" {
   var glacier = glacier_in(joined, [0, 1, 2, 3, 4, 5], [riding(0), riding(4)])
   pass_century(edit glacier, :mild)
   expect icy_cells(glacier) == [0, 1, 2, 3, 4, 5, 6] and glacier.boulders == [riding(1), riding(6)]
+}
+
+test "two glaciers that never meet each get their own snow, and each lose their own end" {
+  var glacier = glacier_in(twins.valley(), [0, 1, 2, 21, 22], [riding(0), riding(21)])
+  pass_century(edit glacier, :snowy)
+  expect icy_cells(glacier) == [0, 1, 2, 3, 4, 21, 22, 23, 24]
+  pass_century(edit glacier, :mild)
+  expect glacier.boulders == [riding(3), riding(24)] and glacier.melt == 2
+  pass_century(edit glacier, :warm)
+  expect icy_cells(glacier) == [0, 1, 2, 21, 22] and (glacier.snowfall, glacier.melt) == (6, 6)
 }
 
 // The model keeps the boulders by cell, and hands each block of ice down to the next cell with
