@@ -1,7 +1,7 @@
 // A century is the player's only move. First every tongue melts, and then the snow pushes.
 import json { Json }
 import ./glacier { Glacier }
-import ./valley { Valley }
+import ./valley { Valley, flow_carries_on }
 
 // `snow` is the units that each cirque gains, and `melt` is the units that each tongue loses.
 pub table Climate | label: Str | snow: Int | melt: Int {
@@ -127,6 +127,11 @@ pub fn pass_century(edit glacier: Glacier, climate: Climate) {
     glacier.boulders[i].cell == boulder.cell or glacier.ice[boulder.cell]
   }
 
+  // A boulder follows the valley, so it never jumps to another arm or leaves a lake.
+  claim every i, boulder in before.boulders {
+    before.valley.flows_to(boulder.cell, glacier.boulders[i].cell)
+  }
+
   // A ridge stays where it is, and stays a ridge.
   claim every i, boulder in before.boulders {
     if before.is_piled(i) { glacier.boulders[i] == boulder and glacier.is_piled(i) }
@@ -156,7 +161,39 @@ pub fn pass_century(edit glacier: Glacier, climate: Climate) {
           and glacier.ice[boulder.cell])
     }
 
+    invariant every i, boulder in before.boulders {
+      before.valley.flows_to(boulder.cell, glacier.boulders[i].cell)
+    }
+
+    spec earlier = glacier
     take_step(edit glacier, step)
+    prove every i, boulder in before.boulders {
+      before.valley.flows_to(boulder.cell, glacier.boulders[i].cell)
+    } by {
+      flow_carries_on(
+        before.valley,
+        boulder.cell,
+        earlier.boulders[i].cell,
+        glacier.boulders[i].cell,
+      )
+    }
+
     prove if done < climate.melt { glacier.ice == ice_left_by(before, done + 1) }
   }
+}
+
+// The same, for claims about more than one century.
+pub fn after_century(glacier: Glacier, climate: Climate) -> Glacier? {
+  var after = glacier
+  pass_century(edit after, climate)
+  after
+}
+
+pub spec fn after_centuries(glacier: Glacier, climates: [Climate]) -> Glacier? {
+  claim if result is some(after) {
+    after.valley == glacier.valley and after.boulders.size == glacier.boulders.size
+  }
+
+  last = climates.last() else return glacier
+  after_century(try after_centuries(glacier, climates[..climates.size - 1]), last)
 }

@@ -164,6 +164,7 @@ pub fn Glacier.add_snow(edit self, cirque: Int) {
     @boulders[i] == boulder or (@boulders[i].cell > boulder.cell and @ice[boulder.cell])
   }
 
+  claim every i, boulder in before.boulders { @valley.flows_to(boulder.cell, @boulders[i].cell) }
   claim every cell in 0..@ice.size { @ice[cell] or not before.ice[cell] }
 
   course = @course(cirque)

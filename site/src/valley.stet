@@ -60,5 +60,26 @@ pub fn Valley.exits(self, cell: Int) -> List<Int> {
 
 // Whether ice could ever get from one cell to the other, whichever way it turned at the forks.
 pub fn Valley.leads_to(self, from: Int, to: Int) -> Bool {
+  require @has(from)
+  claim result == @flows_to(from, to)
+
   from == to or (from < to and @exits(from).any(exit => @leads_to(exit, to)))
+}
+
+// What the claims mean by downstream. A cell counts as downstream of itself.
+pub spec fn Valley.flows_to(self, from: Int, to: Int) -> Bool {
+  require @has(from)
+  claim not result or (from <= to and @has(to))
+  decreases @cells.size - from
+
+  from == to or match @cells[from].outlet {
+    :onward(next) => @flows_to(next, to)
+    :fork(left, right) => @flows_to(left, to) or @flows_to(right, to)
+    :lake => false
+  }
+}
+
+pub proof fn flow_carries_on(valley: Valley, from: Int, through: Int, to: Int) {
+  require valley.has(from) and valley.flows_to(from, through) and valley.flows_to(through, to)
+  claim valley.flows_to(from, to)
 }

@@ -45,3 +45,21 @@ test "the page names the rock that's caught in a ridge" {
   play_centuries(tab, "MMMM")
   expect tab.has_text(css(".notice"), "The sandstone is in a ridge")
 }
+
+test "the notice and the notebook blame the rock that's stranded, and not one that's delivered" {
+  tab = open_valley("The Conveyor")
+  play_centuries(tab, "SSWW")
+  expect tab.count(css(".notice p")) == 0 and tab.count(css(".stranded")) == 0
+  play_centuries(tab, "S")
+  expect tab.has_text(css(".notice"), "The blueschist has missed its meadow")
+  expect tab.texts(css(".rocks small")) == ["In its meadow", "Beyond reach of its meadow"]
+  expect tab.texts(css(".rocks .stranded strong")) == ["Blueschist"]
+}
+
+test "the notebook says how a rock was stranded" {
+  (title, centuries, words) =
+    each(("The First Ride", "SSSSS", "In a lake"), ("The Conveyor", "MMMM", "Stuck in a ridge"))
+  tab = open_valley(title)
+  play_centuries(tab, centuries)
+  expect tab.texts(css(".rocks .stranded small")).first() == words
+}
