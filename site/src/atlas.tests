@@ -1,6 +1,7 @@
 import ./glacier { boulder_height }
-import ./landform { map_breadth, map_length }
+import ./landform { has_uneven_forks, has_whole_arms, map_breadth, map_length }
 import ./point { distance }
+import ./samples { glacier_in, lying }
 
 test "reaches become numbered cells, with a cirque wherever nothing flows in" {
   valley = crossing.valley()
@@ -19,6 +20,42 @@ test "no ridge can leave the two sides of a fork level" {
       }
     }
   }
+}
+
+// The cells in which a ridge would raise the arm that begins at this one.
+fn cells_that_raise(landform: Landform, entrance: Int) -> List<Int> {
+  valley = landform.valley()
+  floor = valley.cells[entrance].floor
+  List.filled_by(valley.cells.size, cell => cell).filter(cell => {
+    glacier_in(valley, [], [lying(cell), lying(cell)]).route_height(entrance) != floor
+  })
+}
+
+test "a ridge counts as far as its arm's next fork, meeting or lake, and no further" {
+  // The Neck ends at a second fork, whose arms end in lakes.
+  expect cells_that_raise(trident, 14) == [14, 15, 16]
+  expect cells_that_raise(trident, 17) == [17, 18, 19, 20, 21]
+
+  // The fork is below a meeting.
+  expect cells_that_raise(crossing, 13) == [13, 14, 15, 16, 17]
+
+  // The arms join again.
+  expect cells_that_raise(island, 5) == [5, 6, 7, 8, 9]
+  expect cells_that_raise(island, 10) == [10, 11, 12, 13, 14, 15, 16]
+
+  // The Pass meets another glacier's valley.
+  expect cells_that_raise(capture, 14) == [14, 15, 16]
+}
+
+fn stretch(floor: Int, feeds: [Int]) -> Reach {
+  Reach("Stretch", 2, (0, 0), (1, 1), bend: 1, floor: floor, feeds: feeds)
+}
+
+test "a landform can't cut an arm in two, or have a fork that ridges could level" {
+  expect has_whole_arms([stretch(0, [2]), stretch(0, [2]), stretch(0, [])])
+  expect not has_whole_arms([stretch(0, [1]), stretch(0, [])])
+  expect has_uneven_forks([stretch(0, [1, 2]), stretch(10, []), stretch(25, [])])
+  expect not has_uneven_forks([stretch(0, [1, 2]), stretch(10, []), stretch(30, [])])
 }
 
 test "cells are on the map, evenly spaced, and never on top of each other" {

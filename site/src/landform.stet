@@ -1,4 +1,5 @@
 // A landform describes a valley by its reaches. Both its cells and its map are made from that.
+import ./glacier { boulder_height }
 import ./point { Point, point }
 import ./valley { Cell, Outlet, Valley }
 
@@ -29,7 +30,24 @@ pub fn Reach.new(
   Reach { name, cells, from: point(from.0, from.1), to: point(to.0, to.1), bend, floor, feeds }
 }
 
+// The atlas is made of constants, so a landform that breaks these rules stops the build.
 pub data Landform { reaches: List<Reach> }
+  where has_whole_arms(reaches) and has_uneven_forks(reaches)
+
+// A ridge counts along its own reach, so a reach has to go on until a fork, a meeting or a lake.
+pub fn has_whole_arms(reaches: [Reach]) -> Bool {
+  reaches.all(reach => {
+    reach.feeds.size != 1 or reaches.count(other => other.feeds.has(reach.feeds[0])) > 1
+  })
+}
+
+// With floors like these, no ridges can leave the two arms of a fork level.
+pub fn has_uneven_forks(reaches: [Reach]) -> Bool {
+  reaches.all(reach => match reach.feeds {
+    [left, right] => (reaches[left].floor - reaches[right].floor) % boulder_height != 0
+    else => true
+  })
+}
 
 // Cells are numbered down each reach in turn.
 pub fn Landform.first_cell(self, reach: Int) -> Int { @reaches[..reach].sum(it => it.cells) }
