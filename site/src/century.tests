@@ -1,6 +1,11 @@
-import ./atlas { twins }
+import random { Rng }
+import ./atlas { landforms, twins }
+import ./forks { forks_of }
 import ./glacier { Boulder }
-import ./samples { forked, glacier_in, icy_cells, joined, lying, riding, straight }
+import ./model { Model }
+import ./samples {
+  forked, glacier_in, icy_cells, joined, lying, random_glacier, random_valley, riding, straight,
+}
 
 test "a snowy century advances the ice two cells, and a warm one takes it back" {
   var glacier = glacier_in(straight, [0, 1, 2], [riding(1)])
@@ -32,57 +37,19 @@ test "two glaciers that never meet each get their own snow, and each lose their 
   expect icy_cells(glacier) == [0, 1, 2, 21, 22] and (glacier.snowfall, glacier.melt) == (6, 6)
 }
 
-// The model keeps the boulders by cell, and hands each block of ice down to the next cell with
-// its load. It shares no code with the rules.
-data Patch { block: List<Int>? = none, ground: List<Int> = [] }
-
-fn model_height(valley: Valley, patches: [Patch], entrance: Int) -> Int {
-  var height = valley.cells[entrance].floor
-  for cell, patch in patches {
-    place = valley.cells[cell]
-    if place.reach == valley.cells[entrance].reach
-        and place.outlet != :lake
-        and patch.ground.size > 1 {
-      height += 10 * patch.ground.size
+fn expect_same_as_model(take glacier: Glacier, climates: [Climate]) {
+  var model = Model(glacier)
+  for climate in climates {
+    pass_century(edit glacier, climate)
+    model.pass(climate)
+    expect glacier.ice == model.ice() and glacier.boulders == model.boulders()
+    expect (glacier.snowfall, glacier.melt) == (model.snowfall, model.melt)
+    for fork in forks_of(glacier) {
+      for arm in fork.arms {
+        expect arm.height() == model.height(arm.entrance)
+        expect arm.is_taken == (arm.entrance == model.exit(fork.cell))
+      }
     }
-  }
-
-  height
-}
-
-fn model_exit(valley: Valley, patches: [Patch], cell: Int) -> Int {
-  valley.exits(cell).min_by(exit => model_height(valley, patches, exit)) else panic("a lake")
-}
-
-fn model_push(valley: Valley, edit patches: List<Patch>, cell: Int, take load: List<Int>) {
-  if valley.cells[cell].outlet == :lake {
-    patches[cell].ground.append(load)
-    return
-  }
-
-  exit = model_exit(valley, patches, cell)
-  if replace(edit patches[cell].block, load) is some(displaced) {
-    model_push(valley, edit patches, exit, displaced)
-  } else if patches[cell].ground.size == 1 {
-    pushed = replace(edit patches[cell].ground, [])
-    if edit patches[exit].block is some(block) {
-      block.append(pushed)
-    } else {
-      patches[exit].ground.append(pushed)
-    }
-  }
-}
-
-fn model_century(valley: Valley, edit patches: List<Patch>, snow: Int, melt: Int) {
-  for _ in 0..melt {
-    for cell in 0..patches.size {
-      if valley.exits(cell).any(exit => patches[exit].block is not none) { continue }
-      if patches[cell].block.take() is some(load) { patches[cell].ground.extend(load) }
-    }
-  }
-
-  for _ in 0..snow {
-    for cirque in valley.cirques { model_push(valley, edit patches, cirque, []) }
   }
 }
 
@@ -94,27 +61,22 @@ test "any run of centuries matches a model that moves blocks of ice" (
   valley = [straight, forked, joined][shape % 3]
   boulders =
     cells.map(n => Boulder { cell: n % valley.cells.size, is_riding: n % valley.cells.size < 2 })
-  var glacier = glacier_in(valley, [0, 1], boulders)
-  var patches = List.filled(valley.cells.size, Patch {})
-  for cell in 0..2 { patches[cell].block = some([]) }
-  for id, boulder in boulders {
-    edit patch = patches[boulder.cell]
-    if edit patch.block is some(load) { load.push(id) } else { patch.ground.push(id) }
-  }
+  expect_same_as_model(glacier_in(valley, [0, 1], boulders), climates)
+}
 
-  for climate in climates {
-    pass_century(edit glacier, climate)
-    (snow, melt) = match climate {
-      :snowy => (2, 0)
-      :mild => (1, 1)
-      :warm => (0, 2)
-    }
+// Snow is the likeliest weather, so that the ice gets to the far ends of the valley.
+fn random_climates(edit rng: Rng) -> List<Climate> {
+  List.filled_by(24, _ => [Climate.snowy, :snowy, :mild, :mild, :warm][rng.below(5)])
+}
 
-    model_century(valley, edit patches, snow, melt)
-    expect glacier.ice == patches.map(patch => patch.block is not none)
-    for id, boulder in glacier.boulders {
-      patch = patches[boulder.cell]
-      expect if boulder.is_riding { patch.block?.has(id) == true } else { patch.ground.has(id) }
-    }
-  }
+test "the model agrees in each of the game's landforms" (seed: u32) {
+  var rng = random.new(seed)
+  valley = landforms[rng.below(landforms.size)].valley()
+  expect_same_as_model(random_glacier(valley, 10, edit rng), random_climates(edit rng))
+}
+
+test "the model agrees in any tangle of forks and meetings" (seed: u32) {
+  var rng = random.new(seed)
+  valley = random_valley(edit rng)
+  expect_same_as_model(random_glacier(valley, 8, edit rng), random_climates(edit rng))
 }

@@ -1,5 +1,7 @@
 // Small valleys for the tests of the rules.
+import random { Rng }
 import ./glacier { Boulder, Glacier, Start }
+import ./landform { Landform, Reach, has_uneven_forks, has_whole_arms }
 import ./puzzle { Puzzle }
 import ./valley { Cell, Valley }
 
@@ -66,4 +68,46 @@ pub fn puzzle_of(glacier: Glacier, meadows: [Int]) -> Puzzle {
     start: Start { valley: glacier.valley, ice: glacier.ice, boulders: glacier.boulders },
     meadows,
   }
+}
+
+// Four to seven short reaches, joined in any way that a landform may be.
+pub fn random_valley(edit rng: Rng) -> Valley {
+  loop {
+    size = 4 + rng.below(4)
+    reaches = List.filled_by(size, number => {
+      later = List.filled_by(size - number - 1, step => number + step + 1)
+      feeds = rng.sample(later, min(later.size, [0, 1, 1, 2, 2][rng.below(5)]))
+      Reach(
+        "Reach",
+        2 + rng.below(2),
+        (0, 0),
+        (1, 1),
+        bend: 1,
+        floor: 5 * rng.below(8),
+        feeds: feeds,
+      )
+    })
+
+    if has_whole_arms(reaches) and has_uneven_forks(reaches) {
+      return Landform { reaches }.valley()
+    }
+  }
+}
+
+// Each head has a tongue of its own length. A boulder often shares a cell with the one before it.
+pub fn random_glacier(valley: Valley, boulders: Int, edit rng: Rng) -> Glacier {
+  var bare = glacier_in(valley, [], [])
+  for cirque in valley.cirques {
+    for _ in 0..rng.below(9) { bare.add_snow(cirque) }
+  }
+
+  var cell = 0
+  glacier_in(
+    valley,
+    icy_cells(bare),
+    List.filled_by(boulders, number => {
+      if number == 0 or rng.chance(0.8) { cell = rng.below(valley.cells.size) }
+      Boulder { cell, is_riding: bare.ice[cell] }
+    }),
+  )
 }
