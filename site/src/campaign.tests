@@ -1,4 +1,5 @@
 import ./glacier { Glacier }
+import ./model { Model }
 import ./solver { solve }
 
 test "every valley can be solved in par, and no sooner" {
@@ -6,6 +7,15 @@ test "every valley can be solved in par, and no sooner" {
     puzzle = level.puzzle()
     expect (level.title, solve(puzzle, Glacier(puzzle.start))?.size)
       == (level.title, some(level.par))
+  }
+}
+
+test "the model's search, which gives up on nothing, finds the same par" {
+  set_time_limit(120s)
+  for level in levels {
+    meadows = level.errands.map(errand => errand.meadow)
+    fewest = Model(Glacier(level.puzzle().start)).fewest_centuries(meadows, limit: level.par)
+    expect (level.title, fewest) == (level.title, some(level.par))
   }
 }
 

@@ -1,5 +1,6 @@
 import test_tabs { css }
 import ./campaign { levels }
+import ./model { Model }
 import ./playing { open_game, open_valley, play_centuries }
 
 test "following the hints wins every valley in par" {
@@ -11,6 +12,36 @@ test "following the hints wins every valley in par" {
     }
 
     expect game.is_won()
+  }
+}
+
+test "after any play, a hint starts a shortest win, or goes back to the last chance" (
+  valley: u8,
+  climates: [Climate; 7],
+  length: u8,
+) {
+  level = levels[valley % levels.size]
+  meadows = level.errands.map(errand => errand.meadow)
+  var game = Game(level.puzzle()), past: List<Model> = [Model(game.glacier)]
+  var model = Model(game.glacier)
+  for climate in climates[..length % 8] {
+    if model.is_won(meadows) { break }
+    game.choose(climate)
+    model.pass(climate)
+    past.push(model)
+  }
+
+  match hint_for(game) {
+    none => expect model.is_won(meadows)
+    some(:choose(climate, remaining)) => {
+      expect model.fewest_centuries(meadows) == some(remaining)
+      model.pass(climate)
+      expect model.fewest_centuries(meadows) == some(remaining - 1)
+    }
+    some(:go_back(centuries)) => {
+      expect past[past.size - centuries].fewest_centuries(meadows) is none
+      expect past[past.size - centuries - 1].fewest_centuries(meadows) is not none
+    }
   }
 }
 

@@ -125,3 +125,33 @@ pub fn Model.pass(edit self, climate: Climate) {
     }
   }
 }
+
+// The marked rocks are the first boulders.
+pub fn Model.is_won(self, meadows: [Int]) -> Bool {
+  every rock, meadow in meadows {
+    @patches[meadow].block is none and @patches[meadow].ground.has(rock)
+  }
+}
+
+// Tries every century from every position, and never gives up on a rock, however lost it looks.
+// With no limit, it goes on until it has seen all that the valley can become.
+pub fn Model.fewest_centuries(self, meadows: [Int], limit: Int = Int.max_value()) -> Int? {
+  var positions: List<Model> = [self], seen = Set<(List<Bool>, List<Boulder>)>(), centuries = 0
+  while not positions.is_empty() {
+    if positions.any(model => model.is_won(meadows)) { return centuries }
+    if centuries == limit { break }
+    var next = List<Model>()
+    for model in positions {
+      for climate in [Climate.snowy, :mild, :warm] {
+        var later = model
+        later.pass(climate)
+        if seen.add((later.ice(), later.boulders())) { next.push(later) }
+      }
+    }
+
+    positions = next
+    centuries += 1
+  }
+
+  none
+}

@@ -1,4 +1,9 @@
-import ./samples { forked, glacier_in, joined, lying, puzzle_of, riding, straight }
+import random { Rng }
+import ./atlas { landforms }
+import ./model { Model }
+import ./samples {
+  forked, glacier_in, joined, lying, puzzle_of, random_glacier, random_valley, riding, straight,
+}
 
 test "it finds the way to a meadow" {
   glacier = glacier_in(straight, [0, 1], [riding(1)])
@@ -41,4 +46,35 @@ test "its answer works, and trying everything finds none shorter" (
 
   for climate in climates { pass_century(edit glacier, climate) }
   expect puzzle.is_solved(glacier)
+}
+
+// Meadows that are chosen blindly can seldom be reached. So these are where some run of centuries
+// leaves the rocks, and now and then one of them is moved.
+fn random_meadows(glacier: Glacier, rocks: Int, edit rng: Rng) -> List<Int> {
+  var model = Model(glacier)
+  for _ in 0..rng.below(8) { model.pass(Climate.all[rng.below(3)]) }
+  var meadows = model.boulders()[..rocks].map(boulder => boulder.cell)
+  if rng.chance(0.3) { meadows[rng.below(rocks)] = rng.below(glacier.ice.size) }
+  meadows
+}
+
+test "with up to three rocks in any valley, it finds just what the model's search does" (
+  seed: u32,
+) {
+  var rng = random.new(seed)
+  valley = if rng.chance(0.3) {
+    landforms[rng.below(landforms.size)].valley()
+  } else {
+    random_valley(edit rng)
+  }
+
+  glacier = random_glacier(valley, 4, edit rng)
+  meadows = random_meadows(glacier, 1 + rng.below(3), edit rng)
+  var model = Model(glacier)
+  answer = solve(puzzle_of(glacier, meadows), glacier)
+  expect answer?.size == model.fewest_centuries(meadows)
+  if answer is some(climates) {
+    for climate in climates { model.pass(climate) }
+    expect model.is_won(meadows)
+  }
 }

@@ -1,4 +1,5 @@
 import test_tabs { css }
+import ./model { Model }
 import ./playing { open_game, open_valley, play_centuries }
 import ./solver { solve }
 
@@ -9,6 +10,10 @@ test "an uncharted valley can be solved in par, and no sooner" {
     puzzle = level.puzzle()
     expect 6 <= level.par <= 9
     expect solve(puzzle, Glacier(puzzle.start))?.size == some(level.par)
+
+    // The generator and the solver share their search, and the model doesn't.
+    meadows = level.errands.map(errand => errand.meadow)
+    expect Model(Glacier(puzzle.start)).fewest_centuries(meadows, limit: 9) == some(level.par)
   }
 }
 
