@@ -1,19 +1,50 @@
 import test_tabs { BrowserTab, TestColor, css, wait }
 import ./campaign { levels }
 import ./chart { Chart }
-import ./playing { color_on, open_game }
-import ./point { point }
+import ./paint/pen { lump }
+import ./playing { color_on, open_game, open_valley, play_centuries }
+import ./point { Point, point }
 
 const blue = TestColor { r: 23, g: 98, b: 156, a: 255 }
 const orange = TestColor { r: 217, g: 105, b: 11, a: 255 }
+const rubble = TestColor { r: 139, g: 141, b: 146, a: 255 }
+const sandstone = TestColor { r: 224, g: 138, b: 30, a: 255 }
+const blueschist = TestColor { r: 61, g: 111, b: 224, a: 255 }
+const porphyry = TestColor { r: 148, g: 85, b: 200, a: 255 }
+const jasper = TestColor { r: 185, g: 45, b: 28, a: 255 }
 
-// Which of the cells round the first valley's snout have a badge of this color.
-fn badged(tab: BrowserTab, color: TestColor) -> List<Int> {
+// The cells of a valley in which all of some spots have this color.
+fn cells_showing(
+  tab: BrowserTab,
+  valley: Int,
+  color: TestColor,
+  spots: fn(Point, Point) -> List<Point>,
+) -> List<Int> {
   wait(200ms)
-  centers = Chart(levels[0], false).centers
-  [3, 4, 5, 6, 7, 15, 16].filter(
-    cell => color_on(tab, "#scene", centers[cell] + point(-16.0, 27.0)) == color
-  )
+  chart = Chart(levels[valley - 1], false)
+  List.filled_by(chart.centers.size, cell => cell).filter(cell => {
+    spots(chart.centers[cell], chart.headings[cell]).all(at => color_on(tab, "#scene", at) == color)
+  })
+}
+
+// The cells that have a whole badge of this color. The spots lie between the arms of its sign.
+fn badged(tab: BrowserTab, color: TestColor, valley: Int = 1) -> List<Int> {
+  corners = [point(-16.0, 27.0), point(-16.0, 19.0), point(-24.0, 27.0), point(-24.0, 19.0)]
+  cells_showing(tab, valley, color, (center, _) => corners.map(corner => center + corner))
+}
+
+// The cells that have a boulder's outline. In a pile, it's `aside` from the middle of the valley.
+fn outlined(
+  tab: BrowserTab,
+  valley: Int,
+  boulder: Int,
+  color: TestColor,
+  aside: F64 = 0.0,
+) -> List<Int> {
+  cells_showing(tab, valley, color, (center, heading) => {
+    at = center + heading.perpendicular() * aside - heading * (aside * aside / 160.0)
+    lump(at - point(0.0, 5.0), 22.0, 7, boulder + 20)[3..]
+  })
 }
 
 test "pointing at a century shows the cells that it would change, and changes nothing"
@@ -39,4 +70,63 @@ test "the forecast outlines the granite where it would end up" with test_tabs {
     color_on(tab, "#scene", center + point(F64(reach), -3.0))
       == TestColor { r: 229, g: 104, b: 154, a: 255 }
   }
+}
+
+test "the forecast shows a boulder being pushed, and none that the ice won't reach" with test_tabs {
+  set_time_limit(120s)
+  tab = open_valley("The Bulldozer")
+
+  // The ice would stop at cell 15, just short of the jasper.
+  tab.hover("Snowy century")
+  expect outlined(tab, 3, 0, porphyry) == [4] and outlined(tab, 3, 1, jasper) == []
+
+  play_centuries(tab, "S")
+  tab.hover("Snowy century")
+  expect badged(tab, blue, valley: 3) == [16, 17]
+  expect outlined(tab, 3, 0, porphyry) == [6] and outlined(tab, 3, 1, jasper) == [18]
+}
+
+test "a mild century's forecast moves the boulders, and leaves the end of the ice" with test_tabs {
+  set_time_limit(120s)
+  tab = open_valley("The Conveyor")
+
+  // The sandstone would be set down at the fork, and then pushed into the lower arm.
+  tab.hover("Mild century")
+  expect outlined(tab, 2, 0, sandstone) == [5] and outlined(tab, 2, 1, blueschist) == [2]
+  expect badged(tab, blue, valley: 2) == [] and badged(tab, orange, valley: 2) == []
+}
+
+test "the forecast follows a fork that turns partway through the century" with test_tabs {
+  set_time_limit(120s)
+  tab = open_valley("Turned Aside")
+  play_centuries(tab, "SW")
+
+  // The first unit of snow would push one grey boulder onto the other, and the second turn aside.
+  tab.hover("Snowy century")
+  expect badged(tab, blue, valley: 4) == [7, 16]
+  expect outlined(tab, 4, 0, blueschist) == [7]
+  expect outlined(tab, 4, 1, rubble, aside: -13.5) == [17]
+  expect outlined(tab, 4, 2, rubble, aside: 13.5) == []
+}
+
+test "once a fork has turned, a mild century's forecast melts one arm and fills the other"
+    with test_tabs {
+  set_time_limit(120s)
+  tab = open_valley("Turned Aside")
+  play_centuries(tab, "MM")
+  tab.hover("Mild century")
+  expect badged(tab, orange, valley: 4) == [15] and badged(tab, blue, valley: 4) == [7]
+  expect outlined(tab, 4, 0, blueschist) == [6]
+}
+
+test "after a click, the forecast waits for the ice, and then shows the century after"
+    with test_tabs {
+  set_time_limit(120s)
+  tab = open_game()
+  tab.click("Snowy century")
+  expect badged(tab, blue) == []
+  wait(2s)
+  expect badged(tab, blue) == [16, 17]
+  tab.press("z")
+  expect badged(tab, blue) == [6, 15]
 }

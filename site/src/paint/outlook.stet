@@ -9,10 +9,10 @@ import ./pen { Pen, add_circle, add_line, fill, fill_circle, lump, stroke, strok
 
 pub fn paint_forecast(pen: Pen, chart: Chart, level: Level, film: Film) {
   (now, then) = (film.scene_at(0.0), film.scene_at(1.0))
-  for cell, center in chart.centers {
-    (is_icy, will_be_icy) = (now.before.ice[cell], then.after.ice[cell])
-    if is_icy != will_be_icy { paint_change(pen, center, will_be_icy) }
-  }
+  changes = List
+    .filled_by(chart.centers.size, cell => cell)
+    .filter(cell => now.before.ice[cell] != then.after.ice[cell])
+  for cell in changes { paint_ring(pen, chart.centers[cell], then.after.ice[cell]) }
 
   for boulder, place in reverse now.before.boulders {
     if then.after.boulders[boulder].cell == place.cell { continue }
@@ -25,18 +25,26 @@ pub fn paint_forecast(pen: Pen, chart: Chart, level: Level, film: Film) {
     )
     paint_ghost(pen, to, color, boulder)
   }
+
+  // The badges come last, so that no trail crosses a plus or a minus.
+  for cell in changes { paint_badge(pen, chart.centers[cell], then.after.ice[cell]) }
 }
 
 // A cell that will gain ice is ringed in blue, and one that will lose it in orange.
-fn paint_change(pen: Pen, center: Point, is_gain: Bool) {
-  color = if is_gain { "#17629c" } else { "#d9690b" }
+fn color_of_change(is_gain: Bool) -> Text {
+  if is_gain { "#17629c" } else { "#d9690b" }
+}
+
+fn paint_ring(pen: Pen, center: Point, is_gain: Bool) {
   pen.begin_path()
   add_circle(pen, center, 30.0)
   fill(pen, if is_gain { "rgb(225 244 255 / 0.55)" } else { "rgb(255 170 60 / 0.35)" })
-  stroke(pen, color, 2.0)
+  stroke(pen, color_of_change(is_gain), 2.0)
+}
 
+fn paint_badge(pen: Pen, center: Point, is_gain: Bool) {
   badge = center + point(-20.0, 23.0)
-  fill_circle(pen, badge, 9.0, color)
+  fill_circle(pen, badge, 9.0, color_of_change(is_gain))
   stroke_line(pen, [badge - point(4.5, 0.0), badge + point(4.5, 0.0)], "white", 2.2)
   if is_gain {
     stroke_line(pen, [badge - point(0.0, 4.5), badge + point(0.0, 4.5)], "white", 2.2)
