@@ -17,8 +17,8 @@ pub const levels: List<Level> = [
   Level {
     id: 2,
     title: "The Conveyor",
-    lesson: "In a mild century the end of the ice stays where it is, but the boulders on top keep coming.. "
-      + "",
+    lesson: "In a mild century the end of the ice stays where it is, "
+      + "but the boulders on top keep coming.",
     landform: atlas.side_door,
     ice: [5],
     errands: [
