@@ -68,7 +68,7 @@ fn after_step(glacier: Glacier, step: Step) -> Glacier? {
   after
 }
 
-spec fn after_steps(glacier: Glacier, steps: [Step]) -> Glacier? {
+pub spec fn after_steps(glacier: Glacier, steps: [Step]) -> Glacier? {
   last = steps.last() else return glacier
   after_step(try after_steps(glacier, steps[..steps.size - 1]), last)
 }

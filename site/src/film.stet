@@ -1,5 +1,5 @@
 // A century, cut into the steps that the map shows one after another.
-import ./century { Climate, Step, steps_of, take_step }
+import ./century { Climate, Step, after_steps, steps_by_rule, steps_of, take_step }
 import ./glacier { Glacier }
 import ./point { ramp }
 import ./scene { Scene }
@@ -7,8 +7,24 @@ import ./scene { Scene }
 pub data Film { climate: Climate, scenes: List<Scene> }
 
 pub fn Film.new(glacier: Glacier, climate: Climate) -> Film {
+  // The map and the forecast show each step of the very century that the game would play.
+  spec steps = steps_by_rule(climate, glacier.valley)
+  claim result.climate == climate and result.scenes.size == steps.size
+  claim every i, scene in result.scenes {
+    after_steps(glacier, steps[..i]) == some(scene.before)
+      and after_steps(glacier, steps[..i + 1]) == some(scene.after)
+  }
+
   var scenes = List<Scene>(), after = glacier
-  for step in steps_of(climate, glacier.valley) {
+  for done, step in steps_of(climate, glacier.valley) {
+    invariant after_steps(glacier, steps[..done]) == some(after)
+      and after.valley == glacier.valley
+      and scenes.size == done
+    invariant every i, scene in scenes {
+      after_steps(glacier, steps[..i]) == some(scene.before)
+        and after_steps(glacier, steps[..i + 1]) == some(scene.after)
+    }
+
     before = copy after
     take_step(edit after, step)
     scenes.push(Scene { before, after, course: course_of(before, step) })

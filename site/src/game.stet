@@ -1,5 +1,5 @@
 // One attempt at a puzzle.
-import ./century { Climate, pass_century }
+import ./century { Climate, after_centuries, pass_century }
 import ./glacier { Glacier }
 import ./puzzle { Puzzle, Standing }
 
@@ -13,10 +13,22 @@ pub type Game {
   claim @glacier.boulders.size == @puzzle.start.boulders.size
   claim @glacier.first_ice == @puzzle.start.ice.count(is_icy => is_icy)
   claim @glacier.snowfall == @climates.sum(it => it.snow) * @glacier.valley.cirques.size
+  // The glacier is just what the listed centuries make of the start, so they're all a save needs.
+  claim after_centuries(Glacier(@puzzle.start), @climates) == some(@glacier)
 
-pub fn Game.new(puzzle: Puzzle) -> Game { Game { puzzle, glacier: Glacier(puzzle.start) } }
+pub fn Game.new(puzzle: Puzzle) -> Game {
+  claim result.puzzle == puzzle and result.climates.is_empty()
 
-pub fn Game.is_won(self) -> Bool { @puzzle.is_solved(@glacier) }
+  Game { puzzle, glacier: Glacier(puzzle.start) }
+}
+
+pub fn Game.is_won(self) -> Bool {
+  claim result == every rock, meadow in @puzzle.meadows {
+    @glacier.boulders[rock].cell == meadow and not @glacier.ice[meadow]
+  }
+
+  @puzzle.is_solved(@glacier)
+}
 
 pub fn Game.standing(self, rock: Int) -> Standing { @puzzle.standing(@glacier, rock) }
 
@@ -24,12 +36,21 @@ pub fn Game.stranded_rock(self) -> Int? { @puzzle.stranded_rock(@glacier) }
 
 // Time stops once the game is won, so that one press too many can't spoil it.
 pub fn Game.choose(edit self, climate: Climate) {
+  claim @puzzle == old @puzzle
+  claim if (old self).is_won() {
+    identical(self, old self)
+  } else {
+    @climates == old @climates + [climate]
+  }
+
   if @is_won() { return }
   pass_century(edit @glacier, climate)
   @climates.push(climate)
 }
 
 pub fn Game.start_over(edit self) {
+  claim @puzzle == old @puzzle and @climates.is_empty()
+
   @glacier = Glacier(@puzzle.start)
   @climates = []
 }

@@ -12,10 +12,16 @@ pub fn Records.add(edit self, valley: Int, centuries: Int) {
   // A record is never lost, and never gets worse.
   claim every other, best in old @best { @best.get(other) is some(now) and now <= best }
 
+  // No other valley is given a record that it hasn't earned.
+  claim every other, best in @best { other == valley or (old @best).get(other) == some(best) }
+
   @best[valley] = min(centuries, @best.get(valley) else centuries)
 }
 
 pub fn Records.first_unsolved(self, from: Int) -> Int {
+  claim result >= from and not @best.has(result)
+  claim every passed in from..result { @best.has(passed) }
+
   var valley = from
   while @best.has(valley) { valley += 1 }
   valley

@@ -23,6 +23,13 @@ pub data Level {
 }
 
 pub fn Level.puzzle(self) -> Puzzle {
+  // Each rock is paired with its own meadow, and the rubble comes after them.
+  claim result.meadows.size == @errands.size
+  claim result.start.boulders.size == @errands.size + @rubble.size
+  claim every rock, errand in @errands {
+    result.start.boulders[rock].cell == errand.cell and result.meadows[rock] == errand.meadow
+  }
+
   start = start_in(@landform, @ice, @errands.map(errand => errand.cell) + @rubble)
   Puzzle { start, meadows: @errands.map(errand => errand.meadow) }
 }
