@@ -1,4 +1,8 @@
+import random
 import test_tabs { css, open_tab }
+import ./campaign { levels }
+import ./glacier { Glacier }
+import ./model { Model }
 import ./playing { open_game, play_centuries }
 
 with test_tabs
@@ -63,4 +67,88 @@ test "a ridge changes the heights in the notebook, and the route that's marked" 
   expect tab.texts(css(".routes b")) == ["25 m", "30 m"]
   expect tab.texts(css(".routes small")) == ["10 + 20 of ridge"]
   expect tab.texts(css(".routes .taken span")) == ["Larch Arm"]
+}
+
+type Move = century(Climate) | undo | redo | start_over | reload
+
+// The model of the page is the list of centuries on show, and the lists behind and ahead of it.
+data Session {
+  behind: List<List<Climate>> = [],
+  climates: List<Climate> = [],
+  ahead: List<List<Climate>> = [],
+}
+
+fn Session.go_to(edit self, take climates: List<Climate>) {
+  if climates == @climates { return }
+  @behind.push(replace(edit @climates, climates))
+  @ahead = []
+}
+
+fn Session.make(edit self, move: Move, is_won: Bool) {
+  match move {
+    :century(climate) => if not is_won { @go_to(@climates + [climate]) }
+    :undo => if @behind.pop() is some(earlier) { @ahead.push(replace(edit @climates, earlier)) }
+    :redo => if @ahead.pop() is some(later) { @behind.push(replace(edit @climates, later)) }
+    :start_over => @go_to([])
+    :reload => {
+      @behind = List.filled_by(@climates.size, size => @climates[..size].list())
+      @ahead = []
+    }
+  }
+}
+
+fn first_valley_after(climates: [Climate]) -> Model {
+  var model = Model(Glacier(levels[0].puzzle().start))
+  for climate in climates { model.pass(climate) }
+  model
+}
+
+// Chance alone would seldom win, so now and then it plays a slow win or a quick one.
+fn random_moves(seed: Int) -> List<Move> {
+  (snowy, mild, warm) = (Move.century(:snowy), Move.century(:mild), Move.century(:warm))
+  phrases: List<List<Move>> = [
+    [snowy],
+    [mild],
+    [warm],
+    [:undo],
+    [:undo, :undo],
+    [:redo],
+    [:start_over],
+    [:reload],
+    [:start_over, warm, warm, snowy, snowy, snowy],
+    [:start_over, snowy, snowy, warm],
+  ]
+  var rng = random.new(seed)
+  List.filled_by(24, _ => rng.below(phrases.size)).flat_map(choice => phrases[choice])
+}
+
+test "random keys and reloads leave the page, and the record, where a model has them" {
+  set_time_limit(120s)
+  tab = open_game()
+  var session = Session {}, is_won = false, best: Int? = none
+  for move in random_moves(each(0..6)) {
+    match move {
+      :century(climate) => tab.press("{Int(climate) + 1}")
+      :undo => tab.press("z")
+      :redo => tab.press("y")
+      :start_over => tab.press("r")
+      :reload => tab.reload()
+    }
+
+    session.make(move, is_won)
+    model = first_valley_after(session.climates)
+    used = session.climates.size
+    is_won = model.is_won([16])
+    if is_won { best = min(used, best else used) }
+
+    units = model.ice().count(is_icy => is_icy)
+    expect tab.texts(css(".tally")) == ["{used} used, par 3"]
+    expect tab.texts(css(".ledger dd")) == ["6", "+{model.snowfall}", "−{model.melt}", "{units}"]
+    expect tab.count(css(".rocks .delivered")) == Int(is_won)
+    expect tab.is_disabled("Undo") == session.behind.is_empty()
+    expect tab.is_disabled("Redo") == session.ahead.is_empty()
+    expect tab.stored(:local, "glacier.records") == best.map(it => "\{\"best\":[[1,{it}]]}")
+  }
+
+  expect best is not none
 }
