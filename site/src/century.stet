@@ -3,6 +3,8 @@ import json { Json }
 import ./glacier { Glacier }
 import ./valley { Valley, flow_carries_on }
 
+part proofs/century
+
 // `snow` is the units that each cirque gains, and `melt` is the units that each tongue loses.
 pub table Climate | label: Str | snow: Int | melt: Int {
   snowy           | "Snowy"    | 2         | 0

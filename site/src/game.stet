@@ -23,9 +23,7 @@ pub fn Game.new(puzzle: Puzzle) -> Game {
 }
 
 pub fn Game.is_won(self) -> Bool {
-  claim result == every rock, meadow in @puzzle.meadows {
-    @glacier.boulders[rock].cell == meadow and not @glacier.ice[meadow]
-  }
+  claim result == @puzzle.is_won_in(@glacier)
 
   @puzzle.is_solved(@glacier)
 }

@@ -38,6 +38,11 @@ pub fn Glacier.new(start: Start) -> Glacier {
   Glacier { valley: start.valley, ice: start.ice, boulders: start.boulders, first_ice }
 }
 
+// Whether two glaciers look the same, however much snow and melt it took to make each.
+pub spec fn Glacier.is_like(self, other: Glacier) -> Bool {
+  @valley == other.valley and @ice == other.ice and @boulders == other.boulders
+}
+
 pub fn Glacier.units(self) -> Int { @ice.count(is_icy => is_icy) }
 
 pub fn Glacier.lying_in(self, cell: Int) -> Int {

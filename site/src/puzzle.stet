@@ -55,11 +55,24 @@ pub fn Puzzle.standing(self, glacier: Glacier, rock: Int) -> Standing {
   if boulder.is_riding { :riding } else { :lying }
 }
 
-pub fn Puzzle.is_solved(self, glacier: Glacier) -> Bool {
-  require glacier.valley == @start.valley and glacier.boulders.size == @start.boulders.size
-  claim result == every rock, meadow in @meadows {
+pub spec fn Puzzle.fits(self, glacier: Glacier) -> Bool {
+  glacier.valley == @start.valley and glacier.boulders.size == @start.boulders.size
+}
+
+// What the claims mean by a win.
+pub spec fn Puzzle.is_won_in(self, glacier: Glacier) -> Bool {
+  @fits(glacier) and every rock, meadow in @meadows {
     glacier.boulders[rock].cell == meadow and not glacier.ice[meadow]
   }
+}
+
+pub spec fn Puzzle.is_won_by(self, glacier: Glacier, climates: [Climate]) -> Bool {
+  after_centuries(glacier, climates) is some(later) and @is_won_in(later)
+}
+
+pub fn Puzzle.is_solved(self, glacier: Glacier) -> Bool {
+  require glacier.valley == @start.valley and glacier.boulders.size == @start.boulders.size
+  claim result == @is_won_in(glacier)
 
   every rock in 0..@meadows.size { @standing(glacier, rock) == :delivered }
 }

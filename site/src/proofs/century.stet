@@ -1,0 +1,34 @@
+part of century
+
+// What a century does depends only on how the glacier looks, and not on its past. That's why the
+// search may skip a glacier that's like one it has seen.
+pub proof fn century_keeps_likeness(
+  a: Glacier,
+  b: Glacier,
+  climate: Climate,
+  later_a: Glacier,
+  later_b: Glacier,
+) {
+  require a.is_like(b)
+  require after_century(a, climate) == some(later_a) and after_century(b, climate) == some(later_b)
+  claim later_a.is_like(later_b)
+
+  steps_keep_likeness(a, b, steps_by_rule(climate, a.valley))
+}
+
+proof fn steps_keep_likeness(a: Glacier, b: Glacier, steps: [Step]) {
+  require a.is_like(b)
+  claim if after_steps(a, steps) is some(x) and after_steps(b, steps) is some(y) { x.is_like(y) }
+
+  last = steps.last() else return
+  earlier = steps[..steps.size - 1]
+  steps_keep_likeness(a, b, earlier)
+  if after_steps(a, earlier) is some(x) and after_steps(b, earlier) is some(y) {
+    step_keeps_likeness(x, y, last)
+  }
+}
+
+proof fn step_keeps_likeness(a: Glacier, b: Glacier, step: Step) {
+  require a.is_like(b)
+  claim if after_step(a, step) is some(x) and after_step(b, step) is some(y) { x.is_like(y) }
+}
