@@ -15,6 +15,10 @@ pub type Game {
   claim @glacier.snowfall == @climates.sum(it => it.snow) * @glacier.valley.cirques.size
   // The glacier is just what the listed centuries make of the start, so they're all a save needs.
   claim after_centuries(Glacier(@puzzle.start), @climates) == some(@glacier)
+  // No century is played after a win.
+  claim every played in 0..@climates.size {
+    not @puzzle.is_won_by(Glacier(@puzzle.start), @climates[..played])
+  }
 
 pub fn Game.new(puzzle: Puzzle) -> Game {
   claim result.puzzle == puzzle and result.climates.is_empty()

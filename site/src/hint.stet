@@ -1,5 +1,5 @@
 // Advice for a player who's stuck.
-import ./century { Climate }
+import ./century { Climate, after_centuries }
 import ./game { Game }
 import ./glacier { Glacier }
 import ./solver { solve }
@@ -7,8 +7,37 @@ import ./solver { solve }
 // Either the next century on a shortest way to win, or how far back the last chance was.
 pub type Hint = choose(climate: Climate, remaining: Int) | go_back(centuries: Int)
 
+// Whether the game could still be won when just so many of its centuries had been played.
+spec fn had_chance(game: Game, played: Int) -> Bool {
+  0 <= played <= game.climates.size
+    and after_centuries(Glacier(game.puzzle.start), game.climates[..played]) is some(then)
+    and game.puzzle.can_be_won_from(then)
+}
+
 // There's no hint for a game that's already won.
 pub fn hint_for(game: Game) -> Hint? {
+  claim (result is none) == game.puzzle.is_won_in(game.glacier)
+
+  // The century that it names begins a win of that length, and there's none shorter.
+  claim if result is some(:choose(climate, remaining)) {
+    any run: List<Climate> {
+      game.puzzle.is_won_by(game.glacier, run)
+        and run.size == remaining
+        and run.first() == some(climate)
+    }
+      and every run: List<Climate> {
+        run.size >= remaining or not game.puzzle.is_won_by(game.glacier, run)
+      }
+  }
+
+  // It only says to go back from a lost game, and then to the moment before it was lost.
+  claim if result is some(:go_back(centuries)) {
+    not game.puzzle.can_be_won_from(game.glacier)
+      and not had_chance(game, game.climates.size - centuries + 1)
+      and (had_chance(game, game.climates.size - centuries) or not had_chance(game, 0))
+  }
+
+  prove game.puzzle.is_won_by(game.glacier, []) == game.puzzle.is_won_in(game.glacier)
   climates =
     solve(game.puzzle, game.glacier) else return :go_back(centuries_since_last_chance(game))
   :choose(try climates.first(), climates.size)
@@ -16,14 +45,35 @@ pub fn hint_for(game: Game) -> Hint? {
 
 // A game that's lost stays lost, so the point where it went wrong can be found by halving.
 fn centuries_since_last_chance(game: Game) -> Int {
+  claim 0 <= result <= game.climates.size + 1
+  claim not had_chance(game, game.climates.size - result + 1)
+  claim result > game.climates.size or had_chance(game, game.climates.size - result)
+
   var replay = Game(game.puzzle)
   var past: List<Glacier> = [replay.glacier]
-  for climate in game.climates {
+  for played, climate in game.climates {
+    invariant replay.puzzle == game.puzzle and replay.climates == game.climates[..played]
+    invariant past.size == played + 1
+    invariant every i, then in past {
+      after_centuries(Glacier(game.puzzle.start), game.climates[..i]) == some(then)
+    }
+
     replay.choose(climate)
     past.push(replay.glacier)
   }
 
-  past.size - past.partition_point(glacier => solve(game.puzzle, glacier) is not none)
+  // This is `partition_point` written out, since the prover can't follow a search inside that.
+  var low = 0, high = past.size
+  while low < high {
+    invariant 0 <= low <= high <= past.size
+    invariant low == 0 or had_chance(game, low - 1)
+    invariant not had_chance(game, high)
+
+    middle = (low + high) / 2
+    if solve(game.puzzle, past[middle]) is none { high = middle } else { low = middle + 1 }
+  }
+
+  past.size - low
 }
 
 pub fn Hint.in_words(self) -> Text {

@@ -70,6 +70,10 @@ pub spec fn Puzzle.is_won_by(self, glacier: Glacier, climates: [Climate]) -> Boo
   after_centuries(glacier, climates) is some(later) and @is_won_in(later)
 }
 
+pub spec fn Puzzle.can_be_won_from(self, glacier: Glacier) -> Bool {
+  any run: List<Climate> { @is_won_by(glacier, run) }
+}
+
 pub fn Puzzle.is_solved(self, glacier: Glacier) -> Bool {
   require glacier.valley == @start.valley and glacier.boulders.size == @start.boulders.size
   claim result == @is_won_in(glacier)

@@ -42,9 +42,16 @@ pub fn Explorer.look_beyond(edit self, future: Future) {
     after_century(future.glacier, climate) is some(later) and @seen.has(key_of(later))
   }
 
-  for climate in Climate.all {
+  for tried, climate in Climate.all {
+    invariant every i in 0..tried {
+      after_century(future.glacier, Climate.all[i]) is some(later) and @seen.has(key_of(later))
+    }
+
     var glacier = future.glacier
     pass_century(edit glacier, climate)
+
+    // This step saves the prover a long search.
+    prove after_century(future.glacier, climate) == some(glacier)
     @add(Future { glacier, climates: future.climates + [climate] })
   }
 }
@@ -57,6 +64,7 @@ pub fn solve(puzzle: Puzzle, glacier: Glacier) -> List<Climate>? {
   claim if result is some(climates) { puzzle.is_won_by(glacier, climates) }
 
   // It never misses a win, and never gives a longer one than there need be.
+  claim (result is not none) == puzzle.can_be_won_from(glacier)
   claim every run: List<Climate> {
     if puzzle.is_won_by(glacier, run) { result is some(climates) and climates.size <= run.size }
   }
