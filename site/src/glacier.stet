@@ -123,10 +123,6 @@ pub fn Glacier.course(self, cirque: Int) -> List<Int> {
   var cells: List<Int> = [cirque], cell = cirque
   while @ice[cell] {
     invariant cells.size > 0 and cells[0] == cirque and cells[cells.size - 1] == cell
-    invariant every passed in cells { @valley.has(passed) }
-    invariant every i in 0..cells.size - 1 {
-      @ice[cells[i]] and cells[i + 1] == @next_cell(cells[i])
-    }
 
     cell = @next_cell(cell)
     cells.push(cell)

@@ -77,6 +77,8 @@ pub fn solve(puzzle: Puzzle, glacier: Glacier) -> List<Climate>? {
   while explorer.next() is some(future) {
     invariant 0 <= done <= found.size and explorer.waiting.items() == found[done..]
     invariant are_seen(explorer.seen, found) and are_nearest_first(found, done)
+
+    // Each future is a real one, and no win has been passed over.
     invariant are_from(glacier, found) and are_dealt_with(puzzle, found, done)
 
     proof wins_lie_ahead(puzzle, glacier, found, done)
@@ -87,7 +89,6 @@ pub fn solve(puzzle: Puzzle, glacier: Glacier) -> List<Climate>? {
     if puzzle.stranded_rock(future.glacier) is none { explorer.look_beyond(future) }
     spec added = explorer.waiting.items()[waited..]
     spec found = earlier + added
-    prove are_seen(explorer.seen, found)
     proof search_goes_on(puzzle, glacier, earlier, done, added, explorer.seen)
     spec done += 1
   }

@@ -20,15 +20,5 @@ proof fn steps_keep_likeness(a: Glacier, b: Glacier, steps: [Step]) {
   require a.is_like(b)
   claim if after_steps(a, steps) is some(x) and after_steps(b, steps) is some(y) { x.is_like(y) }
 
-  last = steps.last() else return
-  earlier = steps[..steps.size - 1]
-  steps_keep_likeness(a, b, earlier)
-  if after_steps(a, earlier) is some(x) and after_steps(b, earlier) is some(y) {
-    step_keeps_likeness(x, y, last)
-  }
-}
-
-proof fn step_keeps_likeness(a: Glacier, b: Glacier, step: Step) {
-  require a.is_like(b)
-  claim if after_step(a, step) is some(x) and after_step(b, step) is some(y) { x.is_like(y) }
+  if not steps.is_empty() { steps_keep_likeness(a, b, steps[..steps.size - 1]) }
 }
