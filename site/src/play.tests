@@ -1,3 +1,4 @@
+import json
 import random
 import test_tabs { css, open_tab }
 import ./campaign { levels }
@@ -122,7 +123,7 @@ fn random_moves(seed: Int) -> List<Move> {
   List.filled_by(24, _ => rng.below(phrases.size)).flat_map(choice => phrases[choice])
 }
 
-test "random keys and reloads leave the page, and the record, where a model has them" {
+test "random keys and reloads leave the page and its saves where a model has them" {
   set_time_limit(120s)
   tab = open_game()
   var session = Session {}, is_won = false, best: Int? = none
@@ -147,6 +148,8 @@ test "random keys and reloads leave the page, and the record, where a model has 
     expect tab.count(css(".rocks .delivered")) == Int(is_won)
     expect tab.is_disabled("Undo") == session.behind.is_empty()
     expect tab.is_disabled("Redo") == session.ahead.is_empty()
+    saved = json.decode<Bookmark>(tab.stored(:local, "glacier.bookmark") else "\{}")
+    expect saved == Bookmark { valley: 1, climates: session.climates }
     expect tab.stored(:local, "glacier.records") == best.map(it => "\{\"best\":[[1,{it}]]}")
   }
 
