@@ -20,6 +20,10 @@ pub type Glacier {
   pub readonly melt: Int = 0,
 }
   claim is_possible(@valley, @ice, @boulders)
+  // No boulder is lost. This is spelled out, so that it doesn't rest on the check that Start makes.
+  claim every boulder in @boulders {
+    0 <= boulder.cell < @valley.cells.size and (@ice[boulder.cell] or not boulder.is_riding)
+  }
   // Every unit of ice is accounted for.
   claim @ice.count(is_icy => is_icy) == @first_ice + @snowfall - @melt
 
