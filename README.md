@@ -30,34 +30,47 @@ A valley is made of cells, and each has room for one unit of ice. In a century t
 
 The brief leaves ties at a fork open. The code would take the first arm, but the floors are chosen so that a tie never happens.
 
+Records and the game in progress are saved under a valley's number, so a number has to go on meaning the same valley.
+
 ## What's proved
 
-These hold for every valley and every run of centuries, for calls that return.
+These hold for every valley and every run of centuries, for calls that return. Nothing is proved about panics, or about whether a search ends.
 
-- **Ice changes only by whole units of snowfall and melt.** The ice on the ground always equals the first ice, plus the snowfall, less the melt. The snowfall is exactly what the chosen centuries bring. A unit of snow adds just the first bare cell on its route, or melts in a lake, and a round of melt takes just the end of each tongue.
-- **A boulder moves only when ice carries or pushes it.** Each unit of snow moves the riders on its route, and a lone boulder on the land that it covers, by one cell, and leaves the others alone. Melt moves none. Over a century, none goes uphill, none moves in a warm one, and any that has moved has ice where it was.
+- **A century is exactly what the table says:** its rounds of melt, and then a unit of snow for each head in turn, once or twice. So no head goes without its snow, and a warm century takes just the cells that have fewer than two more of ice leading on from them.
+- **Ice changes only by whole units of snowfall and melt.** The ice on the ground always equals the first ice, plus the snowfall, less the melt. A unit of snow adds just the first bare cell on its route, or melts in a lake, and a round of melt takes just the end of each tongue.
+- **A boulder moves only when ice carries or pushes it.** Each unit of snow moves the riders on its route, and a lone boulder on the land that it covers, by one cell, and leaves the others alone. Melt moves none. Over a century, each goes only downstream, none moves in a warm one, and any that has moved has ice where it was.
 - **A boulder is never lost.** A game has as many as it began with, each is in a cell of the valley, and none rides where there's no ice.
-- **At a fork, ice takes a route that's no higher than the other.** Adding up a route's height, and deciding what counts as a ridge, are only tested.
-- **A game is won exactly when** every marked rock is in its own meadow, with no ice there.
-- Adding a result to the records never drops one or makes one worse. Saving them is only tested.
+- **Two or more boulders that lie in one cell of land are a ridge,** which never moves or comes apart.
+- **At a fork, ice takes a route that's no higher than the other, counting ridges.** A route's height is its floor, plus 10 m for each boulder in a ridge in its *reach*. The heights and the marked arm that are worked out for the signs and the notebook are those same ones. That a reach runs just as far as the next fork, meeting or lake is only tested.
+- **A game is won exactly when** every marked rock is in its own meadow, with no ice there. No century is played after that, and a game's glacier is always just what its listed centuries make of the start.
+- **A rock that's called stuck, sunk or beyond reach can never be delivered.** It's called so exactly when it's outside its meadow, and either is in a ridge or has no way down to the meadow. A game can be lost before any rock is, and then only a hint says so.
+- **The solver finds a shortest win whenever there's one.** A hint that names a century names the first of a shortest win, with its length. A hint says to undo only if the game can't be won. It then goes back to a point that could be won, and whose next century lost the game, provided that the valley can be won at all. Par is stored or made up without the solver, so par is only tested.
+- The film behind the animation and the forecast has just the steps of the century that the game would play. Drawing it is only tested.
+- Adding a result to the records never drops one, makes one worse or touches another valley's. Saving them is only tested.
+
+## What's checked as it's built or run
+
+- The build refuses a landform whose reach stops short of a fork, meeting or lake, or whose floors at a fork differ by a multiple of 10 m. It's proved that no ridges can level any other fork.
+- Wherever a valley or a puzzle is made, it's checked that its ice flows downhill to a lake, and that its boulders and meadows are in the valley.
 
 ## What's only tested
 
-- Whole centuries, with their amounts of snow and melt and the heights of their routes, against a separate model that moves blocks of ice.
-- The search behind par and hints, against trying every run of centuries in small valleys. Par is checked for all twelve valleys and 50 of the made-up ones.
-- That no fork can be level.
-- The page: its buttons, keys, notebook, dialogs and saves, and its fit on a phone. Tests read the ice, rocks, ridges, flags, signs' colors and forecast back from the canvas.
+- Whole centuries, and the height of every arm, against a separate model that moves blocks of ice and finds an arm by walking it. That runs in all eight landforms, and in random tangles of forks and meetings.
+- Par, for all twelve valleys and 50 of the made-up ones, against both the solver and a search of the model that never gives up on a rock. The solver and the hints are compared with that search too, with up to three marked rocks.
+- That the made-up valleys haven't changed, for numbers 13 to 200 and two large ones, and that an old save can still be won in each of valleys 1 to 20.
+- The page: its buttons, keys, notebook, dialogs, stars and saves, and its fit on a phone. Random keys and reloads are compared with a model of the history and the record.
+- The map: tests read the ice, rocks, ridges, flags and signs' colors back from the canvas, and the forecast for a ride, a push, a melt, a mild century and a fork that turns.
 
-The scenery and the canvas's lettering have only been looked at. The sounds run in a test, but nobody has listened to them.
+The scenery, the canvas's lettering and the forecast's dotted trails have only been looked at. The sounds run in a test, but nobody has listened to them.
 
 ## The code
 
-It's all in site/src, with each file's tests beside it.
+It's all in site/src, with each file's tests beside it. The model is in model.tests, the pinned valleys are in pins.tests, and the longer proofs are in site/src/proofs.
 
 | Part | Files |
 |-|-|
-| The rules, with their claims | valley, glacier, century, puzzle, game, forks, journal |
-| Levels and search | landform, atlas, level, rocks, campaign, uncharted, solver, hint |
+| The rules and the search, with their claims | valley, glacier, century, puzzle, game, forks, journal, solver, hint |
+| Levels | landform, atlas, level, rocks, campaign, uncharted |
 | From a glacier to a picture | point, chart, terrain, placement, scene, film, description, and paint/ |
 | State | play, projector, forecast, screen, sound, commands |
 | Views | app, map_view, controls, notebook, verdict, valley_picker, help, stars |
