@@ -43,7 +43,7 @@ These hold for every valley and every run of centuries, for calls that return. N
 - **Two or more boulders that lie in one cell of land are a ridge,** which never moves or comes apart.
 - **At a fork, ice takes a route that's no higher than the other, counting ridges.** A route's height is its floor, plus 10 m for each boulder in a ridge in its *reach*. The heights and the marked arm that are worked out for the signs and the notebook are those same ones. That a reach runs just as far as the next fork, meeting or lake is only tested.
 - **A game is won exactly when** every marked rock is in its own meadow, with no ice there. No century is played after that, and a game's glacier is always just what its listed centuries make of the start.
-- **A rock that's called stuck, sunk or beyond reach can never be delivered.** It's called so exactly when it's outside its meadow, and either is in a ridge or has no way down to the meadow. A game can be lost before any rock is, and then only a hint says so.
+- **A rock that's called stuck, sunk or beyond reach can never be delivered.** It's called so exactly when it's outside its meadow, and either is in a ridge or has no way down to the meadow. A game can be lost with no rock called so, and then only a hint tells you.
 - **The solver finds a shortest win whenever there's one.** A hint that names a century names the first of a shortest win, with its length. A hint says to undo only if the game can't be won. It then goes back to a point that could be won, and whose next century lost the game, provided that the valley can be won at all. Par is stored or made up without the solver, so par is only tested.
 - The film behind the animation and the forecast has just the steps of the century that the game would play. Drawing it is only tested.
 - Adding a result to the records never drops one, makes one worse or touches another valley's. Saving them is only tested.
