@@ -55,6 +55,15 @@ test "two tabs each add their own record, and keep their own game" {
   expect first.texts(css("h2")) == ["The First Ride"]
 }
 
+test "a reload comes back to its own tab's game, whatever another tab has played since" {
+  first = playing.open_valley("The Trident")
+  play_centuries(first, "SMWM")
+  _ = playing.open_valley("The Conveyor")
+  first.reload()
+  expect first.texts(css("h2")) == ["The Trident"]
+  expect first.texts(css(".tally")) == ["4 used, par 10"]
+}
+
 test "a damaged save opens the first valley" {
   saved = each("\{", `{"valley":-4}`, `{"valley":2,"climates":["hot"]}`)
   open_tab("/").store(:local, "glacier.bookmark", saved)
