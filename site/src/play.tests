@@ -1,6 +1,6 @@
 import json
-import random
-import test_tabs { css, open_tab }
+import random { Rng }
+import test_tabs { BrowserTab, css, open_tab }
 import ./campaign { levels }
 import ./glacier { Glacier }
 import ./model { Model }
@@ -163,4 +163,44 @@ test "random keys and reloads leave the page and its saves where a model has the
   }
 
   expect best is not none
+}
+
+// The valley and the centuries that a tab is showing.
+fn game_in(tab: BrowserTab) -> List<Text> {
+  tab.texts(css("h2"))
+    + tab.texts(css(".tally"))
+    + [tab.attribute(css("#scene"), "aria-label") else ""]
+}
+
+fn move_at_random(tab: BrowserTab, edit rng: Rng) {
+  if rng.chance(0.3) {
+    tab.click("Valleys")
+    tab.click(levels[rng.below(levels.size)].title)
+  } else {
+    tab.press(["1", "2", "3", "z"][rng.below(4)])
+  }
+}
+
+test "only a move in a tab changes its game, and a new tab takes up the game that was last moved" {
+  set_time_limit(120s)
+  var rng = random.new(each(0..4)), tabs: List<BrowserTab> = [open_game()]
+  var games: List<List<Text>> = [game_in(tabs[0])], latest = game_in(tabs[0])
+  for _ in 0..30 {
+    number = rng.below(tabs.size)
+    tab = copy tabs[number]
+    match rng.below(5) {
+      0 if tabs.size < 3 => {
+        tabs.push(open_game())
+        games.push(latest)
+      }
+      0 | 1 => tab.reload()
+      else => {
+        move_at_random(tab, edit rng)
+        if game_in(tab) != games[number] { latest = game_in(tab) }
+        games[number] = game_in(tab)
+      }
+    }
+
+    expect tabs.map(game_in) == games
+  }
 }
