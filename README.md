@@ -2,7 +2,7 @@
 
 A puzzle in a web page. You choose a snowy, mild or warm century, and a branching glacier advances or melts, carrying its boulders with it. Leave each lettered rock in the meadow that flies its flag, in as few centuries as you can.
 
-There are twelve valleys that teach the game, and then as many made-up ones as you like. Click a century or press 1, 2 or 3, and point at one to see what it would do. Z undoes, Y redoes, R starts over and H gives a hint. Your records and the game in progress are kept in the browser.
+There are twelve valleys that teach the game, and then as many made-up ones as you like. Click a century or press 1, 2 or 3, and point at one to see what it would do. Z undoes, Y redoes, R starts over and H gives a hint. Your records and the game in progress are kept in the browser. Each tab keeps its own game through a reload, and a new tab takes up the game that was last moved.
 
 It's written in Stet, whose pages are experimental. It has only been tried in Chromium.
 
@@ -58,7 +58,7 @@ These hold for every valley and every run of centuries, for calls that return. N
 - Whole centuries, and the height of every arm, against a separate model that moves blocks of ice and finds an arm by walking it. That runs in all eight landforms, and in random tangles of forks and meetings.
 - Par, for all twelve valleys and 50 of the made-up ones, against both the solver and a search of the model that never gives up on a rock. The solver and the hints are compared with that search too, with up to three marked rocks.
 - That the made-up valleys haven't changed, for numbers 13 to 200 and two large ones, and that an old save can still be won in each of valleys 1 to 20.
-- The page: its buttons, keys, notebook, dialogs, stars and saves, and its fit on a phone. Random keys and reloads are compared with a model of the history and the record.
+- The page: its buttons, keys, notebook, dialogs, stars and saves, and its fit on a phone. Random keys and reloads are compared with a model of the history and the record, and several tabs are played and reloaded in turn.
 - The map: tests read the ice, rocks, ridges, flags and signs' colors back from the canvas, and the forecast for a ride, a push, a melt, a mild century and a fork that turns.
 
 The scenery, the canvas's lettering and the forecast's dotted trails have only been looked at. The sounds run in a test, but nobody has listened to them.

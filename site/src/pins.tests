@@ -96,6 +96,9 @@ test "a game that was saved one century short of a win can still be finished in 
       "glacier.bookmark",
       "\{\"valley\":{index + 1},\"climates\":[{climates.join(",")}]}",
     )
+
+    // Like a visit on another day, this one has no game of its own tab to come back to.
+    tab.store(:tab, "glacier.tab", none)
     tab.reload()
     play_centuries(tab, win[win.size - 1..])
     expect tab.texts(css(".eyebrow")) == ["Valley {index + 1}"]

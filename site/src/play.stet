@@ -11,9 +11,13 @@ import ./projector
 import ./sound
 
 live saved_records = storage.slot("glacier.records", Records {})
-live bookmark = storage.slot("glacier.bookmark", Bookmark {})
 
-pub var level = level_numbered(@bookmark.value.valley)
+// A tab comes back to its own game, and a new one takes up the game that was last moved in any.
+live shared_bookmark = storage.slot("glacier.bookmark", Bookmark {})
+live own_bookmark = storage.slot("glacier.tab", Bookmark {}, area: :tab)
+live bookmark = @own_bookmark.found else @shared_bookmark.value
+
+pub var level = level_numbered(@bookmark.valley)
 pub var game = Game(@level.puzzle())
 pub var history = undo.History<Game>.new()
 pub var advice: Hint? = none
@@ -26,9 +30,8 @@ pub live is_found = @is_at_rest and @game.is_won()
 
 // The centuries are played again, and not just restored, so that they can still be undone.
 task resume {
-  for climate in copy @bookmark.value.climates {
-    @history.change(edit @game, it => it.choose(climate))
-  }
+  for climate in copy @bookmark.climates { @history.change(edit @game, it => it.choose(climate)) }
+  @own_bookmark.set(current_bookmark())
 }
 
 pub fn open_valley(id: Int) {
@@ -79,6 +82,9 @@ fn jump() {
 
 fn save() {
   (valley, centuries) = (@level.id, @game.climates.size)
-  @bookmark.set(Bookmark { valley, climates: @game.climates })
+  @own_bookmark.set(current_bookmark())
+  @shared_bookmark.set(current_bookmark())
   if @game.is_won() { @saved_records.change(it => it.add(valley, centuries)) }
 }
+
+fn current_bookmark() -> Bookmark { Bookmark { valley: @level.id, climates: @game.climates } }
