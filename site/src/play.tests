@@ -1,6 +1,6 @@
 import json
 import random { Rng }
-import test_tabs { BrowserTab, css, open_tab }
+import test_tabs { BrowserTab, css, open_blank_tab, open_tab }
 import ./campaign { levels }
 import ./glacier { Glacier }
 import ./model { Model }
@@ -62,6 +62,16 @@ test "a reload comes back to its own tab's game, whatever another tab has played
   first.reload()
   expect first.texts(css("h2")) == ["The Trident"]
   expect first.texts(css(".tally")) == ["4 used, par 10"]
+}
+
+test "a win whose record wasn't saved gets it when the game is opened again" {
+  tab = open_blank_tab()
+  tab.store(:local, "glacier.bookmark", `{"valley":1,"climates":["snowy","snowy","warm"]}`)
+  tab.visit("/")
+  expect tab.is_visible("Found, after 3 centuries")
+  tab.click("Next valley")
+  tab.click("Valleys")
+  expect tab.texts(css("#record-1 small")) == ["Best 3, par 3"]
 }
 
 test "a damaged save opens the first valley" {
