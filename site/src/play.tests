@@ -74,6 +74,21 @@ test "a win whose record wasn't saved gets it when the game is opened again" {
   expect tab.texts(css("#record-1 small")) == ["Best 3, par 3"]
 }
 
+test "however a win comes onto the screen, it's in the records" {
+  (away, back) = each(("z", "3"), ("z", "y"), ("r", "z"), ("", "reload"), ("", "new tab"))
+  tab = playing.open_valley("The Bulldozer")
+  play_centuries(tab, "SSSWW")
+  if away != "" { tab.press(away) }
+  tab.store(:local, "glacier.records", `{"best":[[1,4]]}`)
+  match back {
+    "reload" => tab.reload()
+    "new tab" => _ = open_game()
+    else => tab.press(back)
+  }
+
+  expect tab.stored(:local, "glacier.records") == `{"best":[[1,4],[3,5]]}`
+}
+
 test "a damaged save opens the first valley" {
   saved = each("\{", `{"valley":-4}`, `{"valley":2,"climates":["hot"]}`)
   open_tab("/").store(:local, "glacier.bookmark", saved)
