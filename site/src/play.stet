@@ -32,6 +32,9 @@ pub live is_found = @is_at_rest and @game.is_won()
 task resume {
   for climate in copy @bookmark.climates { @history.change(edit @game, it => it.choose(climate)) }
   @own_bookmark.set(current_bookmark())
+
+  // A bookmark can outlast a record whose save failed.
+  record_any_win()
 }
 
 pub fn open_valley(id: Int) {
@@ -81,9 +84,13 @@ fn jump() {
 }
 
 fn save() {
-  (valley, centuries) = (@level.id, @game.climates.size)
   @own_bookmark.set(current_bookmark())
   @shared_bookmark.set(current_bookmark())
+  record_any_win()
+}
+
+fn record_any_win() {
+  (valley, centuries) = (@level.id, @game.climates.size)
   if @game.is_won() { @saved_records.change(it => it.add(valley, centuries)) }
 }
 
