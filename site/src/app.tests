@@ -45,6 +45,17 @@ test "the page fits a phone, where the map stands upright" {
   expect tab.bounding_box("Undo").y < 770.0
 }
 
+test "on a phone that's on its side, Snowy is on the screen and Hint can be pressed" {
+  set_time_limit(120s)
+  tab = open_game()
+  tab.resize(667, 375)
+  wait(1s)
+  expect tab.bounding_box("Snowy century").x >= 0.0
+  expect not tab.bounding_box("Hint").overlaps(tab.bounding_box(css(".notebook")))
+  tab.click("Hint")
+  expect tab.texts(css(".century.hinted strong")) == ["Snowy"]
+}
+
 test "the ice takes time to arrive, and Undo cuts its journey short" {
   set_time_limit(120s)
   tab = open_game()
