@@ -1,5 +1,5 @@
-import test_tabs { TestColor, css, wait }
-import ./playing { color_on, open_game, painted_ice, play_centuries }
+import test_tabs { BrowserTab, TestColor, css, wait }
+import ./playing { color_on, open_game, open_valley, painted_ice, play_centuries }
 import ./point { point }
 
 with test_tabs
@@ -54,6 +54,27 @@ test "on a phone that's on its side, Snowy is on the screen and Hint can be pres
   expect not tab.bounding_box("Hint").overlaps(tab.bounding_box(css(".notebook")))
   tab.click("Hint")
   expect tab.texts(css(".century.hinted strong")) == ["Snowy"]
+}
+
+// Whether each part of the page is within the window's width, and clear of all the others.
+fn has_room_for_everything(tab: BrowserTab, width: Int) -> Bool {
+  parts = tab.bounding_boxes(css("h1, button, .stars, #result, .stage, .brief, .notebook"))
+  parts.all(part => part.x >= 0.0 and part.x + part.width <= F64(width))
+    and every later in 0..parts.size { not parts[..later].any(it => it.overlaps(parts[later])) }
+    and not tab.overflows_horizontally(css("html, button"))
+}
+
+test "in a window of any shape, nothing is cut off or covered, before or after a win" {
+  set_time_limit(5m)
+  tab = open_valley("The Trident")
+  play_centuries(tab, each("", "SMWMSWMSSS"))
+  for width in [320, 390, 480, 568, 667, 740, 800, 844, 900, 1024, 1100, 1280, 1700] {
+    // The layout changes where the window becomes wider than it's high.
+    for height in [300, width - 10, width + 10] {
+      tab.resize(width, height)
+      expect (width, height, has_room_for_everything(tab, width)) == (width, height, true)
+    }
+  }
 }
 
 test "the ice takes time to arrive, and Undo cuts its journey short" {
