@@ -58,7 +58,7 @@ These hold for every valley and every run of centuries, for calls that return. N
 - Whole centuries, and the height of every arm, against a separate model that moves blocks of ice and finds an arm by walking it. That runs in all eight landforms, and in random tangles of forks and meetings.
 - Par, for all twelve valleys and 50 of the made-up ones, against both the solver and a search of the model that never gives up on a rock. The solver and the hints are compared with that search too, with up to three marked rocks.
 - That the made-up valleys haven't changed, for numbers 13 to 200 and two large ones, and that an old save can still be won in each of valleys 1 to 20.
-- The page: its buttons, keys, notebook, dialogs, stars and saves, and its fit on a phone. Random keys and reloads are compared with a model of the history and the record, and several tabs are played and reloaded in turn.
+- The page: its buttons, keys, notebook, dialogs, stars and saves, and its fit in windows from 320 to 1700 pixels wide, upright and on their side. Random keys and reloads are compared with a model of the history and the record, and several tabs are played and reloaded in turn.
 - The map: tests read the ice, rocks, ridges, flags and signs' colors back from the canvas, and the forecast for a ride, a push, a melt, a mild century and a fork that turns.
 
 The scenery, the canvas's lettering and the forecast's dotted trails have only been looked at. The sounds run in a test, but nobody has listened to them.

@@ -243,7 +243,7 @@ button.valley[aria-current="true"] { background: #dcebf5; box-shadow: inset 0 0 
   align-items: center;
   gap: 14px;
   max-width: 44rem;
-  height: 66px;
+  min-height: 66px;
   padding: 0 14px;
   border-radius: 12px;
   background: var(--paper);
@@ -313,15 +313,20 @@ button.valley[aria-current="true"] { background: #dcebf5; box-shadow: inset 0 0 
 @media (max-width: 68rem) {
   button.century { grid-template-columns: 1fr; height: 54px; padding: 0 4px; text-align: center }
   .century svg, .century kbd { display: none }
-  .triumph { gap: 8px; height: 54px; padding: 0 8px }
+  .triumph { gap: 8px; min-height: 54px; padding: 0 8px }
   .triumph .stars { font-size: 1rem }
   .triumph strong { font-size: 0.95rem }
   .triumph button svg { display: none }
   .tools button { height: 48px; padding: 0 6px }
 }
 
-/* On an upright screen the valley flows downward, and the notebook comes after the buttons. */
-@media (orientation: portrait) {
+/* In a narrow window the buttons need all of its width, so the notebook stops above them. */
+@media (max-width: 52rem) {
+  .game > main { grid-template-areas: "stage brief" "stage notebook" "controls controls" }
+}
+
+/* On an upright or very narrow screen the valley flows downward, and the notebook comes last. */
+@media (orientation: portrait), (max-width: 35rem) {
   .game { height: auto; gap: 6px; padding: 6px 10px 14px }
   h1 { gap: 6px; font-size: 1rem }
   .game > header { gap: 0 }

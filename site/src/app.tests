@@ -64,15 +64,24 @@ fn has_room_for_everything(tab: BrowserTab, width: Int) -> Bool {
     and not tab.overflows_horizontally(css("html, button"))
 }
 
+fn pixels_of(tab: BrowserTab, side: Str) -> Int {
+  tab.attribute(css("#scene"), side)?.to_int() else panic("the canvas has no {side}")
+}
+
 test "in a window of any shape, nothing is cut off or covered, before or after a win" {
   set_time_limit(5m)
   tab = open_valley("The Trident")
   play_centuries(tab, each("", "SMWMSWMSSS"))
   for width in [320, 390, 480, 568, 667, 740, 800, 844, 900, 1024, 1100, 1280, 1700] {
-    // The layout changes where the window becomes wider than it's high.
+    // The last two are on each side of square, where the layout changes.
     for height in [300, width - 10, width + 10] {
       tab.resize(width, height)
       expect (width, height, has_room_for_everything(tab, width)) == (width, height, true)
+
+      // The map keeps a useful size, and is painted the same way round as its frame.
+      map = tab.bounding_box(css(".map"))
+      is_painted_wide = pixels_of(tab, "width") > pixels_of(tab, "height")
+      expect max(map.width, map.height) > 250.0 and is_painted_wide == (map.width > map.height)
     }
   }
 }

@@ -3,7 +3,7 @@ import browser
 import ./landform { map_breadth, map_length }
 
 // site/style.css changes its layout on the same condition.
-const upright_query = "(orientation: portrait)"
+const upright_query = "(orientation: portrait), (max-width: 35rem)"
 
 pub var is_upright = Window.matches_media(upright_query)
 
