@@ -1,4 +1,6 @@
 import ./campaign { levels }
+import ./century { Climate }
+import ./game { Game }
 import ./point { distance }
 import ./samples { glacier_in, lying, riding }
 
@@ -27,6 +29,14 @@ test "no boulder in a ridge hides another" {
       scene.pose_of(first_chart, boulder - 1).at,
     ) > 13.0
   }
+}
+
+test "a rock that rides over a ridge of three isn't drawn on top of the middle one" {
+  var game = Game(levels[8].puzzle())
+  for climate in [Climate.warm, :snowy, :mild, :mild, :snowy] { game.choose(climate) }
+  expect game.glacier.boulders[1..] == [lying(6), riding(6), lying(6), lying(6)]
+  (scene, chart) = (Scene.still(game.glacier), Chart(levels[8], false))
+  expect distance(scene.pose_of(chart, 2).at, scene.pose_of(chart, 3).at) > 13.0
 }
 
 test "the route that's shown follows the ridges" {
