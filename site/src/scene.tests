@@ -1,7 +1,7 @@
 import ./campaign { levels }
 import ./century { Climate }
 import ./game { Game }
-import ./point { distance }
+import ./point { distance, nearest, point, polar }
 import ./samples { glacier_in, lying, riding }
 
 const first_chart = Chart(levels[0], false)
@@ -37,6 +37,35 @@ test "a rock that rides over a ridge of three isn't drawn on top of the middle o
   expect game.glacier.boulders[1..] == [lying(6), riding(6), lying(6), lying(6)]
   (scene, chart) = (Scene.still(game.glacier), Chart(levels[8], false))
   expect distance(scene.pose_of(chart, 2).at, scene.pose_of(chart, 3).at) > 13.0
+}
+
+// The share of a small boulder's face that would show, if all those painted after it were large.
+// The riders come first in the list, since the boulders are painted from the last to the first.
+fn share_in_sight(poses: [Pose], boulder: Int) -> F64 {
+  centers = poses.map(pose => pose.at - point(0.0, 6.0 * pose.lift))
+  face = List.filled_by(40, spot => {
+    centers[boulder] + polar(F64(spot) * 2.4, 14.0 * (F64(spot) / 40.0).sqrt())
+  })
+
+  F64(face.count(spot => nearest(spot, centers[..boulder]) > 17.5)) / 40.0
+}
+
+test "however up to six boulders share a cell, at least a quarter of each can be seen" {
+  size = each(2..=6)
+  riders = each(0..=size)
+  for level in levels {
+    for is_upright in [false, true] {
+      chart = Chart(level, is_upright)
+      for cell in 0..chart.centers.size {
+        if chart.valley.is_lake(cell) { continue }
+        pile =
+          List.filled_by(size, boulder => if boulder < riders { riding(cell) } else { lying(cell) })
+        scene = Scene.still(glacier_in(chart.valley, [cell], pile))
+        poses = List.filled_by(size, boulder => scene.pose_of(chart, boulder))
+        for boulder in 0..size { expect share_in_sight(poses, boulder) >= 0.25 }
+      }
+    }
+  }
 }
 
 test "the route that's shown follows the ridges" {
