@@ -77,8 +77,12 @@ fn place_in_pile(chart: Chart, glacier: Glacier, boulder: Int) -> Point {
   size = glacier.boulders.count(other => other == place)
   rank = glacier.boulders[..boulder].count(other => other == place)
   across = (F64(rank) - F64(size - 1) / 2.0) * min(27.0, 84.0 / F64(size))
+
+  // Those that ride over a ridge keep to the back of the cell, since the ridge has the middle.
+  is_over_ridge = place.is_riding and glacier.lying_in(place.cell) > 0
+  back = across * across / 160.0 + (if is_over_ridge { 23.0 } else { 0.0 })
   heading = chart.headings[place.cell]
-  heading.perpendicular() * across - heading * (across * across / 160.0)
+  heading.perpendicular() * across - heading * back
 }
 
 // The whole way from a cirque to a lake that the ice is taking, or will take when it gets there.
