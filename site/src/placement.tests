@@ -1,3 +1,4 @@
+import ./atlas { landforms }
 import ./campaign { level_numbered, levels }
 import ./point { distance }
 
@@ -24,5 +25,58 @@ test "in valley 172, where three meadows surround a fork, each flag stands apart
     expect nearest(flag, flags[..rock]) > 42.0
     expect nearest(flag, meadows.map(meadow => chart.centers[meadow]))
       == distance(flag, chart.centers[meadows[rock]])
+  }
+}
+
+// Whether two upright boxes overlap, given their middles and their sizes.
+fn overlap(a: Point, a_size: Point, b: Point, b_size: Point) -> Bool {
+  2.0 * (a.x - b.x).abs() < a_size.x + b_size.x and 2.0 * (a.y - b.y).abs() < a_size.y + b_size.y
+}
+
+// The shapes are those that are painted: a cloth with a pole at its left, a sign and a boulder.
+fn fault_in_flags(chart: Chart, meadows: [Int]) -> Text? {
+  (cloth, sign) =
+    (point(36.0, 25.0), point(64.0, 30.0) * (if chart.is_upright { 1.3 } else { 1.0 }))
+  forks = chart.valley.forks()
+  signs = chart.links.filter(link => forks.has(link.from)).map(link => sign_place(chart, link))
+  flags = meadows.map(meadow => flag_place(chart, meadow))
+  for rock, flag in flags {
+    own = distance(flag, chart.centers[meadows[rock]])
+    others = meadows.filter(it => it != meadows[rock]).map(it => chart.centers[it])
+    if own > 80.0 or nearest(flag, others) <= own { return "a flag isn't by its own meadow" }
+    if nearest(flag + point(-16.0, 30.0), others) < 27.0 { return "a pole is in another meadow" }
+    if flags[..rock].any(it => overlap(flag, cloth, it, cloth)) { return "a flag hides a flag" }
+    if signs.any(it => overlap(flag, cloth, it, sign)) { return "a flag hides a sign" }
+    if chart.centers.any(it => overlap(flag, cloth, it, point(28.0, 28.0))) {
+      return "a flag hides a boulder"
+    }
+
+    if not (18.0 < flag.x < chart.width - 18.0 and 12.0 < flag.y < chart.height - 12.0) {
+      return "a flag is off the map"
+    }
+  }
+
+  none
+}
+
+// A made-up valley can have its meadows anywhere, so this takes every three cells of land.
+test "wherever three meadows lie, each flag is in plain sight and by its own" {
+  set_time_limit(120s)
+  chart = Chart(
+    Level {
+      ..levels[0],
+      landform: landforms[each(0..landforms.size)],
+      is_mirrored: each(false, true),
+    },
+    each(false, true),
+  )
+  land = List.filled_by(chart.centers.size, cell => cell).filter(it => not chart.valley.is_lake(it))
+  for first in land {
+    for second in land.filter(it => it != first) {
+      for third in land.filter(it => it != first and it != second) {
+        meadows = [first, second, third]
+        expect (meadows, fault_in_flags(chart, meadows)) == (meadows, none)
+      }
+    }
   }
 }
