@@ -31,8 +31,10 @@ pub fn Level.puzzle(self) -> Puzzle {
   }
 
   start = start_in(@landform, @ice, @errands.map(errand => errand.cell) + @rubble)
-  Puzzle { start, meadows: @errands.map(errand => errand.meadow) }
+  Puzzle { start, meadows: @meadows() }
 }
+
+pub fn Level.meadows(self) -> List<Int> { @errands.map(errand => errand.meadow) }
 
 // Grows the first ice in an empty valley, and then drops a boulder on each of the given cells.
 pub fn start_in(landform: Landform, ice: [Int], boulder_cells: [Int]) -> Start {

@@ -1,7 +1,7 @@
 import test_tabs { BrowserTab, TestColor }
 import ./campaign { levels }
 import ./chart { Link }
-import ./placement { flag_place, sign_place }
+import ./placement { flag_places, sign_place }
 import ./playing { color_on, open_valley, play_centuries }
 import ./point { Point, point, polar }
 
@@ -27,8 +27,9 @@ test "each rock is painted where the centuries left it, and each flag by its own
   expect is_rock_at(tab, map.centers[8], amber) and not is_rock_at(tab, map.centers[4], amber)
   expect is_rock_at(tab, map.centers[5] - point(0.0, 6.0), blue)
   expect not is_rock_at(tab, map.centers[1] - point(0.0, 6.0), blue)
-  expect color_on(tab, "#scene", flag_place(map, 8) + point(-11.0, -7.0)) == amber
-  expect color_on(tab, "#scene", flag_place(map, 6) + point(-11.0, -7.0)) == blue
+  flags = flag_places(map, [8, 6])
+  expect color_on(tab, "#scene", flags[0] + point(-11.0, -7.0)) == amber
+  expect color_on(tab, "#scene", flags[1] + point(-11.0, -7.0)) == blue
 
   // A meadow's dashed ring closes once its rock is delivered. This spot is between two dashes.
   gap = polar(0.463, 27.0)

@@ -1,7 +1,8 @@
 // Finds room beside the valley for the signs, flags and names, where they hide nothing.
+import math { tau }
 import ./chart { Chart, Link }
 import ./level { Level }
-import ./point { Point, nearest, point }
+import ./point { Point, distance, nearest, point, polar }
 
 // A sign stands on the outer bank of its arm, just above the fork.
 pub fn sign_place(chart: Chart, link: Link) -> Point {
@@ -11,24 +12,51 @@ pub fn sign_place(chart: Chart, link: Link) -> Point {
   chart.centers[link.from] + heading.perpendicular() * (side * clearance) - heading * 14.0
 }
 
-// The middle of the cloth of a meadow's flag.
-pub fn flag_place(chart: Chart, meadow: Int) -> Point {
-  offsets = [
-    point(22.0, -58.0), point(58.0, -20.0), point(20.0, 54.0), point(-54.0, -22.0),
-    point(-50.0, 30.0),
-  ]
-  first_clear(offsets.map(offset => chart.centers[meadow] + offset), landmarks(chart))
+// The foot of a flag's pole, from the middle of its cloth.
+pub const pole_foot = point(-16.0, 30.0)
+
+// Where a flag may fly, from the middle of its meadow. The rings are for a crowded fork.
+const usual_offsets: List<Point> = [
+  point(22.0, -58.0), point(58.0, -20.0), point(20.0, 54.0), point(-54.0, -22.0),
+  point(-50.0, 30.0),
+]
+
+const flag_offsets: List<Point> = usual_offsets + [56.0, 48.0, 40.0, 72.0].flat_map(ring_of)
+
+fn ring_of(radius: F64) -> List<Point> {
+  List.filled_by(24, step => polar(tau * F64(step) / 24.0, radius))
+}
+
+// The middle of the cloth of each meadow's flag.
+pub fn flag_places(chart: Chart, meadows: [Int]) -> List<Point> {
+  var flags = List<Point>(), taken = landmarks(chart) + sign_ends(chart)
+  for meadow in meadows {
+    own = chart.centers[meadow]
+    others = meadows.filter(it => it != meadow).map(it => chart.centers[it])
+
+    // A flag mustn't seem to belong to another meadow.
+    places = flag_offsets.map(offset => own + offset).filter(place => {
+      nearest(place, others) > distance(place, own) + 4.0
+        and nearest(place + pole_foot, others) > 30.0
+    })
+
+    flag = first_clear(places, taken)
+    flags.push(flag)
+    taken.push(flag)
+  }
+
+  flags
 }
 
 // The middle of a figure who's standing by a meadow.
-pub fn visitor_place(chart: Chart, meadow: Int) -> Point {
+pub fn visitor_place(chart: Chart, level: Level, meadow: Int) -> Point {
   offsets = [
     point(-26.0, 50.0), point(-54.0, 4.0), point(-36.0, -50.0), point(54.0, 34.0),
     point(30.0, 52.0),
   ]
   first_clear(
     offsets.map(offset => chart.centers[meadow] + offset),
-    landmarks(chart) + [flag_place(chart, meadow)],
+    landmarks(chart) + flag_places(chart, level.meadows()),
   )
 }
 
@@ -48,7 +76,7 @@ pub fn name_place(chart: Chart, level: Level, reach: Int) -> NamePlace {
     }
   }
 
-  taken = landmarks(chart) + level.errands.map(errand => flag_place(chart, errand.meadow))
+  taken = landmarks(chart) + flag_places(chart, level.meadows())
   basins = (chart.valley.cirques + chart.lakes()).map(cell => chart.centers[cell])
   places.first_where(place => [-40.0, 0.0, 40.0].all(shift => {
     at = place.at + place.heading * shift
@@ -56,10 +84,17 @@ pub fn name_place(chart: Chart, level: Level, reach: Int) -> NamePlace {
   })) else places[0]
 }
 
-pub fn landmarks(chart: Chart) -> List<Point> {
+pub fn landmarks(chart: Chart) -> List<Point> { chart.centers + sign_places(chart) }
+
+fn sign_places(chart: Chart) -> List<Point> {
   forks = chart.valley.forks()
-  chart.centers
-    + chart.links.filter(link => forks.has(link.from)).map(link => sign_place(chart, link))
+  chart.links.filter(link => forks.has(link.from)).map(link => sign_place(chart, link))
+}
+
+// A sign is wide, so where there's little room, keeping away from its middle isn't enough.
+fn sign_ends(chart: Chart) -> List<Point> {
+  aside = point(if chart.is_upright { 28.0 } else { 18.0 }, 0.0)
+  sign_places(chart).flat_map(sign => [sign - aside, sign + aside])
 }
 
 fn first_clear(places: [Point], taken: [Point]) -> Point {

@@ -7,8 +7,7 @@ test "no flag hides a cell, a sign or another flag" {
     for is_upright in [false, true] {
       chart = Chart(level, is_upright)
       var taken = landmarks(chart)
-      for errand in level.errands {
-        flag = flag_place(chart, errand.meadow)
+      for flag in flag_places(chart, level.meadows()) {
         expect nearest(flag, taken) > 42.0
         taken.push(flag)
       }
@@ -20,7 +19,7 @@ test "in valley 172, where three meadows surround a fork, each flag stands apart
   level = level_numbered(172)
   chart = Chart(level, false)
   meadows = level.errands.map(errand => errand.meadow)
-  flags = meadows.map(meadow => flag_place(chart, meadow))
+  flags = flag_places(chart, meadows)
   for rock, flag in flags {
     expect nearest(flag, flags[..rock]) > 42.0
     expect nearest(flag, meadows.map(meadow => chart.centers[meadow]))
@@ -39,7 +38,7 @@ fn fault_in_flags(chart: Chart, meadows: [Int]) -> Text? {
     (point(36.0, 25.0), point(64.0, 30.0) * (if chart.is_upright { 1.3 } else { 1.0 }))
   forks = chart.valley.forks()
   signs = chart.links.filter(link => forks.has(link.from)).map(link => sign_place(chart, link))
-  flags = meadows.map(meadow => flag_place(chart, meadow))
+  flags = flag_places(chart, meadows)
   for rock, flag in flags {
     own = distance(flag, chart.centers[meadows[rock]])
     others = meadows.filter(it => it != meadows[rock]).map(it => chart.centers[it])

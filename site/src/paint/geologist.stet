@@ -11,7 +11,7 @@ pub fn paint_geologist(pen: Pen, chart: Chart, level: Level) {
   errand = level.errands.max_by(
     it => (1000.0 * chart.descent(chart.centers[it.meadow])).to_int_clamped()
   ) else return
-  feet = visitor_place(chart, errand.meadow) + point(0.0, 26.0)
+  feet = visitor_place(chart, level, errand.meadow) + point(0.0, 26.0)
   pen.save()
   pen.translate(feet.x, feet.y)
   pen.scale(1.15, 1.15)

@@ -4,7 +4,7 @@ import ../chart { Chart, Link }
 import ../forks { forks_of }
 import ../glacier { Glacier }
 import ../level { Errand }
-import ../placement { flag_place, sign_place }
+import ../placement { pole_foot, sign_place }
 import ../point { Point, point, polar, scatter }
 import ./pen {
   Pen, add_circle, fill_circle, fill_shape, ink, lump, paper, stroke, stroke_line, write,
@@ -32,9 +32,9 @@ pub fn paint_meadow_ring(pen: Pen, chart: Chart, errand: Errand, is_delivered: B
   pen.set_line_dash(List<F64>())
 }
 
-pub fn paint_flag(pen: Pen, chart: Chart, errand: Errand, is_delivered: Bool) {
-  top = flag_place(chart, errand.meadow) - point(16.0, 12.0)
-  foot = top + point(0.0, 42.0)
+pub fn paint_flag(pen: Pen, place: Point, errand: Errand, is_delivered: Bool) {
+  foot = place + pole_foot
+  top = foot - point(0.0, 42.0)
   cloth = [
     point(0.0, 0.0), point(35.0, 1.0), point(29.0, 12.0), point(35.0, 23.0), point(0.0, 24.0),
   ]

@@ -1,6 +1,7 @@
 // Paints all that changes during a level, from the ground up.
 import ../chart { Chart }
 import ../level { Level }
+import ../placement { flag_places }
 import ../scene { Scene }
 import ./boulders { paint_boulders, paint_ridges }
 import ./ice { paint_ice, paint_streams }
@@ -21,5 +22,6 @@ pub fn paint_scene(pen: Pen, chart: Chart, level: Level, scene: Scene) {
   for rock, errand in level.errands { paint_meadow_ring(pen, chart, errand, is_delivered[rock]) }
   paint_fork_signs(pen, chart, glacier)
   paint_boulders(pen, chart, scene, level)
-  for rock, errand in level.errands { paint_flag(pen, chart, errand, is_delivered[rock]) }
+  flags = flag_places(chart, puzzle.meadows)
+  for rock, errand in level.errands { paint_flag(pen, flags[rock], errand, is_delivered[rock]) }
 }
