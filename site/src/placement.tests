@@ -79,3 +79,20 @@ test "wherever three meadows lie, each flag is in plain sight and by its own" {
     }
   }
 }
+
+// Points along a reach's name. A letter is about half as wide as the type is high.
+fn letters_of(chart: Chart, level: Level, reach: Int) -> List<Point> {
+  (place, size) = (name_place(chart, level, reach), level.landform.reaches[reach].name.size)
+  step = place.heading * (if chart.is_upright { 10.5 } else { 8.5 })
+  List.filled_by(size, letter => place.at + step * (F64(letter) - F64(size - 1) / 2.0))
+}
+
+const letter_size = point(12.0, 12.0)
+
+test "on a phone, the sign at the Trident's second fork doesn't cover the name of The Neck" {
+  chart = Chart(levels[11], true)
+  sign = sign_place(chart, Link { from: 16, to: 17 })
+  for letter in letters_of(chart, levels[11], 2) {
+    expect not overlap(letter, letter_size, sign, point(83.0, 39.0))
+  }
+}
