@@ -32,12 +32,16 @@ fn overlap(a: Point, a_size: Point, b: Point, b_size: Point) -> Bool {
   2.0 * (a.x - b.x).abs() < a_size.x + b_size.x and 2.0 * (a.y - b.y).abs() < a_size.y + b_size.y
 }
 
-// The shapes are those that are painted: a cloth with a pole at its left, a sign and a boulder.
+// These are the sizes that are painted.
+const cloth = point(36.0, 25.0)
+const letter_size = point(12.0, 12.0)
+
+fn sign_size(chart: Chart) -> Point {
+  point(64.0, 30.0) * (if chart.is_upright { 1.3 } else { 1.0 })
+}
+
 fn fault_in_flags(chart: Chart, meadows: [Int]) -> Text? {
-  (cloth, sign) =
-    (point(36.0, 25.0), point(64.0, 30.0) * (if chart.is_upright { 1.3 } else { 1.0 }))
-  forks = chart.valley.forks()
-  signs = chart.links.filter(link => forks.has(link.from)).map(link => sign_place(chart, link))
+  signs = sign_places(chart)
   flags = flag_places(chart, meadows)
   for rock, flag in flags {
     own = distance(flag, chart.centers[meadows[rock]])
@@ -45,7 +49,7 @@ fn fault_in_flags(chart: Chart, meadows: [Int]) -> Text? {
     if own > 80.0 or nearest(flag, others) <= own { return "a flag isn't by its own meadow" }
     if nearest(flag + point(-16.0, 30.0), others) < 27.0 { return "a pole is in another meadow" }
     if flags[..rock].any(it => overlap(flag, cloth, it, cloth)) { return "a flag hides a flag" }
-    if signs.any(it => overlap(flag, cloth, it, sign)) { return "a flag hides a sign" }
+    if signs.any(it => overlap(flag, cloth, it, sign_size(chart))) { return "a flag hides a sign" }
     if chart.centers.any(it => overlap(flag, cloth, it, point(28.0, 28.0))) {
       return "a flag hides a boulder"
     }
@@ -87,12 +91,29 @@ fn letters_of(chart: Chart, level: Level, reach: Int) -> List<Point> {
   List.filled_by(size, letter => place.at + step * (F64(letter) - F64(size - 1) / 2.0))
 }
 
-const letter_size = point(12.0, 12.0)
-
 test "on a phone, the sign at the Trident's second fork doesn't cover the name of The Neck" {
   chart = Chart(levels[11], true)
   sign = sign_place(chart, Link { from: 16, to: 17 })
   for letter in letters_of(chart, levels[11], 2) {
-    expect not overlap(letter, letter_size, sign, point(83.0, 39.0))
+    expect not overlap(letter, letter_size, sign, sign_size(chart))
+  }
+}
+
+test "in the first 200 valleys, no name is under a sign, a flag or the ice" {
+  set_time_limit(120s)
+  for id in 1..=200 {
+    level = level_numbered(id)
+    for chart in [Chart(level, false), Chart(level, true)] {
+      flags = flag_places(chart, level.meadows())
+      for number, reach in level.landform.reaches {
+        is_hidden = letters_of(chart, level, number).any(letter => {
+          sign_places(chart).any(sign => overlap(letter, letter_size, sign, sign_size(chart)))
+            or flags.any(flag => overlap(letter, letter_size, flag, cloth))
+            or nearest(letter, chart.centers) < 36.0
+        })
+
+        expect (id, reach.name, is_hidden) == (id, reach.name, false)
+      }
+    }
   }
 }
