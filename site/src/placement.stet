@@ -78,10 +78,24 @@ pub fn name_place(chart: Chart, level: Level, reach: Int) -> NamePlace {
 
   taken = landmarks(chart) + flag_places(chart, level.meadows())
   basins = (chart.valley.cirques + chart.lakes()).map(cell => chart.centers[cell])
-  places.first_where(place => [-40.0, 0.0, 40.0].all(shift => {
-    at = place.at + place.heading * shift
-    nearest(at, taken) > 48.0 and nearest(at, basins) > 80.0
-  })) else places[0]
+  clear =
+    places.first_where(place => place.room_from(taken) > 48.0 and place.room_from(basins) > 80.0)
+  if clear is some(place) { return place }
+
+  // A short reach between two forks has no clear place, so its name slides to the roomiest.
+  crowd = taken + sign_ends(chart)
+  nearby = places.flat_map(place => [-30.0, -15.0, 0.0, 15.0, 30.0].map(shift => place.slid(shift)))
+  nearby.max_by(it => it.room_from(crowd).to_int_clamped()) else panic("the reach has no cells")
+}
+
+fn NamePlace.slid(self, shift: F64) -> NamePlace {
+  NamePlace { ..self, at: @at + @heading * shift }
+}
+
+// How near some points come to a name, at its middle or toward either end.
+fn NamePlace.room_from(self, points: [Point]) -> F64 {
+  ends = min(nearest(@slid(-40.0).at, points), nearest(@slid(40.0).at, points))
+  min(ends, nearest(@at, points))
 }
 
 pub fn landmarks(chart: Chart) -> List<Point> { chart.centers + sign_places(chart) }
