@@ -89,6 +89,17 @@ test "however a win comes onto the screen, it's in the records" {
   expect tab.stored(:local, "glacier.records") == `{"best":[[1,4],[3,5]]}`
 }
 
+test "a win that found the storage full is still there after the next valley and a reload" {
+  tab = open_game()
+  tab.set_storage_full(true)
+  play_centuries(tab, "SSW")
+  tab.set_storage_full(false)
+  tab.click("Next valley")
+  tab.reload()
+  tab.click("Valleys")
+  expect tab.texts(css("#record-1 small")) == ["Best 3, par 3"]
+}
+
 test "a damaged save opens the first valley" {
   saved = each("\{", `{"valley":-4}`, `{"valley":2,"climates":["hot"]}`)
   open_tab("/").store(:local, "glacier.bookmark", saved)
