@@ -100,6 +100,25 @@ test "a win that found the storage full is still there after the next valley and
   expect tab.texts(css("#record-1 small")) == ["Best 3, par 3"]
 }
 
+test "once there's room, any move saves all that the page shows, and keeps another tab's record" {
+  tab = open_game()
+  tab.set_storage_full(true)
+  play_centuries(tab, "SSW")
+  tab.click("Next valley")
+  play_centuries(tab, "SS")
+  tab.press("z")
+  tab.set_storage_full(false)
+  had_other = each(false, true)
+  if had_other { tab.store(:local, "glacier.records", `{"best":[[4,5]]}`) }
+  tab.press(each("1", "z", "y", "r"))
+
+  later = open_game()
+  expect game_in(later) == game_in(tab)
+  later.click("Valleys")
+  expect later.texts(css("#record-1 small")) == ["Best 3, par 3"]
+  expect later.count(css("#record-4 .earned")) == (if had_other { 3 } else { 0 })
+}
+
 test "a damaged save opens the first valley" {
   saved = each("\{", `{"valley":-4}`, `{"valley":2,"climates":["hot"]}`)
   open_tab("/").store(:local, "glacier.bookmark", saved)
