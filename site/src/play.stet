@@ -1,4 +1,5 @@
 // The game that's being played, and all that the player can do to it.
+import json
 import storage
 import extra/undo
 import ./campaign { level_numbered }
@@ -10,7 +11,9 @@ import ./journal { Bookmark, Records }
 import ./projector
 import ./sound
 
-live saved_records = storage.slot("glacier.records", Records {})
+const records_key = "glacier.records"
+
+live saved_records = storage.slot(records_key, Records {})
 
 // A tab comes back to its own game, and a new one takes up the game that was last moved in any.
 live shared_bookmark = storage.slot("glacier.bookmark", Bookmark {})
@@ -21,6 +24,9 @@ pub var level = level_numbered(@bookmark.valley)
 pub var game = Game(@level.puzzle())
 pub var history = undo.History<Game>.new()
 pub var advice: Hint? = none
+
+// The wins of this visit. Each save adds them all to the records, in case an earlier one failed.
+var wins = Records {}
 
 pub live records = @saved_records.value
 
@@ -34,7 +40,7 @@ task resume {
   @own_bookmark.set(current_bookmark())
 
   // A bookmark can outlast a record whose save failed.
-  record_any_win()
+  save_wins()
 }
 
 pub fn open_valley(id: Int) {
@@ -86,12 +92,25 @@ fn jump() {
 fn save() {
   @own_bookmark.set(current_bookmark())
   @shared_bookmark.set(current_bookmark())
-  record_any_win()
+  save_wins()
 }
 
-fn record_any_win() {
-  (valley, centuries) = (@level.id, @game.climates.size)
-  if @game.is_won() { @saved_records.change(it => it.add(valley, centuries)) }
+fn save_wins() {
+  if @game.is_won() { @wins.add(@level.id, @game.climates.size) }
+  best = copy @wins.best
+  if best.is_empty() { return }
+
+  // After a failed save, a slot holds on to its own value, and won't change one that another tab
+  // has saved since. So it starts again from what's stored.
+  if @saved_records.has_failed { @saved_records.set(stored_records()) }
+  @saved_records.change(it => {
+    for valley, centuries in best { it.add(valley, centuries) }
+  })
+}
+
+fn stored_records() -> Records {
+  text = Storage.get(:local, records_key) else return Records {}
+  json.try_decode<Records>(text) else Records {}
 }
 
 fn current_bookmark() -> Bookmark { Bookmark { valley: @level.id, climates: @game.climates } }
