@@ -2,7 +2,7 @@
 
 A puzzle in a web page. You choose a snowy, mild or warm century, and a branching glacier advances or melts, carrying its boulders with it. Leave each lettered rock in the meadow that flies its flag, in as few centuries as you can.
 
-There are twelve valleys that teach the game, and then as many made-up ones as you like. Click a century or press 1, 2 or 3, and point at one to see what it would do. Z undoes, Y redoes, R starts over and H gives a hint. Your records and the game in progress are kept in the browser. Each tab keeps its own game through a reload, and a new tab takes up the game that was last moved.
+There are twelve valleys that teach the game, and then as many made-up ones as you like. Click a century or press 1, 2 or 3, and point at one to see what it would do. Z undoes, Y redoes, R starts over and H gives a hint. Your records and the game in progress are kept in the browser. Each tab keeps its own game through a reload, and a new tab takes up the game that was last moved. Undo goes back up to 1,000 steps.
 
 It's written in Stet, whose pages are experimental. It has only been tried in Chromium.
 
@@ -10,6 +10,16 @@ It's written in Stet, whose pages are experimental. It has only been tried in Ch
     stet test           # runs the tests, some of them in Chromium
     stet prove          # proves the claims
     stet release        # writes the site to site/dist
+
+## Open questions
+
+The brief doesn't settle these. Each says what the page does today.
+
+- **How far down does a ridge count?** Only as far as its arm's next fork, meeting or lake. So in valley 12, a ridge in Willow Arm doesn't count at the first fork. Counting the whole route could change pars and the made-up valleys.
+- **Is ice that stops at a fork the end of a tongue?** Not while a cut-off tongue is still joined to it. So just after a fork turns, a mild century melts the old arm and advances into the new one.
+- **Should each valley keep its unfinished game?** Only one game is kept for each tab, and one for a new tab. Opening another valley drops it, with no warning and no Undo, and a reload forgets what could be redone or was started over.
+- **Should a made-up valley that's solved be open to play again?** The picker only offers the first that's unsolved, and shows no stars for the others.
+- **May a hint or a warning cover the foot of the map?** It does until the next move, and on a phone that can hide part of the valley.
 
 ## The rules
 
@@ -30,7 +40,7 @@ A valley is made of cells, and each has room for one unit of ice. In a century t
 
 The brief leaves ties at a fork open. The code would take the first arm, but the floors are chosen so that a tie never happens.
 
-Records and the game in progress are saved under a valley's number, so a number has to go on meaning the same valley.
+Records and the game in progress are saved under a valley's number, so a number has to go on meaning the same valley. A record that couldn't be saved is tried again with each move, for as long as the page is open.
 
 ## What's proved
 
@@ -50,7 +60,7 @@ These hold for every valley and every run of centuries, for calls that return. N
 
 ## What's checked as it's built or run
 
-- The build refuses a landform whose reach stops short of a fork, meeting or lake, or whose floors at a fork differ by a multiple of 10 m. It's proved that no ridges can level any other fork.
+- The build refuses a landform whose reach stops short of a fork, meeting or lake, or whose floors at a fork differ by a multiple of 10 m. It's proved that no ridges can level any other fork. That a valley's cells get their landform's floors is only tested.
 - Wherever a valley or a puzzle is made, it's checked that its ice flows downhill to a lake, and that its boulders and meadows are in the valley.
 
 ## What's only tested
@@ -58,8 +68,9 @@ These hold for every valley and every run of centuries, for calls that return. N
 - Whole centuries, and the height of every arm, against a separate model that moves blocks of ice and finds an arm by walking it. That runs in all eight landforms, and in random tangles of forks and meetings.
 - Par, for all twelve valleys and 50 of the made-up ones, against both the solver and a search of the model that never gives up on a rock. The solver and the hints are compared with that search too, with up to three marked rocks.
 - That the made-up valleys haven't changed, for numbers 13 to 200 and two large ones, and that an old save can still be won in each of valleys 1 to 20.
-- The page: its buttons, keys, notebook, dialogs, stars and saves, and its fit in windows from 320 to 1700 pixels wide, upright and on their side. Random keys and reloads are compared with a model of the history and the record, and several tabs are played and reloaded in turn.
+- The page: its buttons, keys, notebook, dialogs, stars and saves, and its fit in windows from 320 to 1700 pixels wide, upright and on their side. Random keys and reloads are compared with a model of the history and the record, and several tabs are played and reloaded in turn. Saving is also tried with the storage full.
 - The map: tests read the ice, rocks, ridges, flags and signs' colors back from the canvas, and the forecast for a ride, a push, a melt, a mild century and a fork that turns.
+- Where things go on the map: that each flag is by its own meadow and hides nothing, for every three meadows in every landform; that each boulder shows in a pile of up to six; and that no name is covered in the first 200 valleys. These go by positions and sizes, and not by pixels.
 
 The scenery, the canvas's lettering and the forecast's dotted trails have only been looked at. The sounds run in a test, but nobody has listened to them.
 
