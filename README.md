@@ -15,8 +15,6 @@ It's written in Stet, whose pages are experimental. It has only been tried in Ch
 
 The brief doesn't settle these. Each says what the page does today.
 
-- **How far down does a ridge count?** Only as far as its arm's next fork, meeting or lake. So in valley 12, a ridge in Willow Arm doesn't count at the first fork. Counting the whole route could change pars and the made-up valleys.
-- **Is ice that stops at a fork the end of a tongue?** Not while a cut-off tongue is still joined to it. So just after a fork turns, a mild century melts the old arm and advances into the new one.
 - **Should each valley keep its unfinished game?** Only one game is kept for each tab, and one for a new tab. Opening another valley drops it, with no warning and no Undo, and a reload forgets what could be redone or was started over.
 - **Should a made-up valley that's solved be open to play again?** The picker only offers the first that's unsolved, and shows no stars for the others.
 - **May a hint or a warning cover the foot of the map?** It does until the next move, and on a phone that can hide part of the valley.
@@ -34,7 +32,8 @@ A valley is made of cells, and each has room for one unit of ice. In a century t
 - A unit of snow moves the ice one cell along its route, with all the boulders that ride on it. Where two glaciers share a valley, both move it.
 - Melt takes the last cell of every tongue, and sets its boulders down there.
 - Ice pushes a lone boulder ahead of it, even onto another glacier. Two or more in a cell make a ridge, which never moves, and which the ice flows over.
-- At a fork, ice takes the lower route. A route's height is its floor, plus 10 m for each boulder in a ridge anywhere along that arm, as far as its next fork, meeting or lake. A tongue that's cut off stands still and melts.
+- At a fork, ice takes the lower route. A route's height is its floor, plus 10 m for each boulder in a ridge along that arm. A ridge counts only as far as its arm's next fork, meeting or lake, so in valley 12, one in Willow Arm doesn't count at the first fork.
+- A tongue that's cut off stands still and melts. Ice that stops at a fork isn't a tongue's end while a cut-off tongue is joined to it. So just after a fork turns, a mild century melts the old arm and advances into the new one.
 - Ice that reaches a lake melts there. Its boulders stay in the lake, in plain sight.
 - Par is the fewest centuries possible, and earns three stars. Up to two more earns two.
 

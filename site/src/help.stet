@@ -40,7 +40,8 @@ pub view Help(on.close) {
         <h3>"Forks"</h3>
         <p>"Ice takes the lower route, which has the blue sign and the stream."</p>
         <p>
-          "Each boulder in a ridge adds {boulder_height} m to its arm of the valley, however far along it lies."
+          "Each boulder in a ridge adds {boulder_height} m to its arm of the valley. "
+          "It counts only as far as that arm's next fork, meeting or lake."
         </p>
         <p>"A tongue that's cut off turns grey. It stops moving, but it still melts."</p>
       </section>

@@ -12,3 +12,12 @@ test "the rules open over the game, which no key can play until they're closed" 
   tab.press("1")
   expect tab.texts(css(".tally")) == ["1 used, par 3"]
 }
+
+test "the rules say how far along an arm a ridge counts" with test_tabs {
+  tab = open_game()
+  tab.click("How to play")
+  expect tab.texts(css(".rules p")).has(
+    "Each boulder in a ridge adds 10 m to its arm of the valley. "
+      + "It counts only as far as that arm's next fork, meeting or lake."
+  )
+}
