@@ -4,6 +4,7 @@ import ./chart { Link }
 import ./placement { flag_places, sign_place }
 import ./playing { color_on, open_valley, play_centuries }
 import ./point { Point, point, polar }
+import ./reading { height_at, letter_at, white }
 
 with test_tabs
 
@@ -55,4 +56,38 @@ test "a ridge is painted, the blue sign changes sides, and the tongue that's cut
   earth = color_on(tab, "#scene", ridge_end)
   expect earth.a == 255 and earth.r > earth.b + 30
   expect color_on(tab, "#scene", tongue).g < fed.g - 15
+}
+
+// What the sign at the top of an arm says, which is in white on the blue one.
+fn sign_for(tab: BrowserTab, map: Chart, arm: Link) -> Text {
+  place = sign_place(map, arm)
+  is_blue = color_on(tab, "#scene", place - point(27.0, 0.0)) == sign_blue
+  ink = if is_blue { white } else { TestColor { r: 95, g: 74, b: 58, a: 255 } }
+  words = height_at(tab, map, place, ink)
+  if is_blue { "{words}, blue" } else { words }
+}
+
+test "a sign gives its route's height, counting ridges" {
+  set_time_limit(120s)
+  tab = open_valley("Turned Aside")
+  map = Chart(levels[3], false)
+  (larch, alder) = (Link { from: 6, to: 7 }, Link { from: 6, to: 15 })
+  play_centuries(tab, "")
+  expect sign_for(tab, map, larch) == "25m" and sign_for(tab, map, alder) == "10m, blue"
+  play_centuries(tab, "MM")
+  expect sign_for(tab, map, larch) == "25m, blue" and sign_for(tab, map, alder) == "30m"
+}
+
+test "a rock and its flag carry that rock's letter" {
+  set_time_limit(120s)
+  (level, letters) = each((levels[11], "GBS"), (levels[2], "PJ"))
+  tab = open_valley(level.title)
+  play_centuries(tab, "")
+  map = Chart(level, false)
+  rocks = level.puzzle().start.boulders[..letters.size].map(rock => {
+    map.centers[rock.cell] - point(1.0, if rock.is_riding { 9.5 } else { 3.5 })
+  })
+
+  expect rocks.map(at => letter_at(tab, map, at)).join("") == letters
+  expect flag_places(map, level.meadows()).map(at => letter_at(tab, map, at)).join("") == letters
 }
