@@ -45,7 +45,11 @@ pub fn painted_ice(tab: BrowserTab, valley: Int) -> List<Int> {
 
 pub fn open_valley(title: Str) -> BrowserTab {
   tab = open_game()
+  pick_valley(tab, title)
+  tab
+}
+
+pub fn pick_valley(tab: BrowserTab, title: Str) {
   tab.click("Valleys")
   tab.click(title)
-  tab
 }
