@@ -1,17 +1,7 @@
-import test_tabs { BrowserTab, css, open_blank_tab }
-import ./playing { open_game, open_valley, pick_valley, play_centuries }
+import test_tabs { css, open_blank_tab }
+import ./playing { open_game, open_valley, pick_valley, play_centuries, tally_in, unfinished_in }
 
 with test_tabs
-
-// What the picker says of each unfinished game, as in "2. The Conveyor: 2 used".
-fn unfinished_in(tab: BrowserTab) -> List<Text> {
-  tab.click("Valleys")
-  (titles, counts) = (tab.texts(css(".valley:has(.used) strong")), tab.texts(css(".valley .used")))
-  tab.click("Close")
-  List.filled_by(titles.size, tile => "{titles[tile]}: {counts[tile]}")
-}
-
-fn tally_in(tab: BrowserTab) -> Text { tab.texts(css(".tally")).join("") }
 
 test "a valley keeps its game through a look at another, and a reload" {
   tab = open_valley("The Trident")

@@ -53,3 +53,13 @@ pub fn pick_valley(tab: BrowserTab, title: Str) {
   tab.click("Valleys")
   tab.click(title)
 }
+
+// What the picker says of each unfinished game, as in "2. The Conveyor: 2 used".
+pub fn unfinished_in(tab: BrowserTab) -> List<Text> {
+  tab.click("Valleys")
+  (titles, counts) = (tab.texts(css(".valley:has(.used) strong")), tab.texts(css(".valley .used")))
+  tab.click("Close")
+  List.filled_by(titles.size, tile => "{titles[tile]}: {counts[tile]}")
+}
+
+pub fn tally_in(tab: BrowserTab) -> Text { tab.texts(css(".tally")).join("") }
