@@ -2,7 +2,7 @@
 
 A puzzle in a web page. You choose a snowy, mild or warm century, and a branching glacier advances or melts, carrying its boulders with it. Leave each lettered rock in the meadow that flies its flag, in as few centuries as you can.
 
-There are twelve valleys that teach the game, and then as many made-up ones as you like. Click a century or press 1, 2 or 3, and point at one to see what it would do. Z undoes, Y redoes, R starts over and H gives a hint. Your records and the game in progress are kept in the browser. Each tab keeps its own game through a reload, and a new tab takes up the game that was last moved. Undo goes back up to 1,000 steps.
+There are twelve valleys that teach the game, and then as many made-up ones as you like. Click a century or press 1, 2 or 3, and point at one to see what it would do. Z undoes, Y redoes, R starts over and H gives a hint. Your records and each valley's unfinished game are kept in the browser. Undo goes back up to 1,000 steps.
 
 It's written in Stet, whose pages are experimental. It has only been tried in Chromium.
 
@@ -15,7 +15,6 @@ It's written in Stet, whose pages are experimental. It has only been tried in Ch
 
 The brief doesn't settle these. Each says what the page does today.
 
-- **Should each valley keep its unfinished game?** Only one game is kept for each tab, and one for a new tab. Opening another valley drops it, with no warning and no Undo, and a reload forgets what could be redone or was started over.
 - **Should a made-up valley that's solved be open to play again?** The picker only offers the first that's unsolved, and shows no stars for the others.
 - **May a hint or a warning cover the foot of the map?** It does until the next move, and on a phone that can hide part of the valley.
 
@@ -39,7 +38,14 @@ A valley is made of cells, and each has room for one unit of ice. In a century t
 
 The brief leaves ties at a fork open. The code would take the first arm, but the floors are chosen so that a tie never happens.
 
-Records and the game in progress are saved under a valley's number, so a number has to go on meaning the same valley. A record that couldn't be saved is tried again with each move, for as long as the page is open.
+## What's kept
+
+- Each valley keeps the game that was last moved there, in any tab. Only a century, Undo, Redo or Start over changes it, so opening a valley never loses or changes an unfinished game or a record.
+- Opening a valley, by the picker or by Next valley, takes up that game, and Undo steps back through its centuries. If it was won or started over, the valley opens fresh. What could be redone isn't kept. The picker says how many centuries each unfinished game has used.
+- A tab's screen changes only by what's done in that tab. It comes back to its own game after a reload, even if another tab has moved in that valley since, and choosing the valley again takes up the later game. A new tab shows the game that was last moved or opened.
+- The game in an old save becomes its valley's kept game.
+- A game or a record that couldn't be saved is tried again with each move, for as long as the page is open. Such a game gives way to one that another tab has saved in that valley meanwhile.
+- Records and games are saved under a valley's number, so a number has to go on meaning the same valley.
 
 ## What's proved
 
@@ -56,6 +62,8 @@ These hold for every valley and every run of centuries, for calls that return. N
 - **The solver finds a shortest win whenever there's one.** A hint that names a century names the first of a shortest win, with its length. A hint says to undo only if the game can't be won. It then goes back to a point that could be won, and whose next century lost the game, provided that the valley can be won at all. Par is stored or made up without the solver, so par is only tested.
 - The film behind the animation and the forecast has just the steps of the century that the game would play. Drawing it is only tested.
 - Adding a result to the records never drops one, makes one worse or touches another valley's. Saving them is only tested.
+- **A game that's taken up is exactly what its saved centuries make of the start,** or a fresh one if they win.
+- Adding a game to the kept games touches no other valley's, and replaces its own valley's just when its move has a higher number. Numbering the moves, saving the games and putting one on the screen are only tested.
 
 ## What's checked as it's built or run
 
@@ -67,7 +75,7 @@ These hold for every valley and every run of centuries, for calls that return. N
 - Whole centuries, and the height of every arm, against a separate model that moves blocks of ice and finds an arm by walking it. That runs in all eight landforms, and in random tangles of forks and meetings.
 - Par, for all twelve valleys and 50 of the made-up ones, against both the solver and a search of the model that never gives up on a rock. The solver and the hints are compared with that search too, with up to three marked rocks.
 - That the made-up valleys haven't changed, for numbers 13 to 200 and two large ones, and that an old save can still be won in each of valleys 1 to 20.
-- The page: its buttons, keys, notebook, dialogs, stars and saves, and its fit in windows from 320 to 1700 pixels wide, upright and on their side. Random keys and reloads are compared with a model of the history and the record, and several tabs are played and reloaded in turn. Saving is also tried with the storage full.
+- The page: its buttons, keys, notebook, dialogs, stars and saves, and its fit in windows from 320 to 1700 pixels wide, upright and on their side. Random keys and reloads are compared with a model of the history and the record, and so are three tabs that play, open valleys and reload in turn. Saving is also tried with the storage full, with old saves and with a tab that missed another's moves.
 - The map: tests read the ice, rocks, ridges, flags and signs' colors back from the canvas, and the forecast for a ride, a push, a melt, a mild century and a fork that turns.
 - Where things go on the map: that each flag is by its own meadow and hides nothing, for every three meadows in every landform; that each boulder shows in a pile of up to six; and that no name is covered in the first 200 valleys. These go by positions and sizes, and not by pixels.
 

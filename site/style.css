@@ -218,6 +218,7 @@ dialog.folio { width: min(56rem, 100vw - 20px); max-width: none; background: var
 .valleys { display: grid; grid-template-columns: repeat(auto-fill, minmax(min(11.5rem, 44%), 1fr)); gap: 8px }
 
 button.valley {
+  position: relative;
   display: grid;
   grid-template-columns: minmax(0, 1fr);
   align-content: start;
@@ -231,6 +232,17 @@ button.valley {
 button.valley:hover { background: #efe6cf }
 button.valley[aria-current="true"] { background: #dcebf5; box-shadow: inset 0 0 0 2px #17629c }
 .record { display: flex; align-items: center; justify-content: space-between; color: var(--pencil) }
+
+.record .used {
+  position: absolute;
+  inset: 10px auto auto 10px;
+  padding: 0 7px;
+  border-radius: 6px;
+  background: var(--gold);
+  color: var(--ink);
+  font-size: 0.75rem;
+  font-weight: 700;
+}
 
 .valley .sketch { width: 100%; height: auto; border-radius: 8px; background: linear-gradient(100deg, #8390b3, #6f8a80 45%, #5c9160) }
 .sketch line { stroke: #d9d2b2; stroke-width: 44; stroke-linecap: round }

@@ -56,3 +56,26 @@ pub fn Game.start_over(edit self) {
   @glacier = Glacier(@puzzle.start)
   @climates = []
 }
+
+// The game that some saved centuries make, or a fresh one if they win.
+pub fn Game.taken_up(puzzle: Puzzle, climates: [Climate]) -> Game {
+  spec was_won = any played in 0..=climates.size {
+    puzzle.is_won_by(Glacier(puzzle.start), climates[..played])
+  }
+
+  claim result.puzzle == puzzle
+  claim if was_won { result.climates.is_empty() } else { result.climates == climates }
+
+  var game = Game(puzzle)
+  for played, climate in climates {
+    invariant game.puzzle == puzzle and game.climates.size <= played
+    invariant game.climates == climates[..game.climates.size]
+    invariant game.climates.size == played or puzzle.is_won_in(game.glacier)
+
+    game.choose(climate)
+  }
+
+  prove puzzle.is_won_by(Glacier(puzzle.start), game.climates) == puzzle.is_won_in(game.glacier)
+  if game.is_won() { game.start_over() }
+  game
+}

@@ -27,6 +27,40 @@ pub fn Records.first_unsolved(self, from: Int) -> Int {
   valley
 }
 
-// The game that was last on the screen.
-pub data Bookmark { valley: Int = 1, climates: List<Climate> = [] }
+// A game, as it's saved. A valley's moves are numbered from 1, in whichever tabs they're made, and
+// `move` is the one that left the game like this. An old save has no such number.
+pub data Bookmark { valley: Int = 1, climates: List<Climate> = [], move: Int = 0 }
 Bookmark is Json
+
+// The game that was last moved in each valley, by the valley's id. One that was won or started over
+// stays too, so that a tab which still shows an earlier game can't bring that back.
+pub data KeptGames { latest: Map<Int, Bookmark> = Map() }
+KeptGames is Json
+
+pub fn KeptGames.game_in(self, valley: Int) -> Bookmark {
+  @latest.get(valley) else Bookmark { valley }
+}
+
+// Keeps a game, unless it was never moved, or its valley has been moved in since.
+pub fn KeptGames.add(edit self, game: Bookmark) {
+  spec kept = (old @latest).get(game.valley)
+  claim @latest.get(game.valley) == match kept {
+    some(other) => some(if game.move > other.move { game } else { other })
+    none => if game.move <= 0 and game.climates.is_empty() { none } else { some(game) }
+  }
+
+  // No game is lost or changed, except by a later move in its own valley.
+  claim every valley, before in old @latest {
+    @latest.get(valley) == some(before) or (valley == game.valley and game.move > before.move)
+  }
+
+  // No other valley is given a game.
+  claim every valley, _ in @latest { valley == game.valley or (old @latest).has(valley) }
+
+  is_later = match @latest.get(game.valley) {
+    some(other) => game.move > other.move
+    none => game.move > 0 or not game.climates.is_empty()
+  }
+
+  if is_later { @latest[game.valley] = game }
+}

@@ -49,6 +49,85 @@ test "each tab takes up the games that were left in the others" {
     == ["2. The Conveyor: 1 used", "3. The Bulldozer: 2 used", "12. The Trident: 4 used"]
 }
 
+test "a picker that's open follows another tab's moves" {
+  (first, second) = (open_game(), open_game())
+  first.click("Valleys")
+  play_centuries(second, "SM")
+  expect first.texts(css(".valley .used")) == ["2 used"] and tally_in(first) == "0 used, par 3"
+}
+
+test "a game that was started over stays so, though another tab reloads the earlier one" {
+  first = open_valley("The Trident")
+  play_centuries(first, "SM")
+  second = open_game()
+  second.click("Start over")
+  first.reload()
+  expect tally_in(first) == "2 used, par 10" and unfinished_in(first) == []
+}
+
+test "R does nothing to a valley's game in a tab where there's nothing to start over" {
+  (first, second) = (open_game(), open_game())
+  play_centuries(first, "SM")
+  second.press("r")
+  expect unfinished_in(second) == ["1. The First Ride: 2 used"]
+}
+
+test "a tab that slept through another's moves neither misses them nor saves over them" {
+  tab = open_game()
+  play_centuries(tab, "S")
+  games = `{"latest":[[12,{"valley":12,"climates":["snowy","mild"],"move":2}]]}`
+  tab.store(:local, "glacier.games", games, is_heard: false)
+  if each(false, true) { play_centuries(tab, "W") }
+  pick_valley(tab, "The Trident")
+  expect tally_in(tab) == "2 used, par 10"
+}
+
+test "with the storage full, games last for the visit, and are saved once there's room" {
+  tab = open_valley("The Trident")
+  tab.set_storage_full(true)
+  play_centuries(tab, "SMWM")
+  pick_valley(tab, "The Conveyor")
+  play_centuries(tab, "SS")
+  pick_valley(tab, "The Trident")
+  games: List<Text> = ["2. The Conveyor: 2 used", "12. The Trident: 4 used"]
+  expect tally_in(tab) == "4 used, par 10" and unfinished_in(tab) == games
+  tab.set_storage_full(false)
+  pick_valley(tab, "The First Ride")
+  expect unfinished_in(open_game()) == games
+}
+
+test "a game that couldn't be saved gives way to a later move in another tab" {
+  first = open_valley("The Trident")
+  first.set_storage_full(true)
+  play_centuries(first, "SMWM")
+  first.set_storage_full(false)
+  play_centuries(open_game(), "W")
+  expect unfinished_in(first) == ["12. The Trident: 1 used"]
+  pick_valley(first, "The Conveyor")
+  expect unfinished_in(open_game()) == ["12. The Trident: 1 used"]
+}
+
+test "a reload keeps a game that reached only its tab's bookmark" {
+  tab = open_valley("The Trident")
+  play_centuries(tab, "SM")
+  saves = ["glacier.games", "glacier.bookmark"].map(key => (key, tab.stored(:local, key)))
+  play_centuries(tab, "WM")
+  for (key, text) in saves { tab.store(:local, key, text) }
+  tab.reload()
+  expect unfinished_in(tab) == ["12. The Trident: 4 used"]
+}
+
+test "kept games that can't be read cost neither the records nor the game on the screen" {
+  tab = open_game()
+  play_centuries(tab, "SSW")
+  tab.click("Next valley")
+  play_centuries(tab, "SS")
+  tab.store(:local, "glacier.games", "\{")
+  tab.reload()
+  expect unfinished_in(tab) == ["2. The Conveyor: 2 used"]
+  expect tab.stored(:local, "glacier.records") == `{"best":[[1,3]]}`
+}
+
 const old_trident = `{"valley":12,"climates":["snowy","mild","warm","mild"]}`
 
 test "the game in an old save becomes its valley's kept game" {
@@ -62,4 +141,20 @@ test "the game in an old save becomes its valley's kept game" {
   expect tab.texts(css("#record-1 small")) == ["Best 3, par 3"]
   tab.click("The Trident")
   expect tally_in(tab) == "4 used, par 10"
+}
+
+test "an old save's two bookmarks are both kept, and in one valley the last moved counts" {
+  (shared, games) = each(
+    (`{"valley":2,"climates":["snowy"]}`, "2. The Conveyor: 1 used; 12. The Trident: 4 used"),
+    (`{"valley":12,"climates":["snowy"]}`, "12. The Trident: 1 used"),
+    (`{"valley":12,"climates":[]}`, "12. The Trident: 4 used"),
+    (`{"valley":1,"climates":["snowy","snowy","warm"]}`, "12. The Trident: 4 used"),
+  )
+  tab = open_blank_tab()
+  tab.store(:local, "glacier.bookmark", shared)
+  tab.store(:tab, "glacier.tab", old_trident)
+  tab.visit("/")
+  expect tally_in(tab) == "4 used, par 10"
+  pick_valley(tab, "The Bulldozer")
+  expect unfinished_in(open_game()).join("; ") == games
 }

@@ -1,5 +1,5 @@
 // The game that's being played, and all that the player can do to it.
-import json
+import json { Json }
 import storage
 import extra/undo
 import ./campaign { level_numbered }
@@ -7,13 +7,15 @@ import ./century { Climate }
 import ./film { Film }
 import ./game { Game }
 import ./hint { Hint, hint_for }
-import ./journal { Bookmark, Records }
+import ./journal { Bookmark, KeptGames, Records }
 import ./projector
 import ./sound
 
 const records_key = "glacier.records"
+pub const games_key = "glacier.games"
 
 live saved_records = storage.slot(records_key, Records {})
+live saved_games = storage.slot(games_key, KeptGames {})
 
 // A tab comes back to its own game, and a new one takes up the game that was last moved in any.
 live shared_bookmark = storage.slot("glacier.bookmark", Bookmark {})
@@ -24,9 +26,11 @@ pub var level = level_numbered(@bookmark.valley)
 pub var game = Game(@level.puzzle())
 pub var history = undo.History<Game>.new()
 pub var advice: Hint? = none
+var move_number = @bookmark.move
 
-// The wins of this visit. Each save adds them all to the records, in case an earlier one failed.
+// The wins and the games of this visit. Each save adds them all, in case an earlier one failed.
 var wins = Records {}
+var own_games = KeptGames {}
 
 pub live records = @saved_records.value
 
@@ -34,19 +38,34 @@ pub live records = @saved_records.value
 pub live is_at_rest = not projector.is_playing
 pub live is_found = @is_at_rest and @game.is_won()
 
-// The centuries are played again, and not just restored, so that they can still be undone.
 task resume {
-  for climate in copy @bookmark.climates { @history.change(edit @game, it => it.choose(climate)) }
-  @own_bookmark.set(current_bookmark())
+  replay(copy @bookmark.climates)
 
-  // A bookmark can outlast a record whose save failed.
+  // A bookmark can be from an old save, or outlast a game or a record whose save failed.
+  @own_games.add(@shared_bookmark.value)
+  @own_games.add(current_bookmark())
+  @own_bookmark.set(current_bookmark())
+  save_games()
   save_wins()
 }
 
+// The centuries are played again, and not just restored, so that they can still be undone.
+fn replay(climates: [Climate]) {
+  for climate in climates { @history.change(edit @game, it => it.choose(climate)) }
+}
+
 pub fn open_valley(id: Int) {
-  @level = level_numbered(id)
+  opened = level_numbered(id)
+  kept = kept_games().game_in(id)
+  climates = Game.taken_up(opened.puzzle(), kept.climates).climates
+
+  // If that game is on the screen already, it keeps its hint and what could be redone.
+  if id == @level.id and climates == @game.climates { return }
+  @level = opened
   @game = Game(@level.puzzle())
+  @move_number = kept.move
   @history.clear()
+  replay(climates)
   jump()
 }
 
@@ -55,6 +74,7 @@ pub fn choose(climate: Climate) {
   @advice = none
   projector.show(Film(@game.glacier, climate))
   @history.change(edit @game, it => it.choose(climate))
+  keep_game()
   save()
   if @game.is_won() { celebrate() }
 }
@@ -67,16 +87,24 @@ action celebrate() {
 }
 
 pub fn step_back() {
-  if @history.undo(edit @game) { jump() }
+  if not @history.undo(edit @game) { return }
+  keep_game()
+  jump()
 }
 
 pub fn step_forward() {
-  if @history.redo(edit @game) { jump() }
+  if not @history.redo(edit @game) { return }
+  keep_game()
+  jump()
 }
 
 // Starting over is a step like any other, so it can be undone.
 pub fn start_over() {
-  @history.change(edit @game, it => it.start_over())
+  if not @game.climates.is_empty() {
+    @history.change(edit @game, it => it.start_over())
+    keep_game()
+  }
+
   jump()
 }
 
@@ -89,10 +117,29 @@ fn jump() {
   save()
 }
 
+// Makes the game that has just been moved its valley's kept game. The move is numbered on from
+// what's stored, so that if it can't be saved, it gives way to a later move in another tab.
+fn keep_game() {
+  @move_number = stored(games_key, KeptGames {}).game_in(@level.id).move + 1
+  @own_games.latest[@level.id] = current_bookmark()
+}
+
 fn save() {
   @own_bookmark.set(current_bookmark())
   @shared_bookmark.set(current_bookmark())
+  save_games()
   save_wins()
+}
+
+fn save_games() {
+  if not @own_games.latest.is_empty() { @saved_games.set(kept_games()) }
+}
+
+// This doesn't go by the slot, which hears of no other tab's moves once its own save has failed.
+pub fn kept_games() -> KeptGames {
+  var games = stored(games_key, KeptGames {})
+  for _, own in @own_games.latest { games.add(own) }
+  games
 }
 
 fn save_wins() {
@@ -102,15 +149,17 @@ fn save_wins() {
 
   // After a failed save, a slot holds on to its own value, and won't change one that another tab
   // has saved since. So it starts again from what's stored.
-  if @saved_records.has_failed { @saved_records.set(stored_records()) }
+  if @saved_records.has_failed { @saved_records.set(stored(records_key, Records {})) }
   @saved_records.change(it => {
     for valley, centuries in best { it.add(valley, centuries) }
   })
 }
 
-fn stored_records() -> Records {
-  text = Storage.get(:local, records_key) else return Records {}
-  json.try_decode<Records>(text) else Records {}
+fn stored<T: Json + Owned>(key: Str, take default: T) -> T {
+  text = Storage.get(:local, key) else return default
+  json.try_decode<T>(text) else default
 }
 
-fn current_bookmark() -> Bookmark { Bookmark { valley: @level.id, climates: @game.climates } }
+fn current_bookmark() -> Bookmark {
+  Bookmark { valley: @level.id, climates: @game.climates, move: @move_number }
+}

@@ -1,20 +1,24 @@
 // The dialog in which a valley is chosen.
 import icons { Icon }
+import storage
 import widgets/dialog
 import ./campaign { levels }
 import ./chart { Chart }
+import ./game { Game }
+import ./journal { KeptGames }
 import ./level { Level }
 import ./play
 import ./stars { Stars }
 
 pub view ValleyPicker(on.close) {
+  var kept = play.kept_games()
+  live other_tabs = storage.watch(play.games_key, on.outside_change: @kept = play.kept_games())
   live earned = levels.sum(stars_in)
   live explored = play.records.best.count((id, _) => id > levels.size)
   live frontier = play.records.first_unsolved(levels.size + 1)
 
-  // A game that's half played isn't thrown away by choosing its valley again.
   fn pick(id: Int) {
-    if id != play.level.id or play.game.is_won() { play.open_valley(id) }
+    play.open_valley(id)
     on.close()
   }
 
@@ -27,7 +31,9 @@ pub view ValleyPicker(on.close) {
       </button>
     </header>
     <div class="valleys">
-      for level in levels { <ValleyTile level={level} on.pick={pick(level.id)}/> }
+      for level in levels {
+        <ValleyTile level={level} kept={@kept} on.pick={pick(level.id)}/>
+      }
     </div>
     <footer class="uncharted">
       <p>
@@ -45,8 +51,9 @@ fn stars_in(level: Level) -> Int {
   play.records.best.get(level.id).map(best => level.stars_for(best)) else 0
 }
 
-view ValleyTile(level: Level, on.pick) {
+view ValleyTile(level: Level, kept: KeptGames, on.pick) {
   live is_open = level.id == play.level.id
+  live used = Game.taken_up(level.puzzle(), kept.game_in(level.id).climates).climates.size
 
   <button
     class="plain valley"
@@ -59,6 +66,7 @@ view ValleyTile(level: Level, on.pick) {
     <Sketch level={level}/>
     <strong>"{level.id}. {level.title}"</strong>
     <span id="record-{level.id}" class="record">
+      if @used > 0 { <span class="used">"{@used} used"</span> }
       <Stars count={stars_in(level)}/>
       if play.records.best.get(level.id) is some(best) {
         <small>"Best {best}, par {level.par}"</small>
