@@ -1,4 +1,6 @@
-import test_tabs { css }
+import random
+import test_tabs { BrowserTab, css, open_blank_tab }
+import ./campaign { level_numbered }
 import ./playing { open_game, play_centuries, tally_in }
 
 with test_tabs
@@ -20,4 +22,55 @@ test "a made-up valley that's solved can be played again, for more stars" {
   expect tab.texts(css("#record-13 small")) == ["Best 8, par 8"]
   expect tab.is_visible("Explore valley 14")
   expect tab.texts(css(".earned-stars")) == ["0 of 36 stars"]
+}
+
+// Opens the page with these records, and with one warm century played in each valley that's begun.
+fn open_with(best: Map<Int, Int>, begun: [Int]) -> BrowserTab {
+  records = best.map((id, centuries) => "[{id},{centuries}]").join(",")
+  games = begun.map(id => "[{id},\{\"valley\":{id},\"climates\":[\"warm\"],\"move\":1}]").join(",")
+  tab = open_blank_tab()
+  tab.store(:local, "glacier.sound", "false")
+  tab.store(:local, "glacier.records", "\{\"best\":[{records}]}")
+  tab.store(:local, "glacier.games", "\{\"latest\":[{games}]}")
+  tab.visit("/")
+  tab
+}
+
+// All that the tiles after the first twelve say, from the page that's showing to the last.
+fn made_up_tiles(tab: BrowserTab) -> List<Text> {
+  var tiles = List<Text>()
+  loop {
+    for title in tab.texts(css(".valley strong"))[12..] {
+      record = "#record-{title.cut('.').0}"
+      words = tab.texts(css("{record} :is(.used, small)")).join("; ")
+      tiles.push("{title}; {tab.count(css("{record} .earned"))} stars; {words}")
+    }
+
+    if not tab.is_visible("Later valleys") or tab.is_disabled("Later valleys") { return tiles }
+    tab.click("Later valleys")
+  }
+}
+
+test "the picker offers just the made-up valleys that are solved or begun, in order of number" {
+  set_time_limit(120s)
+  count = each(1, 0, 4, 5, 13)
+  var rng = random.new(count), ids = rng.sample(List.filled_by(90, n => 13 + n), count)
+  rng.shuffle(edit ids)
+  var best = Map<Int, Int>(), begun = List<Int>(), tiles = Map<Int, Text>()
+  for id in ids {
+    (level, excess) = (level_numbered(id), rng.below(4))
+    (is_solved, is_begun) = [(true, false), (false, true), (true, true)][rng.below(3)]
+    if is_solved { best[id] = level.par + excess }
+    if is_begun { begun.push(id) }
+    stars = if is_solved { [3, 2, 2, 1][excess] } else { 0 }
+    record = if is_solved { "Best {level.par + excess}, par" } else { "Par" }
+    used = if is_begun { "1 used; " } else { "" }
+    tiles[id] = "{id}. {level.title}; {stars} stars; {used}{record} {level.par}"
+  }
+
+  best[2] = 5
+  tab = open_with(best, begun + [3])
+  tab.click("Valleys")
+  expect made_up_tiles(tab) == ids.sorted().map(id => tiles[id])
+  expect tab.texts(css(".earned-stars")) == ["3 of 36 stars"]
 }
