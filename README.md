@@ -15,7 +15,6 @@ It's written in Stet, whose pages are experimental. It has only been tried in Ch
 
 The brief doesn't settle these. Each says what the page does today.
 
-- **Should a made-up valley that's solved be open to play again?** The picker only offers the first that's unsolved, and shows no stars for the others.
 - **May a hint or a warning cover the foot of the map?** It does until the next move, and on a phone that can hide part of the valley.
 
 ## The rules
@@ -42,6 +41,7 @@ The brief leaves ties at a fork open. The code would take the first arm, but the
 
 - Each valley keeps the game that was last moved there, in any tab. Only a century, Undo, Redo or Start over changes it, so opening a valley never loses or changes an unfinished game or a record.
 - Opening a valley, by the picker or by Next valley, takes up that game, and Undo steps back through its centuries. If it was won or started over, the valley opens fresh. What could be redone isn't kept. The picker says how many centuries each unfinished game has used.
+- After the first twelve, the picker offers the first made-up valley that's unsolved, and each that's solved or has an unfinished game, four at a time in order of number. "Of 36 stars" counts only the first twelve.
 - A tab's screen changes only by what's done in that tab. It comes back to its own game after a reload, even if another tab has moved in that valley since, and choosing the valley again takes up the later game. A new tab shows the game that was last moved or opened.
 - The game in an old save becomes its valley's kept game.
 - A game or a record that couldn't be saved is tried again with each move, for as long as the page is open. Such a game gives way to one that another tab has saved in that valley meanwhile.
@@ -64,6 +64,7 @@ These hold for every valley and every run of centuries, for calls that return. N
 - Adding a result to the records never drops one, makes one worse or touches another valley's. Saving them is only tested.
 - **A game that's taken up is exactly what its saved centuries make of the start,** or a fresh one if they win.
 - Adding a game to the kept games touches no other valley's, and replaces its own valley's just when its move has a higher number. Numbering the moves, saving the games and putting one on the screen are only tested.
+- The list of made-up valleys for the picker has just those with a record or a kept game of at least one century, in order of number. Showing it is only tested.
 
 ## What's checked as it's built or run
 
@@ -93,4 +94,4 @@ It's all in site/src, with each file's tests beside it. The model is in model.te
 | State | play, projector, forecast, screen, sound, commands |
 | Views | app, map_view, controls, notebook, verdict, valley_picker, help, stars |
 
-It uses Stet's look, icons, dialog, shortcuts and extra/undo. It leaves out extra/zoomable, since the whole valley has to be seen at once, and toasts, since a hint or a warning has to stay until the game moves on. Tooltips would cover the forecast, and the notebook's two-line lists have nothing for extra/data_table to sort.
+It uses Stet's look, icons, dialog, shortcuts and extra/undo. It leaves out extra/zoomable, since the whole valley has to be seen at once, and toasts, since a hint or a warning has to stay until the game moves on. Tooltips would cover the forecast, and neither the notebook's two-line lists nor the picker's tiles have anything for extra/data_table to sort.

@@ -218,7 +218,6 @@ dialog.folio { width: min(56rem, 100vw - 20px); max-width: none; background: var
 .valleys { display: grid; grid-template-columns: repeat(auto-fill, minmax(min(11.5rem, 44%), 1fr)); gap: 8px }
 
 button.valley {
-  position: relative;
   display: grid;
   grid-template-columns: minmax(0, 1fr);
   align-content: start;
@@ -231,18 +230,8 @@ button.valley {
 
 button.valley:hover { background: #efe6cf }
 button.valley[aria-current="true"] { background: #dcebf5; box-shadow: inset 0 0 0 2px #17629c }
-.record { display: flex; align-items: center; justify-content: space-between; color: var(--pencil) }
-
-.record .used {
-  position: absolute;
-  inset: 10px auto auto 10px;
-  padding: 0 7px;
-  border-radius: 6px;
-  background: var(--gold);
-  color: var(--ink);
-  font-size: 0.75rem;
-  font-weight: 700;
-}
+.record { display: flex; flex-wrap: wrap; align-items: center; justify-content: space-between; color: var(--pencil) }
+.record .used { flex-basis: 100%; order: 1; color: #17629c; font-weight: 700 }
 
 .valley .sketch { width: 100%; height: auto; border-radius: 8px; background: linear-gradient(100deg, #8390b3, #6f8a80 45%, #5c9160) }
 .sketch line { stroke: #d9d2b2; stroke-width: 44; stroke-linecap: round }
@@ -302,6 +291,9 @@ button.valley[aria-current="true"] { background: #dcebf5; box-shadow: inset 0 0 
 
 .uncharted p { display: grid; flex: 1 1 14rem; margin: 0 }
 .uncharted small { color: var(--pencil) }
+.uncharted + .valleys { margin-top: 8px }
+.pager { display: flex; justify-content: center; gap: 6px; margin-top: 8px }
+.pager select { width: auto; min-width: 0 }
 
 .help p { margin: 0; line-height: 1.45 }
 .help h3 { margin: 0; font: 700 1.15rem var(--font-heading) }

@@ -64,3 +64,36 @@ pub fn KeptGames.add(edit self, game: Bookmark) {
 
   if is_later { @latest[game.valley] = game }
 }
+
+// The valleys from a number on that are solved or begun.
+pub fn visited_valleys(records: Records, games: KeptGames, from: Int) -> List<Int> {
+  claim every valley: Int {
+    result.has(valley)
+      == (valley >= from
+        and (records.best.has(valley) or not games.game_in(valley).climates.is_empty()))
+  }
+
+  claim every i in 1..result.size { result[i - 1] < result[i] }
+
+  var valleys = Set<Int>()
+  for valley, _ in records.best {
+    invariant every it: Int {
+      valleys.has(it) == (it >= from and records.best.has(it) and not _rest.has(it))
+    }
+
+    if valley >= from { valleys.add(valley) }
+  }
+
+  for valley, game in games.latest {
+    invariant every it: Int {
+      valleys.has(it)
+        == (it >= from
+          and (records.best.has(it)
+            or (not games.game_in(it).climates.is_empty() and not _rest.has(it))))
+    }
+
+    if valley >= from and not game.climates.is_empty() { valleys.add(valley) }
+  }
+
+  valleys.keys().sorted()
+}

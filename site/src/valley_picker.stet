@@ -2,13 +2,16 @@
 import icons { Icon }
 import storage
 import widgets/dialog
-import ./campaign { levels }
+import ./campaign { level_numbered, levels }
 import ./chart { Chart }
 import ./game { Game }
-import ./journal { KeptGames }
+import ./journal { KeptGames, visited_valleys }
 import ./level { Level }
 import ./play
 import ./stars { Stars }
+
+// A made-up valley has to be made before its par is known, and that can take a tenth of a second.
+const tiles_in_page = 4
 
 pub view ValleyPicker(on.close) {
   var kept = play.kept_games()
@@ -16,6 +19,7 @@ pub view ValleyPicker(on.close) {
   live earned = levels.sum(stars_in)
   live explored = play.records.best.count((id, _) => id > levels.size)
   live frontier = play.records.first_unsolved(levels.size + 1)
+  live visited = visited_valleys(play.records, @kept, levels.size + 1)
 
   fn pick(id: Int) {
     play.open_valley(id)
@@ -44,14 +48,65 @@ pub view ValleyPicker(on.close) {
         <Icon name={icons.compass}/>"Explore valley {@frontier}"
       </button>
     </footer>
+    if not @visited.is_empty() {
+      <MadeUpValleys ids={@visited} kept={@kept} on.pick={pick(value)}/>
+    }
   </dialog.Dialog>
+}
+
+// Shows a few at a time, beginning with those round the valley that's open.
+view MadeUpValleys(ids: List<Int>, kept: KeptGames, on.pick: Int) {
+  var turned_to: Int? = none
+  live pages = ids.chunks(tiles_in_page).map(page => page.list())
+  live home = @pages.find_last_where(page => page[0] <= play.level.id) else 0
+
+  // Another tab can shorten the list, by starting a game over.
+  live shown = min(@turned_to else @home, @pages.size - 1)
+
+  <div class="valleys">
+    for id in @pages[@shown] {
+      <MadeUpTile id={id} kept={kept} may_focus={@turned_to is none} on.pick={on.pick(id)}/>
+    }
+  </div>
+  if @pages.size == 1 { return }
+  <nav class="pager" aria-label="Uncharted valleys">
+    <button
+      class="ghost icon"
+      aria-label="Earlier valleys"
+      disabled={@shown == 0}
+      on.click={@turned_to = @shown - 1}
+    >
+      <Icon name={icons.chevron_left}/>
+    </button>
+    <select aria-label="Valleys to show" value={@shown} on.change={@turned_to = value}>
+      for number, page in @pages key number { <option value={number}>{span_of(page)}</option> }
+    </select>
+    <button
+      class="ghost icon"
+      aria-label="Later valleys"
+      disabled={@shown == @pages.size - 1}
+      on.click={@turned_to = @shown + 1}
+    >
+      <Icon name={icons.chevron_right}/>
+    </button>
+  </nav>
+}
+
+fn span_of(ids: [Int]) -> Text {
+  if ids.size == 1 { "Valley {ids[0]}" } else { "Valleys {ids[0]} to {ids[ids.size - 1]}" }
+}
+
+view MadeUpTile(id: Int, kept: KeptGames, may_focus: Bool, on.pick) {
+  live level = level_numbered(id)
+
+  <ValleyTile level={@level} kept={kept} may_focus={may_focus} on.pick={on.pick()}/>
 }
 
 fn stars_in(level: Level) -> Int {
   play.records.best.get(level.id).map(best => level.stars_for(best)) else 0
 }
 
-view ValleyTile(level: Level, kept: KeptGames, on.pick) {
+view ValleyTile(level: Level, kept: KeptGames, may_focus: Bool = true, on.pick) {
   live is_open = level.id == play.level.id
   live used = Game.taken_up(level.puzzle(), kept.game_in(level.id).climates).climates.size
 
@@ -60,7 +115,7 @@ view ValleyTile(level: Level, kept: KeptGames, on.pick) {
     aria-label={level.title}
     aria-describedby="record-{level.id}"
     aria-current={@is_open}
-    autofocus={@is_open}
+    autofocus={@is_open and may_focus}
     on.click={on.pick()}
   >
     <Sketch level={level}/>

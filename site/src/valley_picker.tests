@@ -74,3 +74,47 @@ test "the picker offers just the made-up valleys that are solved or begun, in or
   expect made_up_tiles(tab) == ids.sorted().map(id => tiles[id])
   expect tab.texts(css(".earned-stars")) == ["3 of 36 stars"]
 }
+
+fn open_with_300_solved() -> BrowserTab {
+  open_with(Map.of(List.filled_by(300, n => 13 + n), id => (id, 9)), [])
+}
+
+fn numbers_in(tab: BrowserTab) -> List<Text> {
+  tab.texts(css(".valley strong"))[12..].map(title => Text(title.cut('.').0))
+}
+
+test "with 300 solved, the picker makes only a few, and any of them is one choice away" {
+  set_time_limit(120s)
+  tab = open_with_300_solved()
+  tab.click("Valleys")
+  expect numbers_in(tab) == ["13", "14", "15", "16"] and tab.is_disabled("Earlier valleys")
+  tab.type("Valleys to show", "Valleys 309 to 312")
+  expect numbers_in(tab) == ["309", "310", "311", "312"] and tab.is_disabled("Later valleys")
+  tab.click("Earlier valleys")
+  tab.click(level_numbered(306).title)
+  expect tab.texts(css(".eyebrow")) == ["Valley 306"]
+
+  // It opens at the valley that's being played, which doesn't take the focus back from the pager.
+  tab.click("Valleys")
+  expect numbers_in(tab) == ["305", "306", "307", "308"]
+  expect tab.is_focused(level_numbered(306).title)
+  tab.click("Earlier valleys")
+  tab.click("Later valleys")
+  expect tab.is_focused("Later valleys")
+}
+
+test "a made-up valley keeps its game, and leaves the picker once that's started over" {
+  set_time_limit(120s)
+  tab = open_with(Map(), [13, 14, 15, 16, 20])
+  tab.click("Valleys")
+  tab.click("Later valleys")
+  other = open_game()
+  other.click("Valleys")
+  other.click("Later valleys")
+  other.click("The Hidden Wilds")
+  play_centuries(other, "S")
+  other.reload()
+  expect tally_in(other) == "2 used, par 7" and tab.texts(css("#record-20 .used")) == ["2 used"]
+  other.click("Start over")
+  expect numbers_in(tab) == ["13", "14", "15", "16"] and not tab.is_visible("Later valleys")
+}
