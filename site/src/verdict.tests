@@ -1,4 +1,6 @@
-import test_tabs { css, wait }
+import test_tabs { BoundingBox, BrowserTab, css, wait }
+import ./campaign { levels }
+import ./chart { Chart }
 import ./playing { open_game, open_valley, play_centuries }
 
 with test_tabs
@@ -62,4 +64,35 @@ test "the notebook says how a rock was stranded" {
   tab = open_valley(title)
   play_centuries(tab, centuries)
   expect tab.texts(css(".rocks .stranded small")).first() == words
+}
+
+// How many of a valley's lakes are wholly in the window, and clear of the message.
+fn lakes_in_view(tab: BrowserTab, chart: Chart, window_height: F64) -> Int {
+  (map, message) = (tab.bounding_box(css(".map")), tab.bounding_box(css(".notice p")))
+  scale = map.width / chart.width
+  chart.lakes().count(lake => {
+    center = (chart.centers[lake] + chart.headings[lake] * 14.0) * scale
+    (x, y, side) = (map.x + center.x, map.y + center.y, 110.0 * scale)
+    shore = BoundingBox { x: x - side / 2.0, y: y - side / 2.0, width: side, height: side }
+    shore.y >= 0.0 and shore.y + side <= window_height and not shore.overlaps(message)
+  })
+}
+
+test "on a phone that's on its side, a hint leaves The Trident's three lakes in view" {
+  set_time_limit(120s)
+  tab = open_valley("The Trident")
+  tab.resize(667, 375)
+  play_centuries(tab, "WW")
+  tab.click("Hint")
+  expect tab.texts(css(".notice p")) == ["There's no way from here. Undo 2 centuries."]
+  expect lakes_in_view(tab, Chart(levels[11], false), 375.0) == 3
+}
+
+test "on a phone, the warning that a rock has gone into a lake leaves both lakes in view" {
+  set_time_limit(120s)
+  tab = open_valley("The Crossing")
+  tab.resize(375, 667)
+  play_centuries(tab, "SSSSSS")
+  expect tab.has_text(css(".notice p"), "The porphyry has gone into a lake.")
+  expect lakes_in_view(tab, Chart(levels[9], true), 667.0) == 2
 }
