@@ -96,3 +96,67 @@ test "on a phone, the warning that a rock has gone into a lake leaves both lakes
   expect tab.has_text(css(".notice p"), "The porphyry has gone into a lake.")
   expect lakes_in_view(tab, Chart(levels[9], true), 667.0) == 2
 }
+
+const unsaved = "Your changes couldn't be saved on this device."
+
+fn fixtures_of(tab: BrowserTab) -> List<BoundingBox> {
+  tab.bounding_boxes(css("h1, .game button, .map, .stage, .brief, .notebook"))
+}
+
+// What's wrong with how some words are shown, given where everything was before they came.
+fn fault_in_message(tab: BrowserTab, words: Str, before: [BoundingBox], width: Int) -> Text? {
+  message = tab.bounding_box(css(":is([role=status], [role=alert]) :not(:has(*))", showing: words))
+  button = tab.bounding_box("Mild century")
+  if before.any(it => it.overlaps(message)) { return "it covers something" }
+  if fixtures_of(tab) != before { return "it moves something" }
+  if message.x < 0.0 or message.x + message.width > F64(width) { return "it's cut off" }
+
+  // Just above the buttons, it's in the window whenever they and the foot of the map are.
+  if not (0.0 <= button.y - message.y - message.height < 40.0) {
+    return "it's far from the buttons"
+  }
+
+  none
+}
+
+test "in a window of any shape, no message covers or moves anything, and each is by the buttons" {
+  set_time_limit(5m)
+  tab = open_valley("The Conveyor")
+  play_centuries(tab, "SSWWS")
+  for width in each([280, 320, 375, 480, 540, 568], [667, 800, 844, 1100, 1280, 1700]) {
+    for height in [300, width - 10, width * 16 / 9] {
+      tab.resize(width, height)
+      tab.press("z")
+      expect tab.count(css(".notice p")) == 0
+      before = fixtures_of(tab)
+
+      // The first of these is the longest that the page has.
+      for (key, words) in [
+        (
+          "y",
+          "The blueschist has missed its meadow, and ice can't flow back. Undo, or start over.",
+        ),
+        ("h", "There's no way from here. Undo 1 century."),
+        ("z", unsaved),
+      ] {
+        tab.set_storage_full(words == unsaved)
+        tab.press(key)
+        expect (width, height, key, fault_in_message(tab, words, before, width))
+          == (width, height, key, none)
+      }
+
+      tab.set_storage_full(false)
+      tab.press("y")
+    }
+  }
+}
+
+test "on a phone, the map and the century buttons are in the window together" {
+  set_time_limit(120s)
+  tab = open_game()
+  for (width, height) in [(320, 568), (360, 640), (375, 667), (390, 800), (667, 375), (844, 390)] {
+    tab.resize(width, height)
+    button = tab.bounding_box("Mild century")
+    expect (width, button.y + button.height <= F64(height)) == (width, true)
+  }
+}
