@@ -11,12 +11,6 @@ It's written in Stet, whose pages are experimental. It has only been tried in Ch
     stet prove          # proves the claims
     stet release        # writes the site to site/dist
 
-## Open questions
-
-The brief doesn't settle these. Each says what the page does today.
-
-- **May a hint or a warning cover the foot of the map?** It does until the next move, and on a phone that can hide part of the valley.
-
 ## The rules
 
 A valley is made of cells, and each has room for one unit of ice. In a century the melt comes first, and then the snow.
@@ -47,6 +41,10 @@ The brief leaves ties at a fork open. The code would take the first arm, but the
 - A game or a record that couldn't be saved is tried again with each move, for as long as the page is open. Such a game gives way to one that another tab has saved in that valley meanwhile.
 - Records and games are saved under a valley's number, so a number has to go on meaning the same valley.
 
+## What's shown
+
+Nothing that the page tells you hides the valley. Hints and warnings have a strip of their own, between the map and the century buttons, which is always as tall as the longest of them. So they cover nothing, and nothing moves when one comes or goes. The strip has one message at a time: a hint, or else a rock that can't be delivered, or else a save that has failed.
+
 ## What's proved
 
 These hold for every valley and every run of centuries, for calls that return. Nothing is proved about panics, or about whether a search ends.
@@ -76,7 +74,7 @@ These hold for every valley and every run of centuries, for calls that return. N
 - Whole centuries, and the height of every arm, against a separate model that moves blocks of ice and finds an arm by walking it. That runs in all eight landforms, and in random tangles of forks and meetings.
 - Par, for all twelve valleys and 50 of the made-up ones, against both the solver and a search of the model that never gives up on a rock. The solver and the hints are compared with that search too, with up to three marked rocks.
 - That the made-up valleys haven't changed, for numbers 13 to 200 and two large ones, and that an old save can still be won in each of valleys 1 to 20.
-- The page: its buttons, keys, notebook, dialogs, stars and saves, and its fit in windows from 320 to 1700 pixels wide, upright and on their side. Random keys and reloads are compared with a model of the history and the record, and so are three tabs that play, open valleys and reload in turn. Saving is also tried with the storage full, with old saves and with a tab that missed another's moves.
+- The page: its buttons, keys, notebook, dialogs, stars and saves, and its fit in windows from 320 to 1700 pixels wide, upright and on their side. In 36 shapes of window, no message covers or moves anything. Random keys and reloads are compared with a model of the history and the record, and so are three tabs that play, open valleys and reload in turn. Saving is also tried with the storage full, with old saves and with a tab that missed another's moves.
 - The map: tests read the ice, rocks, ridges, flags and signs' colors back from the canvas, and the forecast for a ride, a push, a melt, a mild century and a fork that turns.
 - Where things go on the map: that each flag is by its own meadow and hides nothing, for every three meadows in every landform; that each boulder shows in a pile of up to six; and that no name is covered in the first 200 valleys. These go by positions and sizes, and not by pixels.
 

@@ -46,6 +46,7 @@ h1 svg { width: 26px; height: 26px; color: #8fd0ee }
   grid-template:
     "stage brief" auto
     "stage notebook" minmax(0, 1fr)
+    "notice notebook" auto
     "controls notebook" auto
     / minmax(0, 1fr) clamp(15rem, 23vw, 21rem);
   column-gap: 16px;
@@ -54,7 +55,6 @@ h1 svg { width: 26px; height: 26px; color: #8fd0ee }
 
 /* The map is as large as its shape allows, and the land round it fills the rest of the stage. */
 .stage {
-  position: relative;
   grid-area: stage;
   display: grid;
   place-items: center;
@@ -79,6 +79,7 @@ h1 svg { width: 26px; height: 26px; color: #8fd0ee }
   width: calc(100% + 2 * var(--bleed));
   max-width: none;
   height: calc(100% + 2 * var(--bleed));
+  border-radius: 12px;
 }
 
 .controls {
@@ -87,7 +88,6 @@ h1 svg { width: 26px; height: 26px; color: #8fd0ee }
   align-items: center;
   justify-content: center;
   gap: 8px 16px;
-  padding-top: 14px;
 }
 
 .centuries { display: grid; flex: 1; grid-template-columns: repeat(3, 1fr); gap: 10px; max-width: 44rem }
@@ -256,15 +256,16 @@ button.valley[aria-current="true"] { background: #dcebf5; box-shadow: inset 0 0 
 .triumph strong { font: 700 1.25rem / 1.15 var(--font-heading) }
 .triumph small { color: var(--pencil) }
 
-.notice { position: absolute; inset: auto 10px 10px; display: grid; place-items: center; pointer-events: none }
+/* Messages have a strip of their own, which an unseen copy of the longest holds open. */
+.notice { grid-area: notice; display: grid; place-items: center; padding: 6px 0 8px; font-size: 0.92rem }
+.notice::before { content: attr(data-longest); visibility: hidden }
 
-.notice p {
+.notice::before, .notice p {
+  grid-area: 1 / 1;
   margin: 0;
-  padding: 9px 16px;
-  border-radius: 10px;
-  background: #142433f0;
-  box-shadow: 0 0 0 2px var(--gold);
-  font-size: 0.92rem;
+  padding: 1px 8px;
+  border: 2px solid var(--gold);
+  border-radius: 8px;
   line-height: 1.3;
   text-align: center;
 }
@@ -322,11 +323,12 @@ button.valley[aria-current="true"] { background: #dcebf5; box-shadow: inset 0 0 
   .triumph strong { font-size: 0.95rem }
   .triumph button svg { display: none }
   .tools button { height: 48px; padding: 0 6px }
+  .notice { font-size: 0.8rem }
 }
 
 /* In a narrow window the buttons need all of its width, so the notebook stops above them. */
 @media (max-width: 52rem) {
-  .game > main { grid-template-areas: "stage brief" "stage notebook" "controls controls" }
+  .game > main { grid-template-areas: "stage brief" "stage notebook" "notice notice" "controls controls" }
 }
 
 /* On an upright or very narrow screen the valley flows downward, and the notebook comes last. */
@@ -335,18 +337,17 @@ button.valley[aria-current="true"] { background: #dcebf5; box-shadow: inset 0 0 
   h1 { gap: 6px; font-size: 1rem }
   .game > header { gap: 0 }
   .game > header > button { padding-inline: 10px }
-  .game > main { grid-template: "brief" "stage" "controls" "notebook" / minmax(0, 1fr) }
-  .stage { height: max(20rem, min(100svh - 16.5rem, (100vw - 20px) * 1080 / 680)) }
+  .game > main { grid-template: "brief" "stage" "notice" "controls" "notebook" / minmax(0, 1fr) }
+  .stage { height: max(17rem, min(100svh - 19.25rem, (100vw - 20px) * 1080 / 680)) }
   .map { --across: 680; --down: 1080 }
   .brief { margin-bottom: 8px; padding: 8px 12px 0; border-radius: 12px }
   .brief h2 { display: inline; font-size: 1.1rem }
   .brief .eyebrow { display: none }
   .brief .pocket-tally { display: block; float: right; margin: 2px 0 0; font-weight: 600 }
-  .notice p { padding: 5px 8px; font-size: 0.8rem }
   .brief p { margin-bottom: 8px; font-size: 0.8rem; line-height: 1.3 }
   .notebook { border-radius: 12px }
   .notebook section:first-child { border: 0 }
-  .controls { flex-direction: column; align-items: stretch; padding: 10px 0 6px }
+  .controls { flex-direction: column; align-items: stretch; padding-bottom: 6px }
   .centuries, .triumph { flex: none; gap: 8px; max-width: none }
   .tools { justify-content: space-around }
   .tools button { flex-direction: row; gap: 5px; height: 40px }

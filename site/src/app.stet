@@ -22,7 +22,8 @@ view Page() {
     <Masthead/>
     <main>
       <Brief/>
-      <div class="stage"><MapView/><Notice/></div>
+      <div class="stage"><MapView/></div>
+      <Notice/>
       <div class="controls">
         if play.is_found { <Triumph/> } else { <Centuries/> }
         <Tools/>

@@ -14,12 +14,13 @@ import ./sound
 const records_key = "glacier.records"
 pub const games_key = "glacier.games"
 
-live saved_records = storage.slot(records_key, Records {})
-live saved_games = storage.slot(games_key, KeptGames {})
+// Stet's own notice of a failed save would cover the game, so the page shows `is_unsaved` instead.
+live saved_records = storage.slot(records_key, Records {}, shows_notice: false)
+live saved_games = storage.slot(games_key, KeptGames {}, shows_notice: false)
 
 // A tab comes back to its own game, and a new one takes up the game that was last moved in any.
-live shared_bookmark = storage.slot("glacier.bookmark", Bookmark {})
-live own_bookmark = storage.slot("glacier.tab", Bookmark {}, area: :tab)
+live shared_bookmark = storage.slot("glacier.bookmark", Bookmark {}, shows_notice: false)
+live own_bookmark = storage.slot("glacier.tab", Bookmark {}, area: :tab, shows_notice: false)
 live bookmark = @own_bookmark.found else @shared_bookmark.value
 
 pub var level = level_numbered(@bookmark.valley)
@@ -33,6 +34,7 @@ var wins = Records {}
 var own_games = KeptGames {}
 
 pub live records = @saved_records.value
+pub live is_unsaved = @saved_records.has_failed or @saved_games.has_failed or @shared_bookmark.has_failed or @own_bookmark.has_failed or sound.is_unsaved
 
 // The page holds back its verdicts until the map has caught up with the game.
 pub live is_at_rest = not projector.is_playing
@@ -129,6 +131,7 @@ fn save() {
   @shared_bookmark.set(current_bookmark())
   save_games()
   save_wins()
+  sound.save_again()
 }
 
 fn save_games() {

@@ -3,13 +3,18 @@ import browser
 import storage
 import ./scene { Scene }
 
-live is_wanted = storage.slot("glacier.sound", true)
+live is_wanted = storage.slot("glacier.sound", true, shows_notice: false)
 pub live is_on = @is_wanted.value
+pub live is_unsaved = @is_wanted.has_failed
 
 // A browser allows sound only after a click or a key press, so this is made for the first note.
 var audio: AudioContext? = none
 
 pub fn toggle() { @is_wanted.set(not @is_on) }
+
+pub fn save_again() {
+  if @is_unsaved { @is_wanted.set(@is_on) }
+}
 
 // Ice groans as it advances and drips as it melts, and a boulder thuds as it lands.
 pub fn accompany(scene: Scene) {

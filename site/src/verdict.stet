@@ -1,6 +1,8 @@
-// What the page says when a game is won, or when a rock can no longer be delivered.
+// What the page says when a game is won, and its hints and warnings.
 import icons { Icon }
 import ./play
+import ./puzzle { Standing }
+import ./rocks { Rock }
 import ./stars { Stars }
 
 pub view Triumph() {
@@ -30,21 +32,27 @@ pub view Triumph() {
   </section>
 }
 
+// site/style.css always keeps room for this, so that nothing moves when a message comes or goes.
+const longest_message = mishap(:blueschist, :astray)
+
 pub view Notice() {
-  <div class="notice" role="status">
+  <div class="notice" role="status" data-longest={longest_message}>
     if play.advice is some(hint) {
       <p>{hint.in_words()}</p>
     } else if play.is_at_rest and play.game.stranded_rock() is some(rock) {
-      <p>"{mishap(rock)} Undo, or start over."</p>
+      <p>{mishap(play.level.errands[rock].rock, play.game.standing(rock))}</p>
+    } else if play.is_unsaved {
+      <p>"Your changes couldn't be saved on this device."</p>
     }
   </div>
 }
 
-fn mishap(rock: Int) -> Text {
-  name = play.level.errands[rock].rock.name
-  match play.game.standing(rock) {
-    :sunk => "The {name} has gone into a lake."
-    :ridged => "The {name} is in a ridge, and ridges never move."
-    else => "The {name} has missed its meadow, and ice can't flow back."
+fn mishap(rock: Rock, standing: Standing) -> Text {
+  trouble = match standing {
+    :sunk => "has gone into a lake"
+    :ridged => "is in a ridge, and ridges never move"
+    else => "has missed its meadow, and ice can't flow back"
   }
+
+  "The {rock.name} {trouble}. Undo, or start over."
 }

@@ -160,3 +160,21 @@ test "on a phone, the map and the century buttons are in the window together" {
     expect (width, button.y + button.height <= F64(height)) == (width, true)
   }
 }
+
+test "no warning is longer than the one that room is kept for" {
+  for rock in Rock.all {
+    for standing in Standing.all { expect mishap(rock, standing).size <= longest_message.size }
+  }
+}
+
+test "the page says that a save has failed until a move has saved it, but a hint comes first" {
+  tab = open_game()
+  tab.set_storage_full(true)
+  tab.click(each("Warm century", "Sound"))
+  expect tab.texts(css(".notice p")) == [unsaved] and not tab.is_visible("Dismiss")
+  tab.click("Hint")
+  expect tab.has_text(css(".notice p"), "From here it takes")
+  tab.set_storage_full(false)
+  tab.click("Warm century")
+  expect tab.count(css(".notice p")) == 0
+}
