@@ -1,6 +1,9 @@
 import test_tabs { BrowserTab, TestColor }
 import ./campaign { levels }
+import ./century { Climate }
 import ./chart { Link }
+import ./game { Game }
+import ./level { Level }
 import ./placement { flag_places, sign_place }
 import ./playing { color_on, open_valley, play_centuries }
 import ./point { Point, point, polar }
@@ -90,4 +93,33 @@ test "a rock and its flag carry that rock's letter" {
 
   expect rocks.map(at => letter_at(tab, map, at)).join("") == letters
   expect flag_places(map, level.meadows()).map(at => letter_at(tab, map, at)).join("") == letters
+}
+
+fn game_after(level: Level, letters: Str) -> Game {
+  var game = Game(level.puzzle())
+  for letter in letters.bytes {
+    game.choose(Climate.all["SMW".bytes.find(letter) else panic("no such century")])
+  }
+
+  game
+}
+
+// What can be read on each marked rock.
+fn letters_on_rocks(tab: BrowserTab, map: Chart, game: Game) -> Text {
+  List
+    .filled_by(game.puzzle.meadows.size, rock => {
+      pose = Scene.still(game.glacier).pose_of(map, rock)
+      letter_at(tab, map, pose.at - point(1.0, 3.5 + 6.0 * pose.lift))
+    })
+    .join("")
+}
+
+test "on a phone, P, G and B can be read among the five boulders in Birch Arm's lake" {
+  set_time_limit(120s)
+  tab = open_valley("The Crossing")
+  tab.resize(375, 667)
+  play_centuries(tab, "SSSSSS")
+  game = game_after(levels[9], "SSSSSS")
+  expect game.glacier.lying_in(18) == 5
+  expect letters_on_rocks(tab, Chart(levels[9], true), game) == "PGB"
 }
