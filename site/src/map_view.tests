@@ -1,4 +1,5 @@
-import test_tabs { BrowserTab, TestColor }
+import random { Rng }
+import test_tabs { BrowserTab, TestColor, wait }
 import ./campaign { levels }
 import ./century { Climate }
 import ./chart { Link }
@@ -122,4 +123,53 @@ test "on a phone, P, G and B can be read among the five boulders in Birch Arm's 
   game = game_after(levels[9], "SSSSSS")
   expect game.glacier.lying_in(18) == 5
   expect letters_on_rocks(tab, Chart(levels[9], true), game) == "PGB"
+}
+
+type Pile = in_lake | in_ridge | under_ice | ridden_over | by_flag
+
+// How many boulders share a cell with a marked rock, if they make this kind of pile.
+fn Pile.size_round(self, game: Game, rock: Int) -> Int {
+  (glacier, place) = (game.glacier, game.glacier.boulders[rock])
+  pile = glacier.boulders.filter(it => it.cell == place.cell)
+  is_kind = match self {
+    :in_lake => glacier.valley.is_lake(place.cell)
+    :in_ridge => glacier.is_in_ridge(place) and not glacier.ice[place.cell]
+    :under_ice => glacier.is_in_ridge(place) and glacier.ice[place.cell]
+    :ridden_over => glacier.is_in_ridge(place) and pile.any(it => it.is_riding)
+    :by_flag => game.puzzle.meadows.has(place.cell)
+  }
+
+  if is_kind { pile.size } else { 0 }
+}
+
+// Of many random games, the one that has the most boulders round its marked rocks.
+fn Pile.largest(self, edit rng: Rng) -> (Level, Text) {
+  games = List.filled_by(3000, _ => {
+    letters = List.filled_by(4 + rng.below(10), _ => ["S", "S", "M", "M", "W"][rng.below(5)])
+    (levels[7 + rng.below(5)], letters.join(""))
+  })
+
+  games.max_by(((level, letters)) => {
+    game = game_after(level, letters)
+    if game.is_won() { 0 } else { [0, 1, 2].sum(rock => @size_round(game, rock)) }
+  }) else panic("there are no games")
+}
+
+test "in every kind of pile, each letter can be read, even through a forecast" {
+  set_time_limit(5m)
+  kind = Pile.all[each(0..Pile.all.size)]
+  var rng = random.new(Int(kind))
+  (level, letters) = kind.largest(edit rng)
+  game = game_after(level, letters)
+  expect [0, 1, 2].any(rock => kind.size_round(game, rock) >= 3)
+
+  tab = open_valley(level.title)
+  play_centuries(tab, letters)
+  for (is_upright, century) in [(false, "Snowy century"), (true, "Mild century")] {
+    if is_upright { tab.resize(375, 667) }
+    tab.hover(century)
+    wait(1s)
+    expect (level.id, letters, letters_on_rocks(tab, Chart(level, is_upright), game))
+      == (level.id, letters, level.errands.map(it => it.rock.initial()).join(""))
+  }
 }

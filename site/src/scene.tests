@@ -1,6 +1,7 @@
 import ./campaign { levels }
 import ./century { Climate }
 import ./game { Game }
+import ./glacier { Boulder }
 import ./point { distance, nearest, point, polar }
 import ./samples { glacier_in, lying, riding }
 
@@ -39,10 +40,12 @@ test "a rock that rides over a ridge of three isn't drawn on top of the middle o
   expect distance(scene.pose_of(chart, 2).at, scene.pose_of(chart, 3).at) > 13.0
 }
 
+fn middle_of(pose: Pose) -> Point { pose.at - point(0.0, 6.0 * pose.lift) }
+
 // The share of a small boulder's face that would show, if all those painted after it were large.
 // The riders come first in the list, since the boulders are painted from the last to the first.
 fn share_in_sight(poses: [Pose], boulder: Int) -> F64 {
-  centers = poses.map(pose => pose.at - point(0.0, 6.0 * pose.lift))
+  centers = poses.map(middle_of)
   face = List.filled_by(40, spot => {
     centers[boulder] + polar(F64(spot) * 2.4, 14.0 * (F64(spot) / 40.0).sqrt())
   })
@@ -63,6 +66,24 @@ test "however up to six boulders share a cell, at least a quarter of each can be
         scene = Scene.still(glacier_in(chart.valley, [cell], pile))
         poses = List.filled_by(size, boulder => scene.pose_of(chart, boulder))
         for boulder in 0..size { expect share_in_sight(poses, boulder) >= 0.25 }
+      }
+    }
+  }
+}
+
+// The three marked rocks come first, and each bit of `riders` says whether a boulder rides.
+test "however up to six boulders share a cell, no marked rock lies on the middle of another" {
+  size = each(2..=6)
+  for level in levels {
+    for chart in [Chart(level, false), Chart(level, true)] {
+      for cell in 0..chart.centers.size {
+        is_lake = chart.valley.is_lake(cell)
+        for riders in 0..(if is_lake { 1 } else { 1 << size }) {
+          pile = List.filled_by(size, it => Boulder { cell, is_riding: (riders >> it) % 2 == 1 })
+          scene = Scene.still(glacier_in(chart.valley, if is_lake { [] } else { [cell] }, pile))
+          middles = List.filled_by(min(size, 3), rock => middle_of(scene.pose_of(chart, rock)))
+          for rock, middle in middles { expect nearest(middle, middles[..rock]) > 17.5 }
+        }
       }
     }
   }
