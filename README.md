@@ -45,6 +45,8 @@ The brief leaves ties at a fork open. The code would take the first arm, but the
 
 Nothing that the page tells you hides the valley. Hints and warnings have a strip of their own, between the map and the century buttons, which is always as tall as the longest of them. So they cover nothing, and nothing moves when one comes or goes. The strip has one message at a time: a hint, or else a rock that can't be delivered, or else a save that has failed.
 
+In any pile, every lettered rock's letter can be read. Boulders lie in rows of three, with the lettered ones first, and the letters are painted over everything else.
+
 ## What's proved
 
 These hold for every valley and every run of centuries, for calls that return. Nothing is proved about panics, or about whether a search ends.
@@ -75,10 +77,10 @@ These hold for every valley and every run of centuries, for calls that return. N
 - Par, for all twelve valleys and 50 of the made-up ones, against both the solver and a search of the model that never gives up on a rock. The solver and the hints are compared with that search too, with up to three marked rocks.
 - That the made-up valleys haven't changed, for numbers 13 to 200 and two large ones, and that an old save can still be won in each of valleys 1 to 20.
 - The page: its buttons, keys, notebook, dialogs, stars and saves, and its fit in windows from 320 to 1700 pixels wide, upright and on their side. In 36 shapes of window, no message covers or moves anything. Random keys and reloads are compared with a model of the history and the record, and so are three tabs that play, open valleys and reload in turn. Saving is also tried with the storage full, with old saves and with a tab that missed another's moves.
-- The map: tests read the ice, rocks, ridges, flags and signs' colors back from the canvas, and the forecast for a ride, a push, a melt, a mild century and a fork that turns.
-- Where things go on the map: that each flag is by its own meadow and hides nothing, for every three meadows in every landform; that each boulder shows in a pile of up to six; and that no name is covered in the first 200 valleys. These go by positions and sizes, and not by pixels.
+- The map: tests read the ice, rocks, ridges, flags and signs' colors back from the canvas, and the forecast for a ride, a push, a melt, a mild century and a fork that turns. They also read the heights on two signs, all five letters on rocks and flags, and the letters in five kinds of pile, by comparing pixels with the shapes of a bold sans-serif font.
+- Where things go on the map: that each flag is by its own meadow and hides nothing, for every three meadows in every landform; that each boulder shows in a pile of up to six, where no lettered rock lies on the middle of another; and that no name is covered in the first 200 valleys. These go by positions and sizes, and not by pixels.
 
-The scenery, the canvas's lettering and the forecast's dotted trails have only been looked at. The sounds run in a test, but nobody has listened to them.
+The scenery, the names on the map and the forecast's dotted trails have only been looked at. The sounds run in a test, but nobody has listened to them.
 
 ## The code
 

@@ -4,6 +4,7 @@ import ./chart { Chart }
 import ./description { describe }
 import ./film { Film }
 import ./forecast
+import ./paint/boulders { paint_letters }
 import ./paint/outlook { paint_forecast }
 import ./paint/geologist { paint_geologist }
 import ./paint/land { paint_land }
@@ -55,7 +56,9 @@ fn repaint_scene() {
 }
 
 fn paint_in_motion(pen: Pen, film: Film) {
-  paint_scene(pen, @layout, play.level, film.scene_at(projector.progress))
+  scene = film.scene_at(projector.progress)
+  paint_scene(pen, @layout, play.level, scene)
+  paint_letters(pen, @layout, scene, play.level)
 
   // When the films are racing to catch up, their weather would only flicker.
   weather = Weather { climate: film.climate, progress: projector.progress }
@@ -63,10 +66,13 @@ fn paint_in_motion(pen: Pen, film: Film) {
 }
 
 fn paint_at_rest(pen: Pen) {
-  paint_scene(pen, @layout, play.level, Scene.still(play.game.glacier))
+  scene = Scene.still(play.game.glacier)
+  paint_scene(pen, @layout, play.level, scene)
   if play.is_found {
     paint_geologist(pen, @layout, play.level)
   } else if forecast.climate is some(climate) {
     paint_forecast(pen, @layout, play.level, Film(play.game.glacier, climate))
   }
+
+  paint_letters(pen, @layout, scene, play.level)
 }

@@ -65,7 +65,9 @@ fn Alphabet.text_in(self, columns: [List<Bool>]) -> Text {
   var text = "", start = 0
   for end in 0..=columns.size {
     if end < columns.size and columns[end].has(true) { continue }
-    if end > start { text.add(@character_in(columns[start..end])) }
+
+    // Anything narrower than a J is a glint beside the writing.
+    if end - start > 2 { text.add(@character_in(columns[start..end])) }
     start = end + 1
   }
 

@@ -71,16 +71,22 @@ fn is_buried(glacier: Glacier, boulder: Int) -> Bool {
   glacier.ice[glacier.boulders[boulder].cell] and not glacier.boulders[boulder].is_riding
 }
 
-// Boulders that share a cell line up across the valley, so that each can be seen.
+const boulders_in_row = 3
+
+// Boulders that share a cell line up in rows across the valley, so that each can be seen. The
+// marked rocks come first, so they have the first row.
 fn place_in_pile(chart: Chart, glacier: Glacier, boulder: Int) -> Point {
   place = glacier.boulders[boulder]
   size = glacier.boulders.count(other => other == place)
   rank = glacier.boulders[..boulder].count(other => other == place)
-  across = (F64(rank) - F64(size - 1) / 2.0) * min(27.0, 84.0 / F64(size))
+  row = rank / boulders_in_row
+  row_size = min(boulders_in_row, size - row * boulders_in_row)
+  across = (F64(rank % boulders_in_row) - F64(row_size - 1) / 2.0) * 27.0
 
   // Those that ride over a ridge keep to the back of the cell, since the ridge has the middle.
   is_over_ridge = place.is_riding and glacier.lying_in(place.cell) > 0
-  back = across * across / 160.0 + (if is_over_ridge { 23.0 } else { 0.0 })
+  row_back = F64(row) * (if place.is_riding { 19.0 } else { -19.0 })
+  back = across * across / 160.0 + row_back + (if is_over_ridge { 23.0 } else { 0.0 })
   heading = chart.headings[place.cell]
   heading.perpendicular() * across - heading * back
 }

@@ -44,15 +44,22 @@ pub fn paint_boulders(pen: Pen, chart: Chart, scene: Scene, level: Level) {
 
 fn paint_boulder(pen: Pen, pose: Pose, rock: Rock?, seed: Int) {
   radius = if rock is none { 14.0 } else { 17.5 }
-  center = pose.at - point(0.0, 2.0 + 6.0 * pose.lift)
+  center = center_of(pose)
   spin = point(pose.roll.cos(), pose.roll.sin())
   corners = lump(point(0.0, 0.0), radius, 7, seed + 20).map(corner => center + corner.rotate(spin))
   fill_shape(pen, corners.map(corner => corner + point(3.0, 5.0)), "rgb(25 45 70 / 0.3)")
   fill_shape(pen, corners, color_of(rock))
   stroke(pen, ink, 1.8)
   paint_faces(pen, center, corners)
-  if rock is some(kind) {
-    write(pen, kind.initial(), center - point(1.0, 1.5), 17.0, "white")
+}
+
+fn center_of(pose: Pose) -> Point { pose.at - point(0.0, 2.0 + 6.0 * pose.lift) }
+
+// The letters go over all else, each edged in its rock's color, so that nothing can hide one.
+pub fn paint_letters(pen: Pen, chart: Chart, scene: Scene, level: Level) {
+  for rock, errand in level.errands {
+    at = center_of(scene.pose_of(chart, rock)) - point(1.0, 1.5)
+    write(pen, errand.rock.initial(), at, 17.0, "white", edge: errand.rock.color)
   }
 }
 

@@ -71,10 +71,17 @@ pub fn lump(center: Point, radius: F64, corners: Int, seed: Int) -> List<Point> 
 }
 
 // Writes bold text that's centered on a point.
-pub fn write(pen: Pen, text: Str, center: Point, size: F64, color: Str) {
+pub fn write(pen: Pen, text: Str, center: Point, size: F64, color: Str, edge: Str? = none) {
   pen.font = "700 {size}px system-ui, sans-serif"
   pen.text_align = :center
   pen.text_baseline = :middle
+  y = center.y + size * 0.06
+  if edge is some(edge_color) {
+    pen.stroke_style = edge_color
+    pen.line_width = 6.0
+    pen.stroke_text(text, center.x, y)
+  }
+
   pen.fill_style = color
-  pen.fill_text(text, center.x, center.y + size * 0.06)
+  pen.fill_text(text, center.x, y)
 }
