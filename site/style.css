@@ -79,7 +79,6 @@ h1 svg { width: 26px; height: 26px; color: #8fd0ee }
   width: calc(100% + 2 * var(--bleed));
   max-width: none;
   height: calc(100% + 2 * var(--bleed));
-  border-radius: 12px;
 }
 
 .controls {
@@ -338,7 +337,15 @@ button.valley[aria-current="true"] { background: #dcebf5; box-shadow: inset 0 0 
   .game > header { gap: 0 }
   .game > header > button { padding-inline: 10px }
   .game > main { grid-template: "brief" "stage" "notice" "controls" "notebook" / minmax(0, 1fr) }
-  .stage { height: max(17rem, min(100svh - 19.25rem, (100vw - 20px) * 1080 / 680)) }
+
+  /* The stage is no wider than the land that's painted, so that it keeps its round corners. */
+  .stage {
+    --height: max(17rem, min(100svh - 19.25rem, (100vw - 20px) * 1080 / 680));
+    justify-self: center;
+    width: min(100%, var(--height) * 1000 / 1080);
+    height: var(--height);
+  }
+
   .map { --across: 680; --down: 1080 }
   .brief { margin-bottom: 8px; padding: 8px 12px 0; border-radius: 12px }
   .brief h2 { display: inline; font-size: 1.1rem }
