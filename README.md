@@ -80,6 +80,8 @@ These hold for every valley and every run of centuries, for calls that return. N
 - The map: tests read the ice, rocks, ridges, flags and signs' colors back from the canvas, and the forecast for a ride, a push, a melt, a mild century and a fork that turns. They also read the heights on two signs, all five letters on rocks and flags, and the letters in five kinds of pile, by comparing pixels with the shapes of a bold sans-serif font.
 - Where things go on the map: that each flag is by its own meadow and hides nothing, for every three meadows in every landform; that each boulder shows in a pile of up to six, where no lettered rock lies on the middle of another; and that no name is covered in the first 200 valleys. These go by positions and sizes, and not by pixels.
 
+The picker's speed has only been measured by hand: with 300 made-up valleys solved, it opened in half a second.
+
 The scenery, the names on the map and the forecast's dotted trails have only been looked at. The sounds run in a test, but nobody has listened to them.
 
 ## The code

@@ -34,7 +34,12 @@ var wins = Records {}
 var own_games = KeptGames {}
 
 pub live records = @saved_records.value
-pub live is_unsaved = @saved_records.has_failed or @saved_games.has_failed or @shared_bookmark.has_failed or @own_bookmark.has_failed or sound.is_unsaved
+
+pub live is_unsaved = @saved_records.has_failed
+  or @saved_games.has_failed
+  or @shared_bookmark.has_failed
+  or @own_bookmark.has_failed
+  or sound.is_unsaved
 
 // The page holds back its verdicts until the map has caught up with the game.
 pub live is_at_rest = not projector.is_playing
