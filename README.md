@@ -31,9 +31,19 @@ A valley is made of cells, and each has room for one unit of ice. In a century t
 
 The brief leaves ties at a fork open. The code would take the first arm, but the floors are chosen so that a tie never happens.
 
+## Looking back and editing
+
+- Choosing a century in the timeline shows the moment just before it, and Now shows the end. The map, notebook, warnings, forecast and hint are for the moment shown, but "used" counts every century. A won game's result shows only at its end.
+- Left and Right step one century, and can be held down. Home and End go to the first century and to Now. A look is shown at once, with no animation.
+- Looking back never changes a game, a record, or what can be undone or redone. It saves nothing, so a reload or opening a valley shows the end.
+- While you look back, Snowy, Mild or Warm replaces the chosen century, plays it and moves on one. The same weather only moves on. Insert (I, and then 1, 2 or 3) puts a century before the chosen one, plays it and moves on one. Remove (Delete) takes the chosen one out, and the moment stays. At Now no century is chosen, so those two are off.
+- An edit changes nothing before its own century. Later centuries keep their weather and order, and are worked out afresh. If the new run wins, those after its first win are dropped, and the map goes to the end once it has played the new century. A won game that no longer wins is unfinished again, and its record stays.
+- An edit is one step for Undo, even if it wins with just the centuries that the game had before. Undo brings back the centuries and the moment shown just before a step, and Redo those just after it, wherever you've looked since.
+- At a lost moment, the hint names the first century after which no win is possible, and marks it in the timeline. A hint goes when the game or the moment changes.
+
 ## What's kept
 
-- Each valley keeps the game that was last moved there, in any tab. Only a century, Undo, Redo or Start over changes it, so opening a valley never loses or changes an unfinished game or a record.
+- Each valley keeps the game that was last moved there, in any tab. Only a century, an edit, Undo, Redo or Start over changes it, so opening a valley never loses or changes an unfinished game or a record.
 - Opening a valley, by the picker or by Next valley, takes up that game, and Undo steps back through its centuries. If it was won or started over, the valley opens fresh. What could be redone isn't kept. The picker says how many centuries each unfinished game has used.
 - After the first twelve, the picker offers the first made-up valley that's unsolved, and each that's solved or has an unfinished game, four at a time in order of number. "Of 36 stars" counts only the first twelve.
 - A tab's screen changes only by what's done in that tab. It comes back to its own game after a reload, even if another tab has moved in that valley since, and choosing the valley again takes up the later game. A new tab shows the game that was last moved or opened.
@@ -44,6 +54,10 @@ The brief leaves ties at a fork open. The code would take the first arm, but the
 ## What's shown
 
 Nothing that the page tells you hides the valley. Hints and warnings have a strip of their own, between the map and the century buttons, which is always as tall as the longest of them. So they cover nothing, and nothing moves when one comes or goes. The strip has one message at a time: a hint, or else a rock that can't be delivered, or else a save that has failed.
+
+The timeline is one row under the map, which scrolls sideways to keep the moment shown in view. It can be seen whenever the century buttons can, each century is at least 24 pixels each way, and nothing moves as it grows or when you look back. Now is always in view, and so is a century that a hint has marked.
+
+Each lettered rock that moves has a trail in its color, through every cell that it passes in the whole game. It's strong as far as the rock has come, and faint from there to a hollow ring where the rock ends up. Once the rock is there, it takes the ring's place. Each trail is a solid line in a lane of its own, and the forecast is dotted. No trail or ring hides a letter, flag or sign. While you look back, the map's description says where each lettered rock ends up.
 
 In any pile, every lettered rock's letter can be read. Boulders lie in rows of three, with the lettered ones first, and the letters are painted over everything else.
 
