@@ -13,8 +13,10 @@ import ./verdict { Notice, Triumph }
 var listener = shortcuts.Listener()
 
 // A key that's held down would spend a dozen centuries in a moment, so only its first press counts.
+// Looking spends nothing, so the arrows may repeat.
 fn press(key: KeyEvent) {
-  if not key.repeat and @listener.press(key, shortcut_list) is some(order) { obey(order) }
+  order = @listener.press(key, shortcut_list) else return
+  if not key.repeat or order is :earlier | :later { obey(order) }
 }
 
 view Page() {

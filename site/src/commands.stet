@@ -3,7 +3,7 @@ import widgets/shortcuts { Command }
 import ./century { Climate }
 import ./play
 
-pub type Order = choose(Climate) | undo | redo | start_over | hint
+pub type Order = choose(Climate) | undo | redo | start_over | hint | earlier | later | first | now
 
 pub const shortcut_list: List<Command<Order>> = [
   Command { id: :choose(:snowy), label: "A snowy century", keys: "1" },
@@ -13,6 +13,10 @@ pub const shortcut_list: List<Command<Order>> = [
   Command { id: :redo, label: "Redo", keys: "y" },
   Command { id: :start_over, label: "Start over", keys: "r" },
   Command { id: :hint, label: "Hint", keys: "h" },
+  Command { id: :earlier, label: "A century earlier", keys: "left" },
+  Command { id: :later, label: "A century later", keys: "right" },
+  Command { id: :first, label: "The first century", keys: "home" },
+  Command { id: :now, label: "Now", keys: "end" },
 ]
 
 pub fn obey(order: Order) {
@@ -22,5 +26,9 @@ pub fn obey(order: Order) {
     :redo => play.step_forward()
     :start_over => play.start_over()
     :hint => play.ask_for_hint()
+    :earlier => play.look_at(play.moment - 1)
+    :later => play.look_at(play.moment + 1)
+    :first => play.look_at(0)
+    :now => play.look_at(play.chronicle.end())
   }
 }

@@ -130,3 +130,12 @@ test "after a click, the forecast waits for the ice, and then shows the century 
   tab.press("z")
   expect badged(tab, blue) == [6, 15]
 }
+
+test "the forecast starts from the moment shown" with test_tabs {
+  set_time_limit(120s)
+  tab = open_game()
+  play_centuries(tab, "SSW")
+  tab.press("home")
+  tab.hover("Warm century")
+  expect badged(tab, orange) == [4, 5]
+}

@@ -57,6 +57,37 @@ pub fn Game.start_over(edit self) {
   @climates = []
 }
 
+// The game that a run of centuries makes, which stops at its first win.
+pub fn Game.made_by(puzzle: Puzzle, run: [Climate]) -> Game {
+  claim result.puzzle == puzzle and result.follows(run)
+
+  var game = Game(puzzle)
+  for played, climate in run {
+    invariant game.puzzle == puzzle and game.climates.size <= played
+    invariant game.climates == run[..game.climates.size]
+    invariant game.climates.size == played or puzzle.is_won_in(game.glacier)
+
+    game.choose(climate)
+  }
+
+  game
+}
+
+// Whether a game has all of a run's centuries, or else those up to a win.
+pub spec fn Game.follows(self, run: [Climate]) -> Bool {
+  @climates.size <= run.size
+    and @climates == run[..@climates.size]
+    and (@climates.size == run.size or @puzzle.is_won_in(@glacier))
+}
+
+// The game as it stood when just so many of its centuries had been played.
+pub fn Game.as_of(self, moment: Int) -> Game {
+  require 0 <= moment <= @climates.size
+  claim result.puzzle == @puzzle and result.climates == @climates[..moment]
+
+  if moment == @climates.size { self } else { Game.made_by(@puzzle, @climates[..moment]) }
+}
+
 // The game that some saved centuries make, or a fresh one if they win.
 pub fn Game.taken_up(puzzle: Puzzle, climates: [Climate]) -> Game {
   spec was_won = any played in 0..=climates.size {
@@ -66,15 +97,7 @@ pub fn Game.taken_up(puzzle: Puzzle, climates: [Climate]) -> Game {
   claim result.puzzle == puzzle
   claim if was_won { result.climates.is_empty() } else { result.climates == climates }
 
-  var game = Game(puzzle)
-  for played, climate in climates {
-    invariant game.puzzle == puzzle and game.climates.size <= played
-    invariant game.climates == climates[..game.climates.size]
-    invariant game.climates.size == played or puzzle.is_won_in(game.glacier)
-
-    game.choose(climate)
-  }
-
+  var game = Game.made_by(puzzle, climates)
   prove puzzle.is_won_by(Glacier(puzzle.start), game.climates) == puzzle.is_won_in(game.glacier)
   if game.is_won() { game.start_over() }
   game

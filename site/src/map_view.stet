@@ -20,7 +20,7 @@ import ./terrain { bleed }
 live layout = Chart(play.level, screen.is_upright)
 live width = (@layout.width + 2.0 * bleed) * screen.density
 live height = (@layout.height + 2.0 * bleed) * screen.density
-live label = describe(play.level, play.game.glacier)
+live label = describe(play.level, play.shown.glacier)
 
 pub view MapView() {
   task keep_land_painted {
@@ -35,7 +35,7 @@ pub view MapView() {
   task keep_scene_painted {
     restart on @layout,
       screen.density,
-      play.game,
+      play.shown,
       projector.progress,
       projector.is_playing,
       forecast.climate
@@ -66,12 +66,12 @@ fn paint_in_motion(pen: Pen, film: Film) {
 }
 
 fn paint_at_rest(pen: Pen) {
-  scene = Scene.still(play.game.glacier)
+  scene = Scene.still(play.shown.glacier)
   paint_scene(pen, @layout, play.level, scene)
   if play.is_found {
     paint_geologist(pen, @layout, play.level)
   } else if forecast.climate is some(climate) {
-    paint_forecast(pen, @layout, play.level, Film(play.game.glacier, climate))
+    paint_forecast(pen, @layout, play.level, Film(play.shown.glacier, climate))
   }
 
   paint_letters(pen, @layout, scene, play.level)

@@ -31,7 +31,7 @@ view Rocks() {
     </h3>
     <ul class="rocks" aria-live="polite">
       for number, errand in play.level.errands key number {
-        standing = play.game.standing(number)
+        standing = play.shown.standing(number)
         <li class.delivered={standing == :delivered} class.stranded={standing.is_stranded}>
           <span class="specimen" style.background-color={errand.rock.color} aria-hidden="true">
             {errand.rock.initial()}
@@ -63,7 +63,7 @@ view Timeline() {
 }
 
 view Routes() {
-  live all_forks = forks_of(play.game.glacier)
+  live all_forks = forks_of(play.shown.glacier)
 
   if @all_forks.is_empty() { return }
   <section>
@@ -83,7 +83,7 @@ view Routes() {
 }
 
 view IceLedger() {
-  live glacier = play.game.glacier
+  live glacier = play.shown.glacier
 
   <section>
     <h3>"Units of ice"</h3>

@@ -1,9 +1,9 @@
 // The game that's being played, and all that the player can do to it.
 import json { Json }
 import storage
-import extra/undo
 import ./campaign { level_numbered }
 import ./century { Climate }
+import ./chronicle { Chronicle }
 import ./film { Film }
 import ./game { Game }
 import ./hint { Hint, hint_for }
@@ -24,14 +24,19 @@ live own_bookmark = storage.slot("glacier.tab", Bookmark {}, area: :tab, shows_n
 live bookmark = @own_bookmark.found else @shared_bookmark.value
 
 pub var level = level_numbered(@bookmark.valley)
-pub var game = Game(@level.puzzle())
-pub var history = undo.History<Game>.new()
+pub var chronicle = Chronicle(@level.puzzle(), [])
 pub var advice: Hint? = none
 var move_number = @bookmark.move
 
 // The wins and the games of this visit. Each save adds them all, in case an earlier one failed.
 var wins = Records {}
 var own_games = KeptGames {}
+
+// `game` has every century, and `shown` only those before the moment that the page is showing.
+pub live game = @chronicle.version.game
+pub live shown = @chronicle.shown()
+pub live moment = @chronicle.moment
+pub live is_looking_back = @moment < @game.climates.size
 
 pub live records = @saved_records.value
 
@@ -43,10 +48,10 @@ pub live is_unsaved = @saved_records.has_failed
 
 // The page holds back its verdicts until the map has caught up with the game.
 pub live is_at_rest = not projector.is_playing
-pub live is_found = @is_at_rest and @game.is_won()
+pub live is_found = @is_at_rest and @shown.is_won()
 
 task resume {
-  replay(copy @bookmark.climates)
+  @chronicle = Chronicle(@level.puzzle(), @bookmark.climates)
 
   // A bookmark can be from an old save, or outlast a game or a record whose save failed.
   @own_games.add(@shared_bookmark.value)
@@ -56,31 +61,36 @@ task resume {
   save_wins()
 }
 
-// The centuries are played again, and not just restored, so that they can still be undone.
-fn replay(climates: [Climate]) {
-  for climate in climates { @history.change(edit @game, it => it.choose(climate)) }
-}
-
 pub fn open_valley(id: Int) {
   opened = level_numbered(id)
   kept = kept_games().game_in(id)
   climates = Game.taken_up(opened.puzzle(), kept.climates).climates
 
   // If that game is on the screen already, it keeps its hint and what could be redone.
-  if id == @level.id and climates == @game.climates { return }
+  if id == @level.id and climates == @game.climates {
+    look_at(climates.size)
+    return
+  }
+
   @level = opened
-  @game = Game(@level.puzzle())
+  @chronicle = Chronicle(@level.puzzle(), climates)
   @move_number = kept.move
-  @history.clear()
-  replay(climates)
   jump()
+}
+
+// A look isn't a move, so it saves nothing. There's nothing to see beyond either end.
+pub fn look_at(chosen: Int) {
+  if chosen == @moment or not (0 <= chosen <= @chronicle.end()) { return }
+  @chronicle.look_at(chosen)
+  projector.stop()
+  @advice = none
 }
 
 pub fn choose(climate: Climate) {
   if @game.is_won() { return }
   @advice = none
   projector.show(Film(@game.glacier, climate))
-  @history.change(edit @game, it => it.choose(climate))
+  @chronicle.choose(climate)
   keep_game()
   save()
   if @game.is_won() { celebrate() }
@@ -94,28 +104,27 @@ action celebrate() {
 }
 
 pub fn step_back() {
-  if not @history.undo(edit @game) { return }
+  if not @chronicle.undo() { return }
   keep_game()
   jump()
 }
 
 pub fn step_forward() {
-  if not @history.redo(edit @game) { return }
+  if not @chronicle.redo() { return }
   keep_game()
   jump()
 }
 
-// Starting over is a step like any other, so it can be undone.
 pub fn start_over() {
   if not @game.climates.is_empty() {
-    @history.change(edit @game, it => it.start_over())
+    @chronicle.start_over()
     keep_game()
   }
 
   jump()
 }
 
-pub fn ask_for_hint() { @advice = hint_for(@game) }
+pub fn ask_for_hint() { @advice = hint_for(@shown) }
 
 // After a jump in time or place, neither the film nor the hint applies any more.
 fn jump() {

@@ -63,3 +63,12 @@ pub fn unfinished_in(tab: BrowserTab) -> List<Text> {
 }
 
 pub fn tally_in(tab: BrowserTab) -> Text { tab.texts(css(".tally")).join("") }
+
+pub fn description_in(tab: BrowserTab) -> Text {
+  tab.attribute(css("#scene"), "aria-label") else panic("the map has no description")
+}
+
+pub fn hint_in(tab: BrowserTab) -> Text {
+  tab.click("Hint")
+  tab.texts(css(".notice p")).join("")
+}

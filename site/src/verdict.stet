@@ -39,8 +39,8 @@ pub view Notice() {
   <div class="notice" role="status" data-longest={longest_message}>
     if play.advice is some(hint) {
       <p>{hint.in_words()}</p>
-    } else if play.is_at_rest and play.game.stranded_rock() is some(rock) {
-      <p>{mishap(play.level.errands[rock].rock, play.game.standing(rock))}</p>
+    } else if play.is_at_rest and play.shown.stranded_rock() is some(rock) {
+      <p>{mishap(play.level.errands[rock].rock, play.shown.standing(rock))}</p>
     } else if play.is_unsaved {
       <p>"Your changes couldn't be saved on this device."</p>
     }
