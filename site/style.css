@@ -26,7 +26,7 @@ body { background: var(--night) }
   grid-template-rows: auto minmax(0, 1fr);
   gap: 10px;
   height: 100dvh;
-  min-height: 21rem;
+  min-height: 22rem;
   max-width: 130rem;
   margin: auto;
   padding: 10px 18px 16px;
@@ -46,6 +46,7 @@ h1 svg { width: 26px; height: 26px; color: #8fd0ee }
   grid-template:
     "stage brief" auto
     "stage notebook" minmax(0, 1fr)
+    "timeline notebook" auto
     "notice notebook" auto
     "controls notebook" auto
     / minmax(0, 1fr) clamp(15rem, 23vw, 21rem);
@@ -80,6 +81,34 @@ h1 svg { width: 26px; height: 26px; color: #8fd0ee }
   max-width: none;
   height: calc(100% + 2 * var(--bleed));
 }
+
+/* The timeline has a fixed height, with room for a scroll bar, so that nothing moves as it grows. */
+.timeline { grid-area: timeline; display: flex; gap: 3px; height: calc(2rem + 10px) }
+.timeline > button { flex: none; height: 2rem; min-height: 0; margin-top: 4px }
+.timeline button { border-radius: 6px; touch-action: manipulation }
+.timeline ol { display: flex; flex: 1; gap: 3px; margin: 0; padding: 4px 3px 0; overflow: auto hidden; list-style: none }
+.timeline ol::-webkit-scrollbar { height: 5px }
+.timeline ol::-webkit-scrollbar-thumb { border-radius: 3px; background: #7890a5 }
+.timeline li { flex: none; min-width: 1.625rem; height: 2rem; margin: 0; border-radius: 6px }
+.timeline .unused { border: 1px dashed #5b7286 }
+
+.timeline li button {
+  display: grid;
+  place-content: center;
+  justify-items: center;
+  gap: 1px;
+  width: 100%;
+  height: 100%;
+  min-height: 0;
+  background: var(--tint);
+  color: var(--mark);
+  font: 700 0.65rem / 1 var(--font-sans);
+}
+
+.timeline svg { width: 0.95rem; height: 0.95rem }
+.timeline .now { padding: 0 7px; box-shadow: inset 0 0 0 1px #5b7286; font-size: 0.8rem; font-weight: 600 }
+.timeline button[aria-current="true"] { background: var(--mark, #17629c); box-shadow: inset 0 0 0 2px white; color: white }
+.timeline button:focus-visible { outline-offset: 0 }
 
 .controls {
   grid-area: controls;
@@ -156,6 +185,7 @@ button.century.hinted { box-shadow: 0 4px 0 var(--shade), 0 2px 0 6px var(--gold
   text-transform: uppercase;
 }
 
+.notebook h3:last-child { margin: 0 }
 .brief .eyebrow { margin-bottom: 2px }
 .pocket-tally { display: none }
 .tally { color: var(--ink); font-size: 0.8rem; letter-spacing: 0; text-transform: none }
@@ -177,22 +207,6 @@ button.century.hinted { box-shadow: 0 4px 0 var(--shade), 0 2px 0 6px var(--gold
   color: white;
   font-weight: 700;
 }
-
-.timeline { display: flex; flex-wrap: wrap; gap: 3px }
-
-.timeline li {
-  display: grid;
-  place-items: center;
-  width: 23px;
-  height: 26px;
-  border: 1px solid var(--shade);
-  border-radius: 6px;
-  background: var(--tint);
-  color: var(--mark);
-}
-
-.timeline li.unused { border: 1px dashed #bdb08f }
-.timeline svg { width: 15px; height: 15px }
 
 .notebook .routes + .routes { margin-top: 8px }
 .notebook .routes li { display: flex; align-items: baseline; gap: 6px; padding: 2px 8px; font-size: 0.85rem }
@@ -243,7 +257,7 @@ button.valley[aria-current="true"] { background: #dcebf5; box-shadow: inset 0 0 
   align-items: center;
   gap: 14px;
   max-width: 44rem;
-  min-height: 66px;
+  height: 66px;
   padding: 0 14px;
   border-radius: 12px;
   background: var(--paper);
@@ -256,7 +270,7 @@ button.valley[aria-current="true"] { background: #dcebf5; box-shadow: inset 0 0 
 .triumph small { color: var(--pencil) }
 
 /* Messages have a strip of their own, which an unseen copy of the longest holds open. */
-.notice { grid-area: notice; display: grid; place-items: center; padding: 6px 0 8px; font-size: 0.92rem }
+.notice { grid-area: notice; display: grid; place-items: center; padding: 0 0 6px; font-size: 0.92rem }
 .notice::before { content: attr(data-longest); visibility: hidden }
 
 .notice::before, .notice p {
@@ -310,14 +324,14 @@ button.valley[aria-current="true"] { background: #dcebf5; box-shadow: inset 0 0 
 
 @media (min-width: 100rem) and (min-height: 54rem) {
   html { font-size: 120% }
-  .timeline li { width: 28px; height: 31px }
 }
 
 /* On a small screen the buttons lose their icons, to leave room for their words. */
 @media (max-width: 68rem) {
+  .game { min-height: 21rem }
   button.century { grid-template-columns: 1fr; height: 54px; padding: 0 4px; text-align: center }
   .century svg, .century kbd { display: none }
-  .triumph { gap: 8px; min-height: 54px; padding: 0 8px }
+  .triumph { gap: 8px; height: 54px; padding: 0 8px }
   .triumph .stars { font-size: 1rem }
   .triumph strong { font-size: 0.95rem }
   .triumph button svg { display: none }
@@ -327,7 +341,15 @@ button.valley[aria-current="true"] { background: #dcebf5; box-shadow: inset 0 0 
 
 /* In a narrow window the buttons need all of its width, so the notebook stops above them. */
 @media (max-width: 52rem) {
-  .game > main { grid-template-areas: "stage brief" "stage notebook" "notice notice" "controls controls" }
+  .game > main { grid-template-areas: "stage brief" "stage notebook" "timeline notebook" "notice notice" "controls controls" }
+}
+
+/* On a phone that's on its side, the margins and the brief give way to the map. */
+@media (max-height: 30rem) {
+  .game { gap: 2px; padding-block: 2px 10px }
+  .brief { padding-top: 10px }
+  .brief h2 { font-size: 1.1rem }
+  .brief p { font-size: 0.8rem; line-height: 1.3 }
 }
 
 /* On an upright or very narrow screen the valley flows downward, and the notebook comes last. */
@@ -336,12 +358,15 @@ button.valley[aria-current="true"] { background: #dcebf5; box-shadow: inset 0 0 
   h1 { gap: 6px; font-size: 1rem }
   .game > header { gap: 0 }
   .game > header > button { padding-inline: 10px }
-  .game > main { grid-template: "brief" "stage" "notice" "controls" "notebook" / minmax(0, 1fr) }
+  .game > main { display: flex; flex-direction: column; min-width: 0 }
+
+  /* However far the page is scrolled, the buttons are never seen without the timeline. */
+  .timeline { position: sticky; top: 0; z-index: 1; background: var(--night) }
 
   /* The stage is no wider than the land that's painted, so that it keeps its round corners. */
   .stage {
-    --height: max(17rem, min(100svh - 19.25rem, (100vw - 20px) * 1080 / 680));
-    justify-self: center;
+    --height: max(16rem, min(100svh - 20.25rem, (100vw - 20px) * 1080 / 680));
+    align-self: center;
     width: min(100%, var(--height) * 1000 / 1080);
     height: var(--height);
   }
@@ -350,12 +375,23 @@ button.valley[aria-current="true"] { background: #dcebf5; box-shadow: inset 0 0 
   .brief { margin-bottom: 8px; padding: 8px 12px 0; border-radius: 12px }
   .brief h2 { display: inline; font-size: 1.1rem }
   .brief .eyebrow { display: none }
-  .brief .pocket-tally { display: block; float: right; margin: 2px 0 0; font-weight: 600 }
+
+  /* The count has a fixed width, or another digit could wrap the title and move the map. */
+  .brief .pocket-tally { display: flex; justify-content: end; float: right; width: 6.5rem; margin: 2px 0 0 }
+  .pocket-tally { font-weight: 600; white-space: nowrap }
   .brief p { margin-bottom: 8px; font-size: 0.8rem; line-height: 1.3 }
   .notebook { border-radius: 12px }
   .notebook section:first-child { border: 0 }
-  .controls { flex-direction: column; align-items: stretch; padding-bottom: 6px }
+  .controls { flex-direction: column; align-items: stretch; gap: 6px; padding-bottom: 6px }
   .centuries, .triumph { flex: none; gap: 8px; max-width: none }
   .tools { justify-content: space-around }
-  .tools button { flex-direction: row; gap: 5px; height: 40px }
+  .tools button { flex-direction: row; gap: 5px; height: 36px }
+}
+
+/* The result has to fit in the century buttons' place, so that looking back moves nothing. */
+@media (max-width: 23rem) {
+  .triumph { gap: 6px; padding: 0 6px }
+  .triumph :is(.stars, small) { font-size: 0.7rem }
+  .triumph strong { font-size: 0.85rem }
+  .triumph button { width: min-content; padding: 0 8px; font-size: 0.8rem; line-height: 1.1; white-space: normal }
 }

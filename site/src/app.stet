@@ -7,6 +7,7 @@ import ./map_view { MapView }
 import ./notebook { Brief, Notebook }
 import ./play
 import ./sound
+import ./timeline { Timeline }
 import ./valley_picker { ValleyPicker }
 import ./verdict { Notice, Triumph }
 
@@ -25,6 +26,7 @@ view Page() {
     <main>
       <Brief/>
       <div class="stage"><MapView/></div>
+      <Timeline/>
       <Notice/>
       <div class="controls">
         if play.is_found { <Triumph/> } else { <Centuries/> }

@@ -58,7 +58,10 @@ test "on a phone that's on its side, Snowy is on the screen and Hint can be pres
 
 // Whether each part of the page is within the window's width, and clear of all the others.
 fn has_room_for_everything(tab: BrowserTab, width: Int) -> Bool {
-  parts = tab.bounding_boxes(css("h1, button, .stars, #result, .stage, .brief, .notebook"))
+  // The timeline's centuries scroll inside #run, so that stands for them.
+  parts = tab.bounding_boxes(
+    css("h1, button:not(#run *), #run, .stars, #result, .stage, .brief, .notebook")
+  )
   parts.all(part => part.x >= 0.0 and part.x + part.width <= F64(width))
     and every later in 0..parts.size { not parts[..later].any(it => it.overlaps(parts[later])) }
     and not tab.overflows_horizontally(css("html, button"))

@@ -21,8 +21,11 @@ pub type Chronicle {
 
 // The centuries are played again, and not just restored, so that they can still be undone.
 pub fn Chronicle.new(puzzle: Puzzle, climates: [Climate]) -> Chronicle {
-  var chronicle =
-    Chronicle { version: Version { game: Game(puzzle) }, history: undo.History<Version>.new() }
+  var chronicle = Chronicle {
+    version: Version { game: Game(puzzle) },
+    history: undo.History<Version>.new(),
+  }
+
   for climate in climates { chronicle.choose(climate) }
   chronicle
 }
@@ -35,7 +38,8 @@ pub fn Chronicle.shown(self) -> Game {
   claim result.puzzle == game.puzzle and result.climates == game.climates[..@moment]
 
   // Each moment is exactly what the centuries before it make of the start, and only the end is won.
-  claim after_centuries(Glacier(game.puzzle.start), game.climates[..@moment]) == some(result.glacier)
+  claim after_centuries(Glacier(game.puzzle.start), game.climates[..@moment])
+    == some(result.glacier)
   claim @moment == @end() or not game.puzzle.is_won_in(result.glacier)
 
   @version.game.as_of(@moment)

@@ -52,10 +52,18 @@ fn effect_of(climate: Climate) -> Text {
 
 pub view Tools() {
   <div class="tools">
-    <button class="ghost" disabled={not play.chronicle.history.can_undo()} on.click={play.step_back()}>
+    <button
+      class="ghost"
+      disabled={not play.chronicle.history.can_undo()}
+      on.click={play.step_back()}
+    >
       <Icon name={icons.undo_2}/>"Undo"
     </button>
-    <button class="ghost" disabled={not play.chronicle.history.can_redo()} on.click={play.step_forward()}>
+    <button
+      class="ghost"
+      disabled={not play.chronicle.history.can_redo()}
+      on.click={play.step_forward()}
+    >
       <Icon name={icons.redo_2}/>"Redo"
     </button>
     <button class="ghost" disabled={play.game.climates.is_empty()} on.click={play.start_over()}>

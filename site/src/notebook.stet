@@ -1,5 +1,4 @@
 // The geologist's notebook, which says in words what the map shows.
-import ./controls { ClimateIcon }
 import ./forks { forks_of }
 import ./play
 
@@ -18,7 +17,7 @@ fn tally() -> Text { "{play.game.climates.size} used, par {play.level.par}" }
 pub view Notebook() {
   <aside class="notebook light" aria-label="Field notebook">
     <Rocks/>
-    <Timeline/>
+    <Tally/>
     <Routes/>
     <IceLedger/>
   </aside>
@@ -46,19 +45,11 @@ view Rocks() {
   </section>
 }
 
-view Timeline() {
+view Tally() {
   <section>
     <h3>
       "Centuries" <span class="tally">{tally()}</span>
     </h3>
-    <ol class="timeline">
-      for number, climate in play.game.climates key number {
-        <li class="{climate.name}" aria-label={climate.label}><ClimateIcon climate={climate}/></li>
-      }
-      for _unused in play.game.climates.size..play.level.par {
-        <li class="unused" aria-hidden="true"></li>
-      }
-    </ol>
   </section>
 }
 

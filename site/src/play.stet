@@ -28,6 +28,9 @@ pub var chronicle = Chronicle(@level.puzzle(), [])
 pub var advice: Hint? = none
 var move_number = @bookmark.move
 
+// Whether the moment shown was come to by a look, and not by a move.
+pub var has_looked = false
+
 // The wins and the games of this visit. Each save adds them all, in case an earlier one failed.
 var wins = Records {}
 var own_games = KeptGames {}
@@ -82,6 +85,7 @@ pub fn open_valley(id: Int) {
 pub fn look_at(chosen: Int) {
   if chosen == @moment or not (0 <= chosen <= @chronicle.end()) { return }
   @chronicle.look_at(chosen)
+  @has_looked = true
   projector.stop()
   @advice = none
 }
@@ -91,6 +95,7 @@ pub fn choose(climate: Climate) {
   @advice = none
   projector.show(Film(@game.glacier, climate))
   @chronicle.choose(climate)
+  @has_looked = false
   keep_game()
   save()
   if @game.is_won() { celebrate() }
@@ -130,6 +135,7 @@ pub fn ask_for_hint() { @advice = hint_for(@shown) }
 fn jump() {
   projector.stop()
   @advice = none
+  @has_looked = false
   save()
 }
 

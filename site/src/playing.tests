@@ -1,7 +1,10 @@
 // Helpers for the page tests.
+import json
 import test_tabs { BrowserTab, TestColor, css, open_tab, wait }
 import ./campaign { levels }
+import ./century { Climate }
 import ./chart { Chart }
+import ./journal { Bookmark }
 import ./point { Point, point }
 import ./terrain { bleed }
 
@@ -71,4 +74,32 @@ pub fn description_in(tab: BrowserTab) -> Text {
 pub fn hint_in(tab: BrowserTab) -> Text {
   tab.click("Hint")
   tab.texts(css(".notice p")).join("")
+}
+
+pub fn climates_of(letters: Str) -> List<Climate> {
+  letters.bytes.map(letter => Climate.all["SMW".bytes.find(letter) else panic("no such century")])
+}
+
+// Opens a game from a save, which is quicker than playing a long one.
+pub fn open_saved(valley: Int, letters: Str) -> BrowserTab {
+  tab = open_game()
+  tab.store(:tab, "glacier.tab", json.encode(Bookmark { valley, climates: climates_of(letters) }))
+  tab.reload()
+  tab
+}
+
+// A century's button in the timeline.
+pub fn century_numbered(number: Int) -> Text { css("#century-{number} button") }
+
+// The timeline's centuries and the moment that it marks, as in "SMW, before 2" or "SMW, now".
+pub fn timeline_in(tab: BrowserTab) -> Text {
+  var letters = List.filled(tab.count(css("#run button")), "?")
+  for climate in Climate.all {
+    for number in tab.texts(css("#run .{climate.name}")) {
+      letters[(number.to_int() else panic("no number")) - 1] = climate.label.first_bytes(1)
+    }
+  }
+
+  marked = tab.texts(css(".timeline [aria-current=true]")).join(" and ")
+  "{letters.join("")}, {if marked == "Now" { "now" } else { "before {marked}" }}"
 }

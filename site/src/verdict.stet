@@ -21,9 +21,10 @@ pub view Triumph() {
         }
       </small>
     </div>
+    // After a look, this would take the focus from the timeline, and could scroll the page.
     <button
       class="primary"
-      autofocus
+      autofocus={not play.has_looked}
       aria-describedby="result"
       on.click={play.open_valley(play.level.id + 1)}
     >

@@ -100,7 +100,7 @@ test "on a phone, the warning that a rock has gone into a lake leaves both lakes
 const unsaved = "Your changes couldn't be saved on this device."
 
 fn fixtures_of(tab: BrowserTab) -> List<BoundingBox> {
-  tab.bounding_boxes(css("h1, .game button, .map, .stage, .brief, .notebook"))
+  tab.bounding_boxes(css("h1, .game button:not(#run *), #run, .map, .stage, .brief, .notebook"))
 }
 
 // What's wrong with how some words are shown, given where everything was before they came.

@@ -1,0 +1,129 @@
+import test_tabs { BoundingBox, BrowserTab, css }
+import ./campaign { levels }
+import ./playing {
+  century_numbered, description_in, hint_in, open_game, open_saved, open_valley, pick_valley,
+  play_centuries, tally_in, timeline_in,
+}
+
+with test_tabs
+
+test "choosing a century shows the moment before it, and Undo still takes back the last" {
+  tab = open_valley("The Trident")
+  play_centuries(tab, "SMWMSWMS")
+  tab.click("Century 5, snowy")
+  expect timeline_in(tab) == "SMWMSWMS, before 5" and tally_in(tab) == "8 used, par 10"
+  expect description_in(tab).contains("Granite lies at The Neck 3,")
+  expect description_in(tab).contains("Blueschist rides at The Neck 2,")
+  expect tab.texts(css(".routes .taken :is(span, b)"))[..2] == ["The Neck", "20 m"]
+  expect tab.texts(css(".ledger dd")) == ["8", "+4", "−4", "8"]
+  expect hint_in(tab) == "Try a snowy century. From here it takes 6 in all."
+  tab.click("Undo")
+  expect timeline_in(tab) == "SMWMSWM, now"
+  tab.click("Redo")
+  expect timeline_in(tab) == "SMWMSWMS, now"
+}
+
+test "in the timeline the focus follows the moment, and elsewhere it stays" {
+  tab = open_saved(1, "WMW")
+  tab.click(century_numbered(2))
+  tab.press("right")
+  expect tab.is_focused(century_numbered(3))
+  expect tab.texts(css("#run [tabindex='0']")) == ["3"]
+  tab.press("right")
+  expect tab.is_focused("Now")
+  tab.focus("Mild century")
+  tab.press("left")
+  expect tab.is_focused("Mild century") and timeline_in(tab) == "WMW, before 3"
+  tab.click("Now")
+  expect timeline_in(tab) == "WMW, now"
+}
+
+fn is_within(inner: BoundingBox, outer: BoundingBox) -> Bool {
+  inner.x >= outer.x
+    and inner.y >= outer.y
+    and inner.x + inner.width <= outer.x + outer.width
+    and inner.y + inner.height <= outer.y + outer.height
+}
+
+fn is_in_window(tab: BrowserTab, selector: Str, width: Int, height: Int) -> Bool {
+  boxes = tab.bounding_boxes(css(selector))
+  frame = BoundingBox { x: 0.0, y: 0.0, width: F64(width), height: F64(height) }
+  not boxes.is_empty() and boxes.all(box => is_within(box, frame))
+}
+
+// Whether all of a century shows in the timeline, at a size that a finger can hit.
+fn can_reach(tab: BrowserTab, number: Int) -> Bool {
+  box = tab.bounding_box(century_numbered(number))
+  is_within(box, tab.bounding_box(css("#run"))) and min(box.width, box.height) >= 24.0
+}
+
+fn fixtures_of(tab: BrowserTab) -> List<BoundingBox> {
+  tab.bounding_boxes(css(".map, #run, .timeline > button, .centuries, .triumph, .tools button"))
+}
+
+test "in any window, the moment stays in view, and neither a look nor a long game moves anything" {
+  set_time_limit(5m)
+
+  // The second of these is won.
+  letters = each("M".repeat(120), "SMWMSWMSSS")
+  tab = open_saved(12, letters)
+  for (width, height) in each(
+    [(280, 500), (320, 568), (375, 667), (540, 300), (768, 1024)],
+    [(568, 320), (667, 375), (844, 390), (1100, 700), (1700, 1000)],
+  ) {
+    tab.resize(width, height)
+    expect (width, can_reach(tab, letters.size)) == (width, true)
+    before = fixtures_of(tab)
+    for (key, number) in [("left", letters.size), ("home", 1), ("end", letters.size)] {
+      tab.press(key)
+      expect (width, key, can_reach(tab, number), fixtures_of(tab)) == (width, key, true, before)
+    }
+
+    tab.press("r")
+    expect (width, fixtures_of(tab)) == (width, before)
+    tab.press("z")
+  }
+}
+
+test "on a narrow phone, more digits in the count don't wrap a long title" {
+  set_time_limit(120s)
+  tab = open_saved(6, "W".repeat(100))
+  for width in 280..=330 by 10 {
+    tab.resize(width, 667)
+    before = fixtures_of(tab)
+    tab.press("r")
+    expect (width, fixtures_of(tab)) == (width, before)
+    tab.press("z")
+  }
+}
+
+test "on a phone, every valley has its map, timeline and century buttons in the window" {
+  set_time_limit(5m)
+  (width, height) = each((375, 667), (667, 375), (320, 568))
+  tab = open_game()
+  tab.resize(width, height)
+  for level in levels {
+    pick_valley(tab, level.title)
+    expect (level.id, is_in_window(tab, ".map, .timeline, .century", width, height))
+      == (level.id, true)
+  }
+}
+
+test "at 375 by 667, the timeline takes under a tenth of the 226 by 359 that the map once had" {
+  set_time_limit(120s)
+  tab = open_game()
+  tab.resize(375, 667)
+  map = tab.bounding_box(css(".map"))
+  expect map.width * map.height >= 0.9 * 226.0 * 359.0
+}
+
+test "scrolling down to the notebook keeps the timeline in view, and a look doesn't scroll back" {
+  set_time_limit(120s)
+  tab = open_saved(12, "W".repeat(40))
+  tab.resize(375, 400)
+  tab.scroll_by(css("html"), 0.0, tab.bounding_box("Mild century").y - 50.0)
+  expect tab.bounding_box("Mild century").y < 52.0 and is_in_window(tab, ".timeline", 375, 400)
+  before = fixtures_of(tab)
+  tab.press("home")
+  expect fixtures_of(tab) == before and can_reach(tab, 1)
+}
