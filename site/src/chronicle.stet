@@ -6,6 +6,7 @@ import ./century { Climate, after_centuries }
 import ./game { Game }
 import ./glacier { Glacier }
 import ./puzzle { Puzzle }
+import ./revision { Revision }
 
 // A game between two steps. Redo shows it at the moment where the first of them arrived, and Undo
 // at the one that the second left from.
@@ -26,7 +27,7 @@ pub fn Chronicle.new(puzzle: Puzzle, climates: [Climate]) -> Chronicle {
     history: undo.History<Version>.new(),
   }
 
-  for climate in climates { chronicle.choose(climate) }
+  for climate in climates { chronicle.add(climate) }
   chronicle
 }
 
@@ -54,11 +55,34 @@ pub fn Chronicle.look_at(edit self, moment: Int) {
   @moment = moment
 }
 
-pub fn Chronicle.choose(edit self, climate: Climate) {
+// Plays a century after the last.
+pub fn Chronicle.add(edit self, climate: Climate) {
   var game = @version.game
   if game.is_won() { return }
   game.choose(climate)
   @step_to(game, @end() + 1)
+}
+
+// Edits the chosen century, which is the one just after the moment shown.
+pub fn Chronicle.revise(edit self, revision: Revision) {
+  require @moment < @end()
+  spec before = old @version.game
+  spec at = old @moment
+  claim @version.game.puzzle == before.puzzle
+  claim @version.game.follows(revision.run_by_rule(before.climates, at))
+  claim at <= @end() and @version.game.climates[..at] == before.climates[..at]
+
+  // A win goes to the end. Otherwise it moves on past a century that was put in.
+  claim if before.puzzle.is_won_in(@version.game.glacier) {
+    @moment == @end()
+  } else {
+    @moment == (if revision is :remove { at } else { at + 1 })
+  }
+
+  game = revision.applied_to(@version.game, @moment)
+  next = if revision is :remove { @moment } else { @moment + 1 }
+  arrival = if game.is_won() { game.climates.size } else { next }
+  @step_to(game, arrival)
 }
 
 // Starting over is a step like any other, so it can be undone.

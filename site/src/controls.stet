@@ -17,7 +17,13 @@ pub view Centuries() {
   <div
     class="centuries"
     role="group"
-    aria-label="Choose the next century"
+    aria-label={
+      if play.is_looking_back {
+        "Replace century {play.moment + 1}"
+      } else {
+        "Choose the next century"
+      }
+    }
     on.mount={forecast.hide()}
   >
     for climate in Climate.all { <CenturyButton climate={climate}/> }
@@ -30,7 +36,7 @@ view CenturyButton(climate: Climate) {
     class.hinted={play.advice is some(:choose(advised, _)) and advised == climate}
     aria-label="{climate.label} century"
     aria-describedby="effect-{climate.name}"
-    disabled={play.game.is_won()}
+    disabled={play.shown.is_won()}
     on.click={play.choose(climate)}
     on.pointerenter={forecast.show(climate)}
     on.pointerleave={forecast.hide()}

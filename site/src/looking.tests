@@ -90,6 +90,6 @@ test "a look saves nothing, so it can't displace another tab's later game" {
   play_centuries(tab, "SSW")
   open_game().press("z")
   before = saves_in(tab)
-  for key in ["left", "home", "right", "end"] { tab.press(key) }
+  for key in ["left", "home", "1", "right", "end"] { tab.press(key) }
   expect saves_in(tab) == before and tally_in(open_game()) == "2 used, par 3"
 }

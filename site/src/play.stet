@@ -90,11 +90,21 @@ pub fn look_at(chosen: Int) {
   @advice = none
 }
 
+// At the end this plays the next century, and anywhere else it replaces the chosen one.
 pub fn choose(climate: Climate) {
-  if @game.is_won() { return }
+  if @shown.is_won() { return }
+  if @game.climates.get(@moment) == some(climate) {
+    look_at(@moment + 1)
+    return
+  }
+
+  projector.show(Film(@shown.glacier, climate))
+  if @is_looking_back { @chronicle.revise(:replace(climate)) } else { @chronicle.add(climate) }
+  finish_move()
+}
+
+fn finish_move() {
   @advice = none
-  projector.show(Film(@game.glacier, climate))
-  @chronicle.choose(climate)
   @has_looked = false
   keep_game()
   save()

@@ -1,0 +1,95 @@
+import random
+import ./campaign { levels }
+import ./level { Level }
+import ./model { Model }
+
+type Deed = add(Climate) | revise(Revision) | look(u8) | undo | redo | start_over | reload
+
+// The model keeps both sides of every step whole, and counts those that are done.
+data View { run: List<Climate> = [], moment: Int = 0 }
+data Diary { level: Level, now: View = View {}, steps: List<(View, View)> = [], done: Int = 0 }
+
+fn Diary.ice_after(self, run: [Climate]) -> Model {
+  var model = Model(Glacier(@level.puzzle().start))
+  for climate in run { model.pass(climate) }
+  model
+}
+
+fn Diary.wins(self, run: [Climate]) -> Bool { @ice_after(run).is_won(@level.meadows()) }
+
+fn Diary.step(edit self, run: List<Climate>, moment: Int) {
+  var next = View { run, moment }
+  for size in reverse 0..=run.size {
+    if @wins(run[..size]) { next = View { run: run[..size], moment: size } }
+  }
+
+  @steps.truncate(@done)
+  @steps.push((@now, next))
+  @done += 1
+  @now = next
+}
+
+fn Diary.carry_out(edit self, deed: Deed) {
+  View { run, moment } = copy @now
+  match deed {
+    :add(climate) => if not @wins(run) { @step(run + [climate], run.size + 1) }
+    :revise(:replace(climate)) => @step(run[..moment] + [climate] + run[moment + 1..], moment + 1)
+    :revise(:insert(climate)) => @step(run[..moment] + [climate] + run[moment..], moment + 1)
+    :revise(:remove) => @step(run[..moment] + run[moment + 1..], moment)
+    :look(number) => @now.moment = number % (run.size + 1)
+    :undo => if @done > 0 {
+      @done -= 1
+      @now = @steps[@done].0
+    }
+    :redo => if @done < @steps.size {
+      @now = @steps[@done].1
+      @done += 1
+    }
+    :start_over => @step([], 0)
+    :reload => {
+      self = Diary { level: @level }
+      for played in 1..=run.size { @step(run[..played], played) }
+    }
+  }
+}
+
+fn carry_out(edit chronicle: Chronicle, deed: Deed) {
+  match deed {
+    :add(climate) => chronicle.add(climate)
+    :revise(revision) => chronicle.revise(revision)
+    :look(number) => chronicle.look_at(number % (chronicle.end() + 1))
+    :undo => _ = chronicle.undo()
+    :redo => _ = chronicle.redo()
+    :start_over => chronicle.start_over()
+    :reload => chronicle = Chronicle(chronicle.version.game.puzzle, chronicle.version.game.climates)
+  }
+}
+
+test "looks, edits, Undo and Redo leave the centuries and the moment where a model has them" (
+  valley: u8,
+  seed: u16,
+) {
+  level = levels[valley % 4]
+  var chronicle = Chronicle(level.puzzle(), []), diary = Diary { level }, rng = random.new(seed)
+  for _ in 0..80 {
+    climate = Climate.all[rng.below(3)]
+    deed: Deed = match rng.below(20) {
+      0..=8 if diary.now.moment == diary.now.run.size => :add(climate)
+      0..=8 => :revise([Revision.replace(climate), :insert(climate), :remove][rng.below(3)])
+      9..=13 => :look(u8(rng.below(256)))
+      14..=16 => :undo
+      17 | 18 => :redo
+      else => [Deed.start_over, :reload][rng.below(2)]
+    }
+
+    carry_out(edit chronicle, deed)
+    diary.carry_out(deed)
+    expect View { run: chronicle.version.game.climates, moment: chronicle.moment } == diary.now
+    expect chronicle.history.can_undo() == (diary.done > 0)
+    expect chronicle.history.can_redo() == (diary.done < diary.steps.size)
+
+    (shown, model) = (chronicle.shown().glacier, diary.ice_after(diary.now.run[..diary.now.moment]))
+    expect shown.ice == model.ice() and shown.boulders == model.boulders()
+    expect shown.snowfall == model.snowfall and shown.melt == model.melt
+  }
+}
