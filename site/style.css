@@ -107,6 +107,7 @@ h1 svg { width: 26px; height: 26px; color: #8fd0ee }
 
 .timeline svg { width: 0.95rem; height: 0.95rem }
 .timeline .now { padding: 0 7px; box-shadow: inset 0 0 0 1px #5b7286; font-size: 0.8rem; font-weight: 600 }
+.timeline > .ghost { flex-direction: column; gap: 1px; padding: 0 3px; font-size: 0.65rem; line-height: 1 }
 .timeline button[aria-current="true"] { background: var(--mark, #17629c); box-shadow: inset 0 0 0 2px white; color: white }
 .timeline button:focus-visible { outline-offset: 0 }
 
@@ -187,7 +188,7 @@ button.century.hinted { box-shadow: 0 4px 0 var(--shade), 0 2px 0 6px var(--gold
 
 .notebook h3:last-child { margin: 0 }
 .brief .eyebrow { margin-bottom: 2px }
-.pocket-tally { display: none }
+.pocket-tally { display: none; font-weight: 600; white-space: nowrap }
 .tally { color: var(--ink); font-size: 0.8rem; letter-spacing: 0; text-transform: none }
 
 .rocks { display: grid; gap: 7px }
@@ -350,11 +351,12 @@ button.valley[aria-current="true"] { background: #dcebf5; box-shadow: inset 0 0 
   .brief { padding-top: 10px }
   .brief h2 { font-size: 1.1rem }
   .brief p { font-size: 0.8rem; line-height: 1.3 }
+  .brief .pocket-tally { display: block; float: right; margin: -1.1rem 0 0 }
 }
 
 /* On an upright or very narrow screen the valley flows downward, and the notebook comes last. */
 @media (orientation: portrait), (max-width: 35rem) {
-  .game { height: auto; gap: 6px; padding: 6px 10px 14px }
+  .game { height: auto; gap: 2px; padding: 2px 10px 14px }
   h1 { gap: 6px; font-size: 1rem }
   .game > header { gap: 0 }
   .game > header > button { padding-inline: 10px }
@@ -372,20 +374,19 @@ button.valley[aria-current="true"] { background: #dcebf5; box-shadow: inset 0 0 
   }
 
   .map { --across: 680; --down: 1080 }
-  .brief { margin-bottom: 8px; padding: 8px 12px 0; border-radius: 12px }
+  .brief { margin-bottom: 6px; padding: 8px 12px 0; border-radius: 12px }
   .brief h2 { display: inline; font-size: 1.1rem }
   .brief .eyebrow { display: none }
 
   /* The count has a fixed width, or another digit could wrap the title and move the map. */
   .brief .pocket-tally { display: flex; justify-content: end; float: right; width: 6.5rem; margin: 2px 0 0 }
-  .pocket-tally { font-weight: 600; white-space: nowrap }
   .brief p { margin-bottom: 8px; font-size: 0.8rem; line-height: 1.3 }
   .notebook { border-radius: 12px }
   .notebook section:first-child { border: 0 }
-  .controls { flex-direction: column; align-items: stretch; gap: 6px; padding-bottom: 6px }
+  .controls { flex-direction: column; align-items: stretch; gap: 4px; padding-bottom: 6px }
   .centuries, .triumph { flex: none; gap: 8px; max-width: none }
   .tools { justify-content: space-around }
-  .tools button { flex-direction: row; gap: 5px; height: 36px }
+  .tools button { flex-direction: row; gap: 5px; height: 40px }
 }
 
 /* The result has to fit in the century buttons' place, so that looking back moves nothing. */

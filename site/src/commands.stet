@@ -1,9 +1,10 @@
 // The keys that the page answers to.
+import widgets/menus
 import widgets/shortcuts { Command }
 import ./century { Climate }
 import ./play
 
-pub type Order = choose(Climate) | undo | redo | start_over | hint | earlier | later | first | now
+pub type Order = choose(Climate) | undo | redo | start_over | hint | earlier | later | first | now | insert | remove
 
 pub const shortcut_list: List<Command<Order>> = [
   Command { id: :choose(:snowy), label: "A snowy century", keys: "1" },
@@ -17,6 +18,8 @@ pub const shortcut_list: List<Command<Order>> = [
   Command { id: :later, label: "A century later", keys: "right" },
   Command { id: :first, label: "The first century", keys: "home" },
   Command { id: :now, label: "Now", keys: "end" },
+  Command { id: :insert, label: "Insert a century", keys: "i" },
+  Command { id: :remove, label: "Remove a century", keys: "delete" },
 ]
 
 pub fn obey(order: Order) {
@@ -30,5 +33,7 @@ pub fn obey(order: Order) {
     :later => play.look_at(play.moment + 1)
     :first => play.look_at(0)
     :now => play.look_at(play.chronicle.end())
+    :insert => if play.is_looking_back { menus.open_menu("insert") }
+    :remove => play.remove()
   }
 }

@@ -62,12 +62,87 @@ test "an edit that wins drops the centuries after the win, until it's undone" {
   expect timeline_in(tab) == "SSW, now" and tab.is_visible("Found, after 3 centuries")
 }
 
-test "a century that replaces another is played on the map, from the moment shown" {
+test "a century that's put in is played on the map, from the moment shown" {
   set_time_limit(120s)
   tab = open_saved(1, "WW")
-  for key in ["home", "1"] { tab.press(key) }
+  tab.press("home")
+  is_inserted = each(false, true)
+  if is_inserted { tab.press("i") }
+  tab.press("1")
   wait(650ms)
   expect painted_ice(tab, 1) == [0, 1, 2, 3, 4, 5, 6]
   wait(2s)
   expect painted_ice(tab, 1) == [0, 1, 2, 3, 4, 5, 6, 15]
+}
+
+test "an insert can win, and a won game that's spoiled is unfinished but keeps its record" {
+  tab = open_valley("The Conveyor")
+  play_centuries(tab, "SSWW")
+  for target in [century_numbered(4), "Insert", "Insert a mild century"] { tab.click(target) }
+  expect timeline_in(tab) == "SSWMW, now" and result_in(tab) == ("Found, after 5 centuries", 3)
+  tab.click(century_numbered(4))
+  tab.click("Snowy century")
+  expect timeline_in(tab) == "SSWSW, before 5" and result_in(tab) == ("", 0)
+
+  later = open_game()
+  expect timeline_in(later) == "SSWSW, now" and record_in(later, 2) == ["5 used", "Best 5, par 5"]
+}
+
+test "removing centuries from a slow win makes it quicker" {
+  set_time_limit(120s)
+  tab = open_valley("Explore valley 13")
+  play_centuries(tab, "SSMSMMSMMMW")
+  expect result_in(tab) == ("Found, after 11 centuries", 1)
+  for (centuries, stars) in [(10, 2), (9, 2), (8, 3)] {
+    tab.click(century_numbered(8))
+    tab.click("Remove")
+    expect result_in(tab) == ("Found, after {centuries} centuries", stars)
+  }
+
+  expect record_in(tab, 13) == ["Best 8, par 8"]
+}
+
+test "the same weather isn't a step, Remove keeps the moment, and Insert moves on" {
+  tab = open_valley("The Trident")
+  play_centuries(tab, "SMWM")
+  tab.click("Undo")
+  tab.click(century_numbered(1))
+  play_centuries(tab, "SM")
+  expect timeline_in(tab) == "SMW, before 3"
+  tab.click("Redo")
+  expect timeline_in(tab) == "SMWM, now"
+  tab.click(century_numbered(2))
+  tab.click("Remove")
+  expect timeline_in(tab) == "SWM, before 2"
+  tab.click("Insert")
+  tab.click("Insert a mild century")
+  expect timeline_in(tab) == "SMWM, before 3"
+}
+
+test "the keys edit too, and Undo and Redo go to a step's moments whatever was looked at since" {
+  tab = open_saved(12, "SMW")
+  expect tab.is_disabled("Insert") and tab.is_disabled("Remove")
+  for (keys, expected) in [
+    ("delete i", "SMW, now"),
+    ("home i 3", "WSMW, before 2"),
+    ("i escape 2", "WMMW, before 3"),
+    ("right delete", "WMM, now"),
+    ("home z", "WMMW, before 4"),
+    ("end z", "WSMW, before 2"),
+    ("home y", "WMMW, before 3"),
+    ("z", "WSMW, before 2"),
+    ("right r", ", now"),
+    ("z", "WSMW, before 3"),
+  ] {
+    for key in keys.words() { tab.press(key) }
+    expect (keys, timeline_in(tab), tab.count(css("[role=menu]"))) == (keys, expected, 0)
+  }
+}
+
+test "each kind of edit becomes its valley's kept game" {
+  (keys, expected) = each(("2", "MMW"), ("i 2", "MSMW"), ("delete", "MW"))
+  tab = open_saved(12, "SMW")
+  for key in "home {keys}".words() { tab.press(key) }
+  _ = open_valley("The Conveyor")
+  expect timeline_in(open_valley("The Trident")) == "{expected}, now"
 }

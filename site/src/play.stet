@@ -103,6 +103,20 @@ pub fn choose(climate: Climate) {
   finish_move()
 }
 
+pub fn insert(climate: Climate) {
+  if not @is_looking_back { return }
+  projector.show(Film(@shown.glacier, climate))
+  @chronicle.revise(:insert(climate))
+  finish_move()
+}
+
+pub fn remove() {
+  if not @is_looking_back { return }
+  projector.stop()
+  @chronicle.revise(:remove)
+  finish_move()
+}
+
 fn finish_move() {
   @advice = none
   @has_looked = false

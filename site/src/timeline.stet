@@ -1,9 +1,13 @@
 // The row of centuries under the map, in which a moment is chosen.
 import browser
+import icons { Icon }
 import page
+import widgets/floating
+import widgets/menus
 import ./century { Climate }
 import ./controls { ClimateIcon }
 import ./play
+import ./screen
 
 pub view Timeline() {
   task follow_moment {
@@ -33,6 +37,10 @@ pub view Timeline() {
     >
       "Now"
     </button>
+    <InsertMenu/>
+    <button class="ghost" disabled={not play.is_looking_back} on.click={play.remove()}>
+      <Icon name={icons.x}/>"Remove"
+    </button>
   </div>
 }
 
@@ -51,6 +59,28 @@ view Century(moment: Int, climate: Climate) {
       <ClimateIcon climate={climate}/>"{moment + 1}"
     </button>
   </li>
+}
+
+// It opens on the side that's away from the map.
+view InsertMenu() {
+  <menus.Menu
+    id="insert"
+    class="ghost"
+    disabled={not play.is_looking_back}
+    popup_label="Insert before century {play.moment + 1}"
+    placement={floating.Placement { side: if screen.is_upright { :bottom } else { :right } }}
+  >
+    view label() { <Icon name={icons.plus}/>"Insert" }
+    for climate in Climate.all {
+      <menus.MenuItem
+        aria-label="Insert a {climate.name} century"
+        aria-keyshortcuts="{Int(climate) + 1}"
+        on.click={play.insert(climate)}
+      >
+        <ClimateIcon climate={climate}/>{climate.label}
+      </menus.MenuItem>
+    }
+  </menus.Menu>
 }
 
 // A focus that stayed behind would make Enter go back there, and tell a screen reader nothing.

@@ -1,4 +1,4 @@
-import test_tabs { BoundingBox, BrowserTab, css }
+import test_tabs { BoundingBox, BrowserTab, css, open_blank_tab, wait }
 import ./campaign { levels }
 import ./playing {
   century_numbered, description_in, hint_in, open_game, open_saved, open_valley, pick_valley,
@@ -126,4 +126,33 @@ test "scrolling down to the notebook keeps the timeline in view, and a look does
   before = fixtures_of(tab)
   tab.press("home")
   expect fixtures_of(tab) == before and can_reach(tab, 1)
+}
+
+test "on a phone, a finger can take out the first of 40 centuries, and put one in" {
+  set_time_limit(5m)
+  (width, height) = each((375, 667), (667, 375))
+  tab = open_blank_tab()
+  tab.add_touch_screen()
+  tab.resize(width, height)
+  tab.visit("/")
+  tab.set_frame_rate(10)
+  pick_valley(tab, "The Conveyor")
+  (places, start) = (fixtures_of(tab), description_in(tab))
+  for _ in 0..40 { tab.tap("Warm century") }
+  wait(8s)
+  expect fixtures_of(tab) == places and can_reach(tab, 40) and not can_reach(tab, 1)
+  expect is_in_window(tab, ".map, .timeline, .century, .tools", width, height)
+
+  tab.scroll_by(css("#run"), -2000.0, 0.0)
+  expect can_reach(tab, 1)
+  tab.tap(century_numbered(1))
+  tab.tap("Remove")
+  expect tab.texts(css(".pocket-tally")) == ["39 used, par 5"] and description_in(tab) == start
+
+  tab.tap("Insert")
+  expect is_in_window(tab, "[role=menuitem]", width, height)
+  most_of_map = BoundingBox { ..places[0], width: 0.9 * places[0].width }
+  expect not tab.bounding_box(css("[role=menu]")).overlaps(most_of_map)
+  tab.tap("Insert a snowy century")
+  expect timeline_in(tab) == "S{"W".repeat(39)}, before 2" and fixtures_of(tab) == places
 }
