@@ -92,6 +92,9 @@ h1 svg { width: 26px; height: 26px; color: #8fd0ee }
 .timeline li { flex: none; min-width: 1.625rem; height: 2rem; margin: 0; border-radius: 6px }
 .timeline .unused { border: 1px dashed #5b7286 }
 
+/* The century that a hint names waits at the edge, where it would have scrolled out of view. */
+.timeline .hinted { position: sticky; inset-inline: 0; box-shadow: 0 0 0 3px var(--gold) }
+
 .timeline li button {
   display: grid;
   place-content: center;

@@ -4,8 +4,8 @@ import ./game { Game }
 import ./glacier { Glacier }
 import ./solver { solve }
 
-// Either the next century on a shortest way to win, or how far back the last chance was.
-pub type Hint = choose(climate: Climate, remaining: Int) | go_back(centuries: Int)
+// Either the next century on a shortest way to win, or the number of the one that lost the game.
+pub type Hint = choose(climate: Climate, remaining: Int) | change(century: Int)
 
 // Whether the game could still be won when just so many of its centuries had been played.
 spec fn had_chance(game: Game, played: Int) -> Bool {
@@ -30,24 +30,24 @@ pub fn hint_for(game: Game) -> Hint? {
       }
   }
 
-  // It only says to go back from a lost game, and then to the moment before it was lost.
-  claim if result is some(:go_back(centuries)) {
+  // Only a lost game has a century to change, which is the first after which there's no win.
+  claim if result is some(:change(century)) {
     not game.puzzle.can_be_won_from(game.glacier)
-      and not had_chance(game, game.climates.size - centuries + 1)
-      and (had_chance(game, game.climates.size - centuries) or not had_chance(game, 0))
+      and 0 <= century <= game.climates.size
+      and not had_chance(game, century)
+      and every earlier in 0..century { had_chance(game, earlier) }
   }
 
   prove game.puzzle.is_won_by(game.glacier, []) == game.puzzle.is_won_in(game.glacier)
-  climates =
-    solve(game.puzzle, game.glacier) else return :go_back(centuries_since_last_chance(game))
+  climates = solve(game.puzzle, game.glacier) else return :change(losing_century(game))
   :choose(try climates.first(), climates.size)
 }
 
 // A game that's lost stays lost, so the point where it went wrong can be found by halving.
-fn centuries_since_last_chance(game: Game) -> Int {
+fn losing_century(game: Game) -> Int {
   claim 0 <= result <= game.climates.size + 1
-  claim not had_chance(game, game.climates.size - result + 1)
-  claim result > game.climates.size or had_chance(game, game.climates.size - result)
+  claim not had_chance(game, result)
+  claim result == 0 or had_chance(game, result - 1)
 
   var replay = Game(game.puzzle)
   var past: List<Glacier> = [replay.glacier]
@@ -73,7 +73,7 @@ fn centuries_since_last_chance(game: Game) -> Int {
     if solve(game.puzzle, past[middle]) is none { high = middle } else { low = middle + 1 }
   }
 
-  past.size - low
+  low
 }
 
 pub fn Hint.in_words(self) -> Text {
@@ -81,7 +81,6 @@ pub fn Hint.in_words(self) -> Text {
     :choose(climate, 1) => "A {climate.name} century will finish it."
     :choose(climate, remaining) =>
       "Try a {climate.name} century. From here it takes {remaining} in all."
-    :go_back(centuries) =>
-      "There's no way from here. Undo {centuries.with_noun("century", "centuries")}."
+    :change(century) => "There's no way from here. Change century {century}."
   }
 }

@@ -1,7 +1,7 @@
 import test_tabs { css }
 import ./campaign { levels }
 import ./model { Model }
-import ./playing { open_game, open_valley, play_centuries }
+import ./playing { century_numbered, hint_in, open_game, open_saved, open_valley, play_centuries }
 
 test "following the hints wins every valley in par" {
   for level in levels {
@@ -15,7 +15,7 @@ test "following the hints wins every valley in par" {
   }
 }
 
-test "after any play, a hint starts a shortest win, or goes back to the last chance" (
+test "after any play, a hint starts a shortest win, or names the century that lost the game" (
   valley: u8,
   climates: [Climate; 7],
   length: u8,
@@ -38,9 +38,9 @@ test "after any play, a hint starts a shortest win, or goes back to the last cha
       model.pass(climate)
       expect model.fewest_centuries(meadows) == some(remaining - 1)
     }
-    some(:go_back(centuries)) => {
-      expect past[past.size - centuries].fewest_centuries(meadows) is none
-      expect past[past.size - centuries - 1].fewest_centuries(meadows) is not none
+    some(:change(century)) => {
+      expect past[century].fewest_centuries(meadows) is none
+      expect past[century - 1].fewest_centuries(meadows) is not none
     }
   }
 }
@@ -59,16 +59,34 @@ test "a hint marks a button, and goes when the game moves on" with test_tabs {
   expect tab.count(css(".notice p")) == 0
 }
 
-test "in a lost game, a hint says how far to go back" with test_tabs {
+test "in a lost game, a hint says which century to change" with test_tabs {
   tab = open_game()
 
   // The third century carries the granite past its meadow.
   play_centuries(tab, "SSSWM")
   tab.click("Hint")
-  expect tab.texts(css(".notice")) == ["There's no way from here. Undo 3 centuries."]
+  expect tab.texts(css(".notice")) == ["There's no way from here. Change century 3."]
   for _ in 0..3 { tab.click("Undo") }
   tab.click("Hint")
   expect tab.texts(css(".notice")) == ["A warm century will finish it."]
   play_centuries(tab, "W")
   expect tab.is_disabled("Hint")
+}
+
+test "at any lost moment, a hint marks the same century, until the moment changes" with test_tabs {
+  (valley, letters, century) = each((12, "SSWMSWMSSS", 2), (2, "SSWSW", 4))
+  tab = open_saved(valley, letters)
+  for moment in ["Now", century_numbered(century + 1)] {
+    tab.click(moment)
+    expect hint_in(tab) == "There's no way from here. Change century {century}."
+    expect tab.texts(css(".hinted")) == ["{century}"]
+  }
+
+  tab.click(century_numbered(century))
+  expect tab.count(css(".hinted, .notice p")) == 0
+    and hint_in(tab).starts_with("Try a mild century.")
+
+  // Remove leaves the moment where it is, but changes the game.
+  tab.click("Remove")
+  expect tab.count(css(".hinted, .notice p")) == 0
 }

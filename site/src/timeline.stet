@@ -48,7 +48,7 @@ pub view Timeline() {
 live nearest = min(play.moment, play.game.climates.size - 1)
 
 view Century(moment: Int, climate: Climate) {
-  <li id="century-{moment + 1}">
+  <li id="century-{moment + 1}" class.hinted={play.advice == some(:change(moment + 1))}>
     <button
       class="plain {climate.name}"
       aria-label="Century {moment + 1}, {climate.name}"

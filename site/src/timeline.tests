@@ -145,7 +145,14 @@ test "on a phone, a finger can take out the first of 40 centuries, and put one i
 
   tab.scroll_by(css("#run"), -2000.0, 0.0)
   expect can_reach(tab, 1)
+  tab.scroll_by(css("#run"), 2000.0, 0.0)
+
+  // A hint brings its century into view, and leaves the end there too.
+  tab.tap("Hint")
+  expect tab.texts(css(".notice p")) == ["There's no way from here. Change century 1."]
+  expect can_reach(tab, 1) and can_reach(tab, 40)
   tab.tap(century_numbered(1))
+  expect can_reach(tab, 1) and can_reach(tab, 2)
   tab.tap("Remove")
   expect tab.texts(css(".pocket-tally")) == ["39 used, par 5"] and description_in(tab) == start
 

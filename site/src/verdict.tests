@@ -84,7 +84,7 @@ test "on a phone that's on its side, a hint leaves The Trident's three lakes in 
   tab.resize(667, 375)
   play_centuries(tab, "WW")
   tab.click("Hint")
-  expect tab.texts(css(".notice p")) == ["There's no way from here. Undo 2 centuries."]
+  expect tab.texts(css(".notice p")) == ["There's no way from here. Change century 1."]
   expect lakes_in_view(tab, Chart(levels[11], false), 375.0) == 3
 }
 
@@ -136,7 +136,7 @@ test "in a window of any shape, no message covers or moves anything, and each is
           "y",
           "The blueschist has missed its meadow, and ice can't flow back. Undo, or start over.",
         ),
-        ("h", "There's no way from here. Undo 1 century."),
+        ("h", "There's no way from here. Change century 5."),
         ("z", unsaved),
       ] {
         tab.set_storage_full(words == unsaved)
