@@ -87,6 +87,14 @@ h1 svg { width: 26px; height: 26px; color: #8fd0ee }
 .timeline > button { flex: none; height: 2rem; min-height: 0; margin-top: 4px }
 .timeline button { border-radius: 6px; touch-action: manipulation }
 .timeline ol { display: flex; flex: 1; gap: 3px; margin: 0; padding: 4px 3px 0; overflow: auto hidden; list-style: none }
+
+/* An ordinary scroll bar would cover the centuries. The look's color for it would bring that back. */
+.timeline ol { scrollbar-width: thin }
+
+@supports selector(::-webkit-scrollbar-thumb) {
+  .timeline ol { scrollbar-color: auto; scrollbar-width: auto }
+}
+
 .timeline ol::-webkit-scrollbar { height: 5px }
 .timeline ol::-webkit-scrollbar-thumb { border-radius: 3px; background: #7890a5 }
 .timeline li { flex: none; min-width: 1.625rem; height: 2rem; margin: 0; border-radius: 6px }
@@ -321,6 +329,7 @@ button.valley[aria-current="true"] { background: #dcebf5; box-shadow: inset 0 0 
 .climates strong { display: flex; align-items: center; gap: 6px; color: var(--mark); font: 700 1.1rem / 1.6 var(--font-heading) }
 .rules { gap: 14px 26px; font-size: 0.88rem }
 .rules section { display: grid; align-content: start; gap: 7px }
+.rules .keys { grid-row: span 3 }
 
 @media (hover: none) {
   .century kbd, .rules .keys { display: none }

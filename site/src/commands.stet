@@ -4,7 +4,18 @@ import widgets/shortcuts { Command }
 import ./century { Climate }
 import ./play
 
-pub type Order = choose(Climate) | undo | redo | start_over | hint | earlier | later | first | now | insert | remove
+pub type Order =
+  | choose(Climate)
+  | undo
+  | redo
+  | start_over
+  | hint
+  | earlier
+  | later
+  | first
+  | now
+  | insert
+  | remove
 
 pub const shortcut_list: List<Command<Order>> = [
   Command { id: :choose(:snowy), label: "A snowy century", keys: "1" },

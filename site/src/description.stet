@@ -2,7 +2,8 @@
 import ./glacier { Glacier }
 import ./level { Level }
 
-pub fn describe(level: Level, glacier: Glacier) -> Text {
+// `outcome` is the glacier at the end of the game, if the map is showing an earlier moment.
+pub fn describe(level: Level, glacier: Glacier, outcome: Glacier? = none) -> Text {
   var sentences: List<Text> = ["A map of the valley."]
   for number, reach in level.landform.reaches {
     first = level.landform.first_cell(number)
@@ -18,6 +19,10 @@ pub fn describe(level: Level, glacier: Glacier) -> Text {
       some(errand) => "{errand.rock.label} {state}, and its meadow is at {place_of(level, glacier, errand.meadow)}."
       none => "A grey boulder {state}."
     })
+
+    if number < level.errands.size and outcome is some(last) {
+      sentences.push("It ends up at {place_of(level, last, last.boulders[number].cell)}.")
+    }
   }
 
   sentences.join(" ")

@@ -146,3 +146,11 @@ test "each kind of edit becomes its valley's kept game" {
   _ = open_valley("The Conveyor")
   expect timeline_in(open_valley("The Trident")) == "{expected}, now"
 }
+
+test "a game of 500 centuries can be looked through and edited" {
+  set_time_limit(5m)
+  rest = "MWSM" + "SMWSM".repeat(99)
+  tab = open_saved(11, "S{rest}")
+  for key in ["home", "3", "i", "2", "end", "left", "delete"] { tab.press(key) }
+  expect timeline_in(tab) == "WM{rest[..498]}, now"
+}

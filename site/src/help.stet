@@ -49,6 +49,33 @@ pub view Help(on.close) {
         <h3>"Keys"</h3>
         <shortcuts.Sheet commands={shortcut_list}/>
       </section>
+      <section>
+        <h3>"Looking back"</h3>
+        <p>
+          "Choose a century in the timeline under the map to see the moment just before it, or Now to see the end. A long timeline scrolls sideways."
+        </p>
+        <p>
+          "Looking changes nothing. A hint is for the moment shown, and if there's no way to win from there, it marks the century to change."
+        </p>
+      </section>
+      <section>
+        <h3>"Changing a century"</h3>
+        <p>
+          "While you look back, Snowy, Mild or Warm replaces the chosen century. Insert puts a new one before it, and Remove takes it out."
+        </p>
+        <p>
+          "Later centuries keep their weather and are worked out afresh, as far as the first win. Undo takes back the whole edit."
+        </p>
+      </section>
+      <section>
+        <h3>"Trails"</h3>
+        <p>
+          "Each lettered rock leaves a trail in its own color, through every step that it takes in the whole game."
+        </p>
+        <p>
+          "The trail is strong up to the moment shown, and faint from there to a hollow ring, where the rock ends up."
+        </p>
+      </section>
     </div>
     <p class="muted">"Point at a century's button to see what it would do."</p>
   </dialog.Dialog>

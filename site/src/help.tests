@@ -21,3 +21,13 @@ test "the rules say how far along an arm a ridge counts" with test_tabs {
       + "It counts only as far as that arm's next fork, meeting or lake."
   )
 }
+
+test "the rules explain the timeline, editing and trails, and list their keys" with test_tabs {
+  tab = open_game()
+  tab.click("How to play")
+  expect tab.texts(css(".rules h3"))
+    == ["Boulders", "Forks", "Keys", "Looking back", "Changing a century", "Trails"]
+  for words in ["A century earlier", "A century later", "Insert a century", "Remove a century"] {
+    expect tab.has_text(css(".keys"), words)
+  }
+}

@@ -16,11 +16,14 @@ import ./projector
 import ./scene { Scene }
 import ./screen
 import ./terrain { bleed }
+import ./trail { trail_of }
 
 live layout = Chart(play.level, screen.is_upright)
 live width = (@layout.width + 2.0 * bleed) * screen.density
 live height = (@layout.height + 2.0 * bleed) * screen.density
-live label = describe(play.level, play.shown.glacier)
+live trails = List.filled_by(play.game.puzzle.meadows.size, rock => trail_of(play.game, rock))
+live outcome = if play.is_looking_back { some(play.game.glacier) } else { none }
+live label = describe(play.level, play.shown.glacier, outcome: @outcome)
 
 pub view MapView() {
   task keep_land_painted {
@@ -36,6 +39,7 @@ pub view MapView() {
     restart on @layout,
       screen.density,
       play.shown,
+      @trails,
       projector.progress,
       projector.is_playing,
       forecast.climate
@@ -57,7 +61,7 @@ fn repaint_scene() {
 
 fn paint_in_motion(pen: Pen, film: Film) {
   scene = film.scene_at(projector.progress)
-  paint_scene(pen, @layout, play.level, scene)
+  paint_scene(pen, @layout, play.level, scene, @trails)
   paint_letters(pen, @layout, scene, play.level)
 
   // When the films are racing to catch up, their weather would only flicker.
@@ -67,7 +71,7 @@ fn paint_in_motion(pen: Pen, film: Film) {
 
 fn paint_at_rest(pen: Pen) {
   scene = Scene.still(play.shown.glacier)
-  paint_scene(pen, @layout, play.level, scene)
+  paint_scene(pen, @layout, play.level, scene, @trails)
   if play.is_found {
     paint_geologist(pen, @layout, play.level)
   } else if forecast.climate is some(climate) {

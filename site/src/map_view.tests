@@ -125,6 +125,17 @@ test "on a phone, P, G and B can be read among the five boulders in Birch Arm's 
   expect letters_on_rocks(tab, Chart(levels[9], true), game) == "PGB"
 }
 
+test "a letter can be read where another rock's ring lies over it" {
+  set_time_limit(120s)
+  tab = open_valley("The Crossing")
+  play_centuries(tab, "SSSSSS")
+  for _ in 0..2 { tab.press("left") }
+  wait(200ms)
+  game = game_after(levels[9], "SSSS")
+  expect game.glacier.boulders[..3].map(rock => rock.cell == 18) == [false, true, true]
+  expect letters_on_rocks(tab, Chart(levels[9], false), game) == "PGB"
+}
+
 type Pile = in_lake | in_ridge | under_ice | ridden_over | by_flag
 
 // How many boulders share a cell with a marked rock, if they make this kind of pile.

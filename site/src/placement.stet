@@ -48,6 +48,48 @@ pub fn flag_places(chart: Chart, meadows: [Int]) -> List<Point> {
   flags
 }
 
+// Each marked rock's trail runs `aside` from the middle of the valley, which the forecast has. Its
+// ring is `ahead` of the middle of a cell, so that three can share one.
+data Lane { aside: F64, ahead: F64 }
+
+const lanes = [
+  Lane { aside: -12.0, ahead: 9.0 },
+  Lane { aside: 14.0, ahead: 0.0 },
+  Lane { aside: -26.0, ahead: -12.0 },
+]
+
+pub fn lane_at(chart: Chart, link: Link, share: F64, rock: Int) -> Point {
+  // A lane turns more gently than the valley, or it would fold over on the inside of a sharp bend.
+  gentle = chart.headings[link.from].mix(chart.headings[link.to], share)
+  heading = gentle.mix(chart.heading_along(link, share), 0.4).normalize_or_zero()
+  chart.along(link, share) + heading.perpendicular() * lanes[rock].aside
+}
+
+pub const ring_radius = 10.0
+
+// A ring moves aside where a sign stands close to its cell, or an earlier ring has taken its place.
+pub fn ring_place(chart: Chart, cell: Int, rock: Int) -> Point {
+  (heading, signs) = (chart.headings[cell], sign_places(chart))
+  var rings = List<Point>()
+  for lane in lanes[..rock + 1] {
+    usual = chart.centers[cell] + heading.perpendicular() * lane.aside + heading * lane.ahead
+    clear = ring_shifts.map(shift => usual + shift).first_where(place => {
+      is_clear_of_signs(chart, place, signs) and nearest(place, rings) > 2.0 * ring_radius
+    })
+
+    rings.push(clear else panic("there's no room for a ring"))
+  }
+
+  rings[rock]
+}
+
+const ring_shifts: List<Point> = [point(0.0, 0.0)] + [6.0, 12.0, 18.0, 24.0, 30.0].flat_map(ring_of)
+
+fn is_clear_of_signs(chart: Chart, ring: Point, signs: [Point]) -> Bool {
+  room = if chart.is_upright { point(56.0, 34.0) } else { point(46.0, 29.0) }
+  signs.all(sign => (ring.x - sign.x).abs() > room.x or (ring.y - sign.y).abs() > room.y)
+}
+
 // The middle of a figure who's standing by a meadow.
 pub fn visitor_place(chart: Chart, level: Level, meadow: Int) -> Point {
   offsets = [

@@ -117,3 +117,27 @@ test "in the first 200 valleys, no name is under a sign, a flag or the ice" {
     }
   }
 }
+
+test "in any cell, the trails and their rings keep clear of each other and of the signs" {
+  for landform in landforms {
+    for (is_mirrored, is_upright) in [(false, false), (false, true), (true, false), (true, true)] {
+      chart = Chart(Level { ..levels[0], landform, is_mirrored }, is_upright)
+      signs = sign_places(chart)
+      for link in chart.links {
+        rings = [0, 1, 2].map(rock => ring_place(chart, link.to, rock))
+        lines = [0, 1, 2].map(
+          rock => List.filled_by(13, at => lane_at(chart, link, F64(at) / 12.0, rock))
+        )
+        for rock, ring in rings {
+          expect nearest(ring, rings[..rock]) > 20.0
+          expect nearest(ring, chart.centers) == distance(ring, chart.centers[link.to])
+          expect not signs.any(sign => overlap(ring, point(26.5, 26.5), sign, sign_size(chart)))
+
+          // A trail is 8 wide, and the forecast runs down the middle of the valley.
+          others = lines[..rock].flat_map(line => line) + chart.trace(link, 12)
+          expect lines[rock].all(at => nearest(at, others) > 8.0)
+        }
+      }
+    }
+  }
+}
