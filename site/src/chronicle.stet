@@ -57,6 +57,13 @@ pub fn Chronicle.look_at(edit self, moment: Int) {
 
 // Plays a century after the last.
 pub fn Chronicle.add(edit self, climate: Climate) {
+  spec before = old @version.game
+  claim if before.is_won() {
+    identical(self, old self)
+  } else {
+    @version.game.climates == before.climates + [climate] and @moment == @end()
+  }
+
   var game = @version.game
   if game.is_won() { return }
   game.choose(climate)

@@ -1,5 +1,5 @@
 // Advice for a player who's stuck.
-import ./century { Climate, after_centuries }
+import ./century { Climate, after_centuries, after_century }
 import ./game { Game }
 import ./glacier { Glacier }
 import ./solver { solve }
@@ -30,12 +30,12 @@ pub fn hint_for(game: Game) -> Hint? {
       }
   }
 
-  // Only a lost game has a century to change, which is the first after which there's no win.
+  // Only a lost game has a century to change, and a win was possible before it but not after.
   claim if result is some(:change(century)) {
     not game.puzzle.can_be_won_from(game.glacier)
       and 0 <= century <= game.climates.size
       and not had_chance(game, century)
-      and every earlier in 0..century { had_chance(game, earlier) }
+      and (century == 0 or had_chance(game, century - 1))
   }
 
   prove game.puzzle.is_won_by(game.glacier, []) == game.puzzle.is_won_in(game.glacier)
@@ -74,6 +74,15 @@ fn losing_century(game: Game) -> Int {
   }
 
   low
+}
+
+// Whatever a run makes of a game after a century, that century and the run make of it before. So a
+// game that's lost stays lost, and only one century can be the one that lost it.
+pub proof fn losing_is_final(before: Glacier, climate: Climate, after: Glacier, run: [Climate]) {
+  require after_century(before, climate) == some(after)
+  claim after_centuries(before, [climate] + run) == after_centuries(after, run)
+
+  if not run.is_empty() { losing_is_final(before, climate, after, run[..run.size - 1]) }
 }
 
 pub fn Hint.in_words(self) -> Text {

@@ -40,7 +40,7 @@ test "after any play, a hint starts a shortest win, or names the century that lo
     }
     some(:change(century)) => {
       expect past[century].fewest_centuries(meadows) is none
-      expect past[century - 1].fewest_centuries(meadows) is not none
+      expect century > 0 and past[..century].all(it => it.fewest_centuries(meadows) is not none)
     }
   }
 }

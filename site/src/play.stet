@@ -83,6 +83,8 @@ pub fn open_valley(id: Int) {
 
 // A look isn't a move, so it saves nothing. There's nothing to see beyond either end.
 pub fn look_at(chosen: Int) {
+  claim never uses Storage
+
   if chosen == @moment or not (0 <= chosen <= @chronicle.end()) { return }
   @chronicle.look_at(chosen)
   @has_looked = true
