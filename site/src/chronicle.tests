@@ -1,7 +1,11 @@
+import json
 import random
+import test_tabs { css }
 import ./campaign { levels }
+import ./journal { KeptGames, Records }
 import ./level { Level }
 import ./model { Model }
+import ./playing { open_game, timeline_in }
 
 type Deed = add(Climate) | revise(Revision) | look(u8) | undo | redo | start_over | reload
 
@@ -92,4 +96,59 @@ test "looks, edits, Undo and Redo leave the centuries and the moment where a mod
     expect shown.ice == model.ice() and shown.boulders == model.boulders()
     expect shown.snowfall == model.snowfall and shown.melt == model.melt
   }
+}
+
+// What some keys should do, in the ticket's words.
+fn View.deed_for(self, keys: Str) -> Deed? {
+  chosen = @run.get(@moment)
+  (back, on) = (u8(max(@moment - 1, 0)), u8(min(@moment + 1, @run.size)))
+  for climate in Climate.all {
+    if keys == "i {Int(climate) + 1}" { return :revise(:insert(climate)) }
+    if keys != "{Int(climate) + 1}" { continue }
+    if chosen is none { return :add(climate) }
+    return if chosen == some(climate) { :look(on) } else { :revise(:replace(climate)) }
+  }
+
+  match keys {
+    "delete" if chosen is not none => :revise(:remove)
+    "left" => :look(back)
+    "right" => :look(on)
+    "home" => :look(0)
+    "z" => :undo
+    "y" => :redo
+    "reload" => :reload
+    else => none
+  }
+}
+
+test "random looks and edits leave the page, the kept game and the record where the model has them"
+    with test_tabs {
+  set_time_limit(5m)
+  tab = open_game()
+  var diary = Diary { level: levels[0] }, rng = random.new(each(0..4)), best: Int? = none
+  choices = "1,1,2,3,3,i 1,i 2,i 3,delete,delete,left,left,right,home,z,y,reload".split(',').list()
+  for _ in 0..120 {
+    keys = choices[rng.below(choices.size)]
+
+    // At Now, I does nothing, so the key after it would just play a century.
+    if keys.starts_with("i") and diary.now.moment == diary.now.run.size { continue }
+    for key in keys.words() {
+      if key == "reload" { tab.reload() } else { tab.press(key) }
+    }
+
+    if diary.now.deed_for(keys) is some(deed) { diary.carry_out(deed) }
+    View { run, moment } = copy diary.now
+    if diary.wins(run) { best = min(run.size, best else run.size) }
+
+    letters = run.map(climate => climate.label.first_bytes(1)).join("")
+    expect timeline_in(tab)
+      == "{letters}, {if moment == run.size { "now" } else { "before {moment + 1}" }}"
+    model = diary.ice_after(run[..moment])
+    expect tab.texts(css(".ledger dd"))[1..3] == ["+{model.snowfall}", "−{model.melt}"]
+    games = json.decode<KeptGames>(tab.stored(:local, "glacier.games") else "\{}")
+    records = json.decode<Records>(tab.stored(:local, "glacier.records") else "\{}")
+    expect games.game_in(1).climates == run and records.best.get(1) == best
+  }
+
+  expect best is not none
 }

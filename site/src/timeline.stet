@@ -85,7 +85,7 @@ view InsertMenu() {
 
 // A focus that stayed behind would make Enter go back there, and tell a screen reader nothing.
 fn move_focus() {
-  if Window.find("#run :focus, .now:focus", "").is_empty() { return }
+  if Window.find("#run:focus, #run :focus, .now:focus", "").is_empty() { return }
   Window.focus_match(".timeline [aria-current=true]", 0)
 }
 

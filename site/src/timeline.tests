@@ -36,6 +36,9 @@ test "in the timeline the focus follows the moment, and elsewhere it stays" {
   expect tab.is_focused("Mild century") and timeline_in(tab) == "WMW, before 3"
   tab.click("Now")
   expect timeline_in(tab) == "WMW, now"
+  tab.click(century_numbered(3))
+  tab.press("delete")
+  expect tab.is_focused("Now")
 }
 
 fn is_within(inner: BoundingBox, outer: BoundingBox) -> Bool {
