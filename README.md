@@ -2,7 +2,7 @@
 
 A puzzle in a web page. You choose a snowy, mild or warm century, and a branching glacier advances or melts, carrying its boulders with it. Leave each lettered rock in the meadow that flies its flag, in as few centuries as you can.
 
-There are twelve valleys that teach the game, and then as many made-up ones as you like. Click a century or press 1, 2 or 3, and point at one to see what it would do. Z undoes, Y redoes, R starts over and H gives a hint. Your records and each valley's unfinished game are kept in the browser. Undo goes back up to 1,000 steps.
+There are twelve valleys that teach the game, and then as many made-up ones as you like. Click a century or press 1, 2 or 3, and point at one to see what it would do. Z undoes, Y redoes, R starts over and H gives a hint. Choose a century in the timeline to look back at it, or to change it. Your records and each valley's unfinished game are kept in the browser. Undo goes back up to 1,000 steps.
 
 It's written in Stet, whose pages are experimental. It has only been tried in Chromium.
 
@@ -57,7 +57,7 @@ Nothing that the page tells you hides the valley. Hints and warnings have a stri
 
 The timeline is one row under the map, which scrolls sideways to keep the moment shown in view. It can be seen whenever the century buttons can, each century is at least 24 pixels each way, and nothing moves as it grows or when you look back. Now is always in view, and so is a century that a hint has marked.
 
-Each lettered rock that moves has a trail in its color, through every cell that it passes in the whole game. It's strong as far as the rock has come, and faint from there to a hollow ring where the rock ends up. Once the rock is there, it takes the ring's place. Each trail is a solid line in a lane of its own, and the forecast is dotted. No trail or ring hides a letter, flag or sign. While you look back, the map's description says where each lettered rock ends up.
+Each lettered rock that moves has a trail in its color, through every cell that it passes in the whole game. It's strong as far as the rock has come, and faint from there to a hollow ring where the rock ends up. Once the rock is there, it takes the ring's place. Each trail is a solid line in one of three lanes, and the forecast is dotted. No trail or ring hides a letter, flag or sign. While you look back, the map's description says where each lettered rock ends up.
 
 In any pile, every lettered rock's letter can be read. Boulders lie in rows of three, with the lettered ones first, and the letters are painted over everything else.
 
@@ -73,7 +73,11 @@ These hold for every valley and every run of centuries, for calls that return. N
 - **At a fork, ice takes a route that's no higher than the other, counting ridges.** A route's height is its floor, plus 10 m for each boulder in a ridge in its *reach*. The heights and the marked arm that are worked out for the signs and the notebook are those same ones. That a reach runs just as far as the next fork, meeting or lake is only tested.
 - **A game is won exactly when** every marked rock is in its own meadow, with no ice there. No century is played after that, and a game's glacier is always just what its listed centuries make of the start.
 - **A rock that's called stuck, sunk or beyond reach can never be delivered.** It's called so exactly when it's outside its meadow, and either is in a ridge or has no way down to the meadow. A game can be lost with no rock called so, and then only a hint tells you.
-- **The solver finds a shortest win whenever there's one.** A hint that names a century names the first of a shortest win, with its length. A hint says to undo only if the game can't be won. It then goes back to a point that could be won, and whose next century lost the game, provided that the valley can be won at all. Par is stored or made up without the solver, so par is only tested.
+- **The solver finds a shortest win whenever there's one.** A hint that names a century names the first of a shortest win, with its length. A hint says to change a century only if there's no win from the moment that it was given. No win is possible after that century, and one was just before it, provided that the valley can be won at all. Par is stored or made up without the solver, so par is only tested.
+- **However a game was edited, each moment is exactly what the centuries before it make of the start,** and only its end can be a win.
+- **An edit changes nothing before its own century.** It gives just the run that was asked for, cut off at its first win. The moment then goes to the end after a win, and otherwise stays for Remove and moves on one for the others. Which edit a button or a key asks for is only tested, and so is what Undo and Redo bring back.
+- **Looking back changes only the moment,** and neither the game nor what can be undone or redone. The page's function for a look never touches the storage, where the records are. That the timeline, the arrows and the same weather call just that function is only tested.
+- A rock's trail runs from its first cell to its last with no gap, through its cell at every moment. That it takes the same side of a mountain as the rock did within a century is only tested, and so is drawing it.
 - The film behind the animation and the forecast has just the steps of the century that the game would play. Drawing it is only tested.
 - Adding a result to the records never drops one, makes one worse or touches another valley's. Saving them is only tested.
 - **A game that's taken up is exactly what its saved centuries make of the start,** or a fresh one if they win.
@@ -91,23 +95,25 @@ These hold for every valley and every run of centuries, for calls that return. N
 - Par, for all twelve valleys and 50 of the made-up ones, against both the solver and a search of the model that never gives up on a rock. The solver and the hints are compared with that search too, with up to three marked rocks.
 - That the made-up valleys haven't changed, for numbers 13 to 200 and two large ones, and that an old save can still be won in each of valleys 1 to 20.
 - The page: its buttons, keys, notebook, dialogs, stars and saves, and its fit in windows from 320 to 1700 pixels wide, upright and on their side. In 36 shapes of window, no message covers or moves anything. Random keys and reloads are compared with a model of the history and the record, and so are three tabs that play, open valleys and reload in turn. Saving is also tried with the storage full, with old saves and with a tab that missed another's moves.
+- Looking and editing: random looks, edits, Undo, Redo and reloads are compared with a model, both in the rules and on the page with its saves. The timeline is measured in ten windows from 280 to 1700 pixels wide, and used by touch in two.
+- Trails: tests read the strong and faint parts and the rings back from the canvas, in two valleys. By positions and sizes, no two trails run on top of each other along a way that they share, and no ring touches a sign, in any cell of any landform.
 - The map: tests read the ice, rocks, ridges, flags and signs' colors back from the canvas, and the forecast for a ride, a push, a melt, a mild century and a fork that turns. They also read the heights on two signs, all five letters on rocks and flags, and the letters in five kinds of pile, by comparing pixels with the shapes of a bold sans-serif font.
 - Where things go on the map: that each flag is by its own meadow and hides nothing, for every three meadows in every landform; that each boulder shows in a pile of up to six, where no lettered rock lies on the middle of another; and that no name is covered in the first 200 valleys. These go by positions and sizes, and not by pixels.
 
-The picker's speed has only been measured by hand: with 300 made-up valleys solved, it opened in half a second.
+Speed has only been measured by hand. With 300 made-up valleys solved, the picker opened in half a second. With 500 centuries, a look took up to 0.05 s and an edit up to 0.13 s, or 0.5 s with the processor slowed to a quarter.
 
-The scenery, the names on the map and the forecast's dotted trails have only been looked at. The sounds run in a test, but nobody has listened to them.
+The scenery, the names on the map, the timeline's scroll bar and the forecast's dotted trails have only been looked at. The sounds run in a test, but nobody has listened to them.
 
 ## The code
 
-It's all in site/src, with each file's tests beside it. The model is in model.tests, the pinned valleys are in pins.tests, and the longer proofs are in site/src/proofs.
+It's all in site/src, with each file's tests beside it. The model is in model.tests, the pinned valleys are in pins.tests, the page's looks and edits are in looking.tests and editing.tests, and the longer proofs are in site/src/proofs.
 
 | Part | Files |
 |-|-|
-| The rules and the search, with their claims | valley, glacier, century, puzzle, game, forks, journal, solver, hint |
+| The rules and the search, with their claims | valley, glacier, century, puzzle, game, revision, chronicle, trail, forks, journal, solver, hint |
 | Levels | landform, atlas, level, rocks, campaign, uncharted |
 | From a glacier to a picture | point, chart, terrain, placement, scene, film, description, and paint/ |
 | State | play, projector, forecast, screen, sound, commands |
-| Views | app, map_view, controls, notebook, verdict, valley_picker, help, stars |
+| Views | app, map_view, timeline, controls, notebook, verdict, valley_picker, help, stars |
 
-It uses Stet's look, icons, dialog, shortcuts and extra/undo. It leaves out extra/zoomable, since the whole valley has to be seen at once, and toasts, since a hint or a warning has to stay until the game moves on. Tooltips would cover the forecast, and neither the notebook's two-line lists nor the picker's tiles have anything for extra/data_table to sort.
+It uses Stet's look, icons, dialog, menus, shortcuts and extra/undo. It leaves out extra/zoomable, since the whole valley has to be seen at once, and toasts, since a hint or a warning has to stay until the game moves on. Tooltips would cover the forecast, and neither the notebook's two-line lists nor the picker's tiles have anything for extra/data_table to sort. The timeline doesn't use widgets/list_keys, since its arrows are shortcuts that work wherever the focus is.
