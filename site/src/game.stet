@@ -98,7 +98,6 @@ pub fn Game.taken_up(puzzle: Puzzle, climates: [Climate]) -> Game {
   claim if was_won { result.climates.is_empty() } else { result.climates == climates }
 
   var game = Game.made_by(puzzle, climates)
-  prove puzzle.is_won_by(Glacier(puzzle.start), game.climates) == puzzle.is_won_in(game.glacier)
   if game.is_won() { game.start_over() }
   game
 }

@@ -66,6 +66,8 @@ fn losing_century(game: Game) -> Int {
   var low = 0, high = past.size
   while low < high {
     invariant 0 <= low <= high <= past.size
+
+    // The game could be won just before `low`, and can't at `high`.
     invariant low == 0 or had_chance(game, low - 1)
     invariant not had_chance(game, high)
 

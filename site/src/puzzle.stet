@@ -7,7 +7,7 @@ import ./valley { flow_carries_on }
 pub data Puzzle { start: Start, meadows: List<Int> }
   where 1 <= meadows.size <= start.boulders.size and meadows.all(cell => start.valley.has(cell))
 
-// How a marked rock stands. Nothing but Undo can mend the last three.
+// How a marked rock stands. Nothing but Undo or an edit can mend the last three.
 pub table Standing | label: Str                   | is_stranded: Bool {
   delivered        | "In its meadow"              | false
   riding           | "Riding the ice"             | false

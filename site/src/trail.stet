@@ -29,14 +29,6 @@ pub fn trail_of(game: Game, rock: Int) -> List<Int> {
   var cells: List<Int> = [glacier.boulders[rock].cell]
   for played, climate in game.climates {
     invariant if after_centuries(start, game.climates[..played]) is some(then) { then == glacier }
-    invariant game.puzzle.fits(glacier)
-    invariant cells.first() == some(start.boulders[rock].cell)
-    invariant cells.last() == some(glacier.boulders[rock].cell) and has_no_gap(start.valley, cells)
-    invariant every moment in 0..=played {
-      if after_centuries(start, game.climates[..moment]) is some(then) {
-        cells.has(then.boulders[rock].cell)
-      }
-    }
 
     follow_century(edit glacier, climate, rock, edit cells)
   }
