@@ -1,7 +1,7 @@
 // Looking back through a game, on the page.
 import test_tabs { BrowserTab, TabStorageArea, css, wait }
 import ./playing {
-  description_in, hint_in, open_game, open_valley, painted_ice, pick_valley, play_centuries,
+  moment_described_in, hint_in, open_game, open_valley, painted_ice, pick_valley, play_centuries,
   tally_in,
 }
 
@@ -10,7 +10,7 @@ with test_tabs
 // All that the page says of the moment shown.
 fn words_in(tab: BrowserTab) -> List<Text> {
   tab.texts(css(".rocks li, .routes li, .routes .taken span, .ledger dd, .notice p, #result"))
-    + [description_in(tab)]
+    + [moment_described_in(tab)]
 }
 
 test "each moment is shown as it was when it was played, in a game that's won or lost" {

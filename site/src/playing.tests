@@ -71,6 +71,15 @@ pub fn description_in(tab: BrowserTab) -> Text {
   tab.attribute(css("#scene"), "aria-label") else panic("the map has no description")
 }
 
+// The description, less what it says of the game's end while looking back.
+pub fn moment_described_in(tab: BrowserTab) -> Text {
+  description_in(tab)
+    .split('.')
+    .list()
+    .filter(it => not it.starts_with(" It ends up at "))
+    .join(".")
+}
+
 pub fn hint_in(tab: BrowserTab) -> Text {
   tab.click("Hint")
   tab.texts(css(".notice p")).join("")

@@ -1,8 +1,8 @@
 import test_tabs { BoundingBox, BrowserTab, css, open_blank_tab, wait }
 import ./campaign { levels }
 import ./playing {
-  century_numbered, description_in, hint_in, open_game, open_saved, open_valley, pick_valley,
-  play_centuries, tally_in, timeline_in,
+  century_numbered, description_in, hint_in, moment_described_in, open_game, open_saved,
+  open_valley, pick_valley, play_centuries, tally_in, timeline_in,
 }
 
 with test_tabs
@@ -157,7 +157,7 @@ test "on a phone, a finger can take out the first of 40 centuries, and put one i
   tab.tap(century_numbered(1))
   expect can_reach(tab, 1) and can_reach(tab, 2)
   tab.tap("Remove")
-  expect tab.texts(css(".pocket-tally")) == ["39 used, par 5"] and description_in(tab) == start
+  expect tab.texts(css(".pocket-tally")) == ["39 used, par 5"] and moment_described_in(tab) == start
 
   tab.tap("Insert")
   expect is_in_window(tab, "[role=menuitem]", width, height)
