@@ -2,7 +2,7 @@
 
 A puzzle in a web page. You choose a snowy, mild or warm century, and a branching glacier advances or melts, carrying its boulders with it. Leave each lettered rock in the meadow that flies its flag, in as few centuries as you can.
 
-There are twelve valleys that teach the game, and then as many made-up ones as you like. Click a century or press 1, 2 or 3, and point at one to see what it would do. Z undoes, Y redoes, R starts over and H gives a hint. Choose a century in the timeline to look back at it, or to change it. Your records and each valley's unfinished game are kept in the browser. Undo goes back up to 1,000 steps.
+There are twelve valleys that teach the game, and then as many made-up ones as you like. Click a century or press 1, 2 or 3, and point at one to see what it would do. Z undoes, Y redoes, R starts over and H gives a hint. Choose a century in the timeline to look back at it, or to change it. Share copies a link to the game. Your records and each valley's unfinished game are kept in the browser. Undo goes back up to 1,000 steps.
 
 It's written in Stet, whose pages are experimental. It has only been tried in Chromium.
 
@@ -41,6 +41,15 @@ The brief leaves ties at a fork open. The code would take the first arm, but the
 - An edit is one step for Undo, even if it wins with just the centuries that the game had before. Undo brings back the centuries and the moment shown just before a step, and Redo those just after it, wherever you've looked since.
 - At a lost moment, the hint names the first century after which no win is possible, and marks it in the timeline. A hint goes when the game or the moment changes.
 
+## Links
+
+- Share copies the page's own address, less any query or fragment, with `?valley=12&run=SMWM` at its end. S, M and W are snowy, mild and warm. A link has all of the game's centuries, whichever moment is shown, and with none it's just `?valley=12`. If the browser won't copy, the link is shown in the message strip, to copy by hand.
+- A link holds a valley from 1 to 1,000,000, in digits, and up to 1,000 centuries. Share is off for a game beyond that.
+- Opening a link shows its valley at the end of its centuries, and Undo steps back through them. Centuries after the first win are dropped. Small letters and percent escapes will do, and an empty run has no centuries. Any other part of the address is ignored, and so is a second `valley` or `run`.
+- If an address has `valley` or `run` but isn't such a link, the page opens as it would without them, and says "That link isn't a game."
+- Opening a link isn't a move. It leaves your own unfinished game in that valley as it was, and a link that wins earns no record, even after a reload or in a new tab. Your first move in it, which may be Undo, makes it that valley's kept game in place of your own, and a win from then on counts.
+- A link stays in the address bar until you move or open another game, so that a reload never takes you back to it.
+
 ## What's kept
 
 - Each valley keeps the game that was last moved there, in any tab. Only a century, an edit, Undo, Redo or Start over changes it, so opening a valley never loses or changes an unfinished game or a record.
@@ -53,7 +62,7 @@ The brief leaves ties at a fork open. The code would take the first arm, but the
 
 ## What's shown
 
-Nothing that the page tells you hides the valley. Hints and warnings have a strip of their own, between the map and the century buttons, which is always as tall as the longest of them. So they cover nothing, and nothing moves when one comes or goes. The strip has one message at a time: a hint, or else a rock that can't be delivered, or else a save that has failed.
+Nothing that the page tells you hides the valley. Hints and warnings have a strip of their own, between the map and the century buttons, which is always as tall as the longest of them. So they cover nothing, and nothing moves when one comes or goes. The strip has one message at a time: the latest hint or message about a link, or else a rock that can't be delivered, or else a save that has failed. A message about a link goes as a hint does. A stranded rock's warning ends "Change a century." at every moment.
 
 The timeline is one row under the map, which scrolls sideways to keep the moment shown in view. It can be seen whenever the century buttons can, each century is at least 24 pixels each way, and nothing moves as it grows or when you look back. Now is always in view, and so is a century that a hint has marked.
 
