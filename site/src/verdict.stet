@@ -55,5 +55,5 @@ fn mishap(rock: Rock, standing: Standing) -> Text {
     else => "has missed its meadow, and ice can't flow back"
   }
 
-  "The {rock.name} {trouble}. Undo, or start over."
+  "The {rock.name} {trouble}. Change a century."
 }

@@ -1,7 +1,7 @@
 import test_tabs { BoundingBox, BrowserTab, css, wait }
 import ./campaign { levels }
 import ./chart { Chart }
-import ./playing { open_game, open_valley, play_centuries }
+import ./playing { century_numbered, open_game, open_valley, play_centuries }
 
 with test_tabs
 
@@ -40,6 +40,15 @@ test "the page says when a rock has gone too far, until that's undone" {
   expect tab.has_text(css(".notice"), "The granite has gone into a lake.")
   for _ in 0..3 { tab.click("Undo") }
   expect tab.count(css(".notice p")) == 0
+}
+
+test "a warning says to change a century, at the end and while looking back" {
+  tab = open_game()
+  play_centuries(tab, "SSSSS")
+  expect tab.texts(css(".notice p")) == ["The granite has gone into a lake. Change a century."]
+  tab.click(century_numbered(4))
+  expect tab.texts(css(".notice p"))
+    == ["The granite has missed its meadow, and ice can't flow back. Change a century."]
 }
 
 test "the page names the rock that's caught in a ridge" {
@@ -132,10 +141,7 @@ test "in a window of any shape, no message covers or moves anything, and each is
 
       // The first of these is the longest that the page has.
       for (key, words) in [
-        (
-          "y",
-          "The blueschist has missed its meadow, and ice can't flow back. Undo, or start over.",
-        ),
+        ("y", "The blueschist has missed its meadow, and ice can't flow back. Change a century."),
         ("h", "There's no way from here. Change century 5."),
         ("z", unsaved),
       ] {
