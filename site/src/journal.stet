@@ -29,7 +29,14 @@ pub fn Records.first_unsolved(self, from: Int) -> Int {
 
 // A game, as it's saved. A valley's moves are numbered from 1, in whichever tabs they're made, and
 // `move` is the one that left the game like this. An old save has no such number.
-pub data Bookmark { valley: Int = 1, climates: List<Climate> = [], move: Int = 0 }
+pub data Bookmark {
+  valley: Int = 1,
+  climates: List<Climate> = [],
+  move: Int = 0,
+  // A game that came by a link is someone else's, until the player moves in it.
+  is_borrowed: Bool = false,
+}
+
 Bookmark is Json
 
 // The game that was last moved in each valley, by the valley's id. One that was won or started over
@@ -45,6 +52,7 @@ pub fn KeptGames.game_in(self, valley: Int) -> Bookmark {
 pub fn KeptGames.add(edit self, game: Bookmark) {
   spec kept = (old @latest).get(game.valley)
   claim @latest.get(game.valley) == match kept {
+    _ if game.is_borrowed => kept
     some(other) => some(if game.move > other.move { game } else { other })
     none => if game.move <= 0 and game.climates.is_empty() { none } else { some(game) }
   }
@@ -57,6 +65,10 @@ pub fn KeptGames.add(edit self, game: Bookmark) {
   // No other valley is given a game.
   claim every valley, _ in @latest { valley == game.valley or (old @latest).has(valley) }
 
+  // A link can neither replace a game of the player's nor pass for one.
+  claim if game.is_borrowed { identical(self, old self) }
+
+  if game.is_borrowed { return }
   is_later = match @latest.get(game.valley) {
     some(other) => game.move > other.move
     none => game.move > 0 or not game.climates.is_empty()

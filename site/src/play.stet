@@ -1,6 +1,7 @@
 // The game that's being played, and all that the player can do to it.
 import json { Json }
 import storage
+import ./address
 import ./campaign { level_numbered }
 import ./century { Climate }
 import ./chronicle { Chronicle }
@@ -8,6 +9,7 @@ import ./film { Film }
 import ./game { Game }
 import ./hint { Hint, hint_for }
 import ./journal { Bookmark, KeptGames, Records }
+import ./link { GameLink }
 import ./projector
 import ./sound
 
@@ -25,8 +27,14 @@ live bookmark = @own_bookmark.found else @shared_bookmark.value
 
 pub var level = level_numbered(@bookmark.valley)
 pub var chronicle = Chronicle(@level.puzzle(), [])
-pub var advice: Hint? = none
 var move_number = @bookmark.move
+var is_borrowed = @bookmark.is_borrowed
+
+// Each of these takes the last one's place, and goes when the game or the moment changes.
+pub type Message = hint(Hint) | bad_link
+
+pub var message: Message? = none
+pub live advice = if @message is some(:hint(hint)) { some(hint) } else { none }
 
 // Whether the moment shown was come to by a look, and not by a move.
 pub var has_looked = false
@@ -62,6 +70,22 @@ task resume {
   @own_bookmark.set(current_bookmark())
   save_games()
   save_wins()
+
+  // This comes last, since a link's game replaces the bookmarks.
+  match address.request() {
+    :game(link) => open_link(link)
+    :mangled => @message = :bad_link
+    :nothing => {}
+  }
+}
+
+// This isn't a move, so the valley's kept game and its record stay as they are.
+fn open_link(link: GameLink) {
+  @level = level_numbered(link.valley)
+  @chronicle = Chronicle(@level.puzzle(), link.climates)
+  @move_number = 0
+  @is_borrowed = true
+  jump()
 }
 
 pub fn open_valley(id: Int) {
@@ -78,6 +102,7 @@ pub fn open_valley(id: Int) {
   @level = opened
   @chronicle = Chronicle(@level.puzzle(), climates)
   @move_number = kept.move
+  @is_borrowed = false
   jump()
 }
 
@@ -89,7 +114,7 @@ pub fn look_at(chosen: Int) {
   @chronicle.look_at(chosen)
   @has_looked = true
   projector.stop()
-  @advice = none
+  @message = none
 }
 
 // At the end this plays the next century, and anywhere else it replaces the chosen one.
@@ -120,7 +145,7 @@ pub fn remove() {
 }
 
 fn finish_move() {
-  @advice = none
+  @message = none
   @has_looked = false
   keep_game()
   save()
@@ -155,12 +180,12 @@ pub fn start_over() {
   jump()
 }
 
-pub fn ask_for_hint() { @advice = hint_for(@shown) }
+pub fn ask_for_hint() { @message = hint_for(@shown).map(hint => Message.hint(hint)) }
 
-// After a jump in time or place, neither the film nor the hint applies any more.
+// After a jump in time or place, neither the film nor the message applies any more.
 fn jump() {
   projector.stop()
-  @advice = none
+  @message = none
   @has_looked = false
   save()
 }
@@ -168,11 +193,13 @@ fn jump() {
 // Makes the game that has just been moved its valley's kept game. The move is numbered on from
 // what's stored, so that if it can't be saved, it gives way to a later move in another tab.
 fn keep_game() {
+  @is_borrowed = false
   @move_number = stored(games_key, KeptGames {}).game_in(@level.id).move + 1
   @own_games.latest[@level.id] = current_bookmark()
 }
 
 fn save() {
+  if not @is_borrowed { address.forget_link() }
   @own_bookmark.set(current_bookmark())
   @shared_bookmark.set(current_bookmark())
   save_games()
@@ -192,7 +219,7 @@ pub fn kept_games() -> KeptGames {
 }
 
 fn save_wins() {
-  if @game.is_won() { @wins.add(@level.id, @game.climates.size) }
+  if @game.is_won() and not @is_borrowed { @wins.add(@level.id, @game.climates.size) }
   best = copy @wins.best
   if best.is_empty() { return }
 
@@ -210,5 +237,5 @@ fn stored<T: Json + Owned>(key: Str, take default: T) -> T {
 }
 
 fn current_bookmark() -> Bookmark {
-  Bookmark { valley: @level.id, climates: @game.climates, move: @move_number }
+  Bookmark { valley: @level.id, climates: @game.climates, move: @move_number, is_borrowed: @is_borrowed }
 }

@@ -9,8 +9,8 @@ import ./point { Point, point }
 import ./terrain { bleed }
 
 // Sound needs a real browser, and most tests are quicker without one.
-pub fn open_game() -> BrowserTab {
-  tab = open_tab("/")
+pub fn open_game(address: Str = "/") -> BrowserTab {
+  tab = open_tab(address)
   tab.store(:local, "glacier.sound", "false")
   tab.set_frame_rate(10)
   tab
@@ -80,9 +80,11 @@ pub fn moment_described_in(tab: BrowserTab) -> Text {
     .join(".")
 }
 
+pub fn message_in(tab: BrowserTab) -> Text { tab.texts(css(".notice p")).join("") }
+
 pub fn hint_in(tab: BrowserTab) -> Text {
   tab.click("Hint")
-  tab.texts(css(".notice p")).join("")
+  message_in(tab)
 }
 
 pub fn climates_of(letters: Str) -> List<Climate> {

@@ -38,8 +38,11 @@ const longest_message = mishap(:blueschist, :astray)
 
 pub view Notice() {
   <div class="notice" role="status" data-longest={longest_message}>
-    if play.advice is some(hint) {
-      <p>{hint.in_words()}</p>
+    if play.message is some(message) {
+      match message {
+        :hint(hint) => <p>{hint.in_words()}</p>
+        :bad_link => <p>"That link isn't a game."</p>
+      }
     } else if play.is_at_rest and play.shown.stranded_rock() is some(rock) {
       <p>{mishap(play.level.errands[rock].rock, play.shown.standing(rock))}</p>
     } else if play.is_unsaved {

@@ -1,0 +1,167 @@
+// Opening a link on the page.
+import test_tabs { BrowserTab, css, open_blank_tab }
+import ./playing {
+  century_numbered, description_in, hint_in, message_in, open_game, open_valley, pick_valley,
+  play_centuries, tally_in, timeline_in, unfinished_in,
+}
+
+with test_tabs
+
+const bad_link = "That link isn't a game."
+
+// As in "The Trident: SM, now".
+fn game_in(tab: BrowserTab) -> Text { "{tab.texts(css("h2")).join("")}: {timeline_in(tab)}" }
+
+fn record_in(tab: BrowserTab, valley: Int) -> Text {
+  tab.click("Valleys")
+  record = tab.texts(css("#record-{valley} small")).join("")
+  tab.click("Close")
+  record
+}
+
+test "a friend's lost game can be given a hint, and mended for a record" {
+  tab = open_game(address: "/?valley=12&run=SSWMSWMSSS")
+  expect game_in(tab) == "The Trident: SSWMSWMSSS, now" and tally_in(tab) == "10 used, par 10"
+  expect hint_in(tab) == "There's no way from here. Change century 2."
+  tab.click(century_numbered(2))
+  play_centuries(tab, "M")
+  expect tab.is_visible("Found, after 10 centuries") and record_in(tab, 12) == "Best 10, par 10"
+}
+
+test "a link opens a valley that the picker doesn't offer, which is kept once it's played" {
+  tab = open_game(address: "/?from=mail&run=sw&valley=500")
+  expect game_in(tab) == "The Bright Fells: SW, now" and tally_in(tab) == "2 used, par 7"
+  expect description_in(tab).contains("Porphyry rides at The Neck 1,") and unfinished_in(tab) == []
+  play_centuries(tab, "M")
+  expect unfinished_in(tab) == ["500. The Bright Fells: 3 used"]
+  for _ in 0..2 { tab.click("Undo") }
+  expect timeline_in(tab) == "S, now"
+}
+
+test "a link with an empty run opens its valley fresh, even over a game that's kept there" {
+  tab = open_game(address: "/?valley=1000000&run=")
+  expect game_in(tab) == "The Windy Corries: , now" and tally_in(tab) == "0 used, par 8"
+  play_centuries(tab, "M")
+  tab.visit("/?valley=1000000")
+  expect tally_in(tab) == "0 used, par 8"
+  expect unfinished_in(tab) == ["1000000. The Windy Corries: 1 used"]
+}
+
+test "a link of 1,000 centuries opens, and Undo goes back through them" {
+  set_time_limit(120s)
+  tab = open_game(address: "/?valley=2&run={"W".repeat(1000)}")
+  expect tab.texts(css("h2")) == ["The Conveyor"] and tally_in(tab) == "1000 used, par 5"
+  tab.press("z")
+  expect tally_in(tab) == "999 used, par 5"
+}
+
+test "a link's centuries stop at its first win" {
+  tab = open_game(address: "/?valley=1&run=SSWSS")
+  expect game_in(tab) == "The First Ride: SSW, now" and tab.is_visible("Found, after 3 centuries")
+}
+
+test "a mangled link opens the first valley, and says so until a century is played" {
+  set_time_limit(120s)
+  query = each(
+    "valley=0",
+    "valley=1000001",
+    "valley=-3",
+    "valley=two",
+    "valley=99999999999999999999",
+    "run=SS",
+    "valley=2&run=SXW",
+    "valley=2&run=%E0",
+    "valley=2&run={"W".repeat(1001)}",
+    "valley=%&%=%#%E0",
+  )
+  tab = open_game(address: "/?{query}")
+  expect game_in(tab) == "The First Ride: , now" and message_in(tab) == bad_link
+  play_centuries(tab, "S")
+  expect message_in(tab) == ""
+  tab.reload()
+  expect game_in(tab) == "The First Ride: S, now" and message_in(tab) == ""
+}
+
+test "a mangled link comes back to the player's own game, and its message goes at a look" {
+  tab = open_valley("The Trident")
+  play_centuries(tab, "SM")
+  tab.visit("/?valley=2&run=SXW")
+  expect game_in(tab) == "The Trident: SM, now" and message_in(tab) == bad_link
+  tab.press("left")
+  expect message_in(tab) == ""
+}
+
+test "an address that isn't meant as a link brings no message, and is left as it is" {
+  tab = open_game(address: "/?from=mail")
+  expect game_in(tab) == "The First Ride: , now" and message_in(tab) == ""
+  play_centuries(tab, "S")
+  expect tab.address() == "/?from=mail"
+}
+
+test "a reload, or a new tab, shows a link's game and all that's been done since" {
+  tab = open_game(address: "/?valley=12&run=SM")
+  tab.reload()
+  expect game_in(tab) == "The Trident: SM, now" and tab.address() == "/?valley=12&run=SM"
+  expect game_in(open_game()) == "The Trident: SM, now"
+  (step, game) = each(
+    ("3", "The Trident: SMW, now"),
+    ("z", "The Trident: S, now"),
+    ("r", "The Trident: , now"),
+    ("pick", "The Conveyor: , now"),
+  )
+  if step == "pick" { pick_valley(tab, "The Conveyor") } else { tab.press(step) }
+  tab.reload()
+  expect game_in(tab) == game and tab.address() == "/" and game_in(open_game()) == game
+}
+
+test "until a move, a link changes no kept game and no record, however it comes back" {
+  set_time_limit(120s)
+  tab = open_game()
+  has_played = each(false, true)
+  if has_played {
+    play_centuries(tab, "WWSSS")
+    tab.press("r")
+    play_centuries(tab, "MMW")
+  }
+
+  tab.visit("/?valley=1&run={each("S", "SSW")}")
+  for key in ["home", "1", "h", "y", "end"] { tab.press(key) }
+  tab.reload()
+  tab.visit("/")
+  for other in [open_game(), tab] {
+    expect record_in(other, 1) == (if has_played { "Best 5, par 3" } else { "Par 3" })
+    pick_valley(other, "The First Ride")
+    expect timeline_in(other) == (if has_played { "MMW, now" } else { ", now" })
+  }
+}
+
+test "a move in a link's game makes it the valley's kept game, in every tab" {
+  first = open_valley("The Trident")
+  play_centuries(first, "WWWW")
+  second = open_game(address: "/?valley=12&run=SM")
+  play_centuries(first, "W")
+  expect unfinished_in(second) == ["12. The Trident: 5 used"]
+  play_centuries(second, "W")
+  first.reload()
+  expect timeline_in(first) == "WWWWW, now"
+  pick_valley(first, "The Trident")
+  expect timeline_in(first) == "SMW, now"
+}
+
+test "a link doesn't cost an old save its game, or a win its record" {
+  tab = open_blank_tab()
+  tab.store(:local, "glacier.bookmark", `{"valley":12,"climates":["snowy","mild","warm"]}`)
+  tab.store(:tab, "glacier.tab", `{"valley":1,"climates":["snowy","snowy","warm"]}`)
+  tab.visit("/?valley=12&run=W")
+  tab.reload()
+  expect game_in(tab) == "The Trident: W, now" and record_in(tab, 1) == "Best 3, par 3"
+  expect unfinished_in(tab) == ["12. The Trident: 3 used"]
+}
+
+test "a link opens with the storage full, and again after a reload" {
+  tab = open_game()
+  tab.set_storage_full(true)
+  tab.visit("/?valley=12&run=SM")
+  tab.reload()
+  expect game_in(tab) == "The Trident: SM, now"
+}
