@@ -295,6 +295,10 @@ button.valley[aria-current="true"] { background: #dcebf5; box-shadow: inset 0 0 
   text-align: center;
 }
 
+.notice .by-hand { display: flex; gap: 8px; width: min(100%, 44rem) }
+.by-hand label { flex: none; font: inherit }
+.by-hand input { flex: 1; width: 0; min-width: 0; height: 1.3em; min-height: 0; padding: 0; border: 0; border-radius: 0; font: inherit }
+
 @keyframes arrive {
   from { opacity: 0; scale: 0.3 }
 }

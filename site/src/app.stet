@@ -6,10 +6,13 @@ import ./help { Help }
 import ./map_view { MapView }
 import ./notebook { Brief, Notebook }
 import ./play
+import ./sharing { BrowserCopier, Copier, ShareButton }
 import ./sound
 import ./timeline { Timeline }
 import ./valley_picker { ValleyPicker }
 import ./verdict { Notice, Triumph }
+
+with Copier = BrowserCopier {}
 
 var listener = shortcuts.Listener()
 
@@ -46,6 +49,7 @@ view Masthead() {
     <button class="ghost" aria-label="Valleys" on.click={@is_picking = true}>
       <Icon name={icons.map}/><span class="wide-only">"Valleys"</span>
     </button>
+    <ShareButton/>
     <button class="ghost" aria-label="How to play" on.click={@is_helping = true}>
       <Icon name={icons.book_open}/><span class="wide-only">"How to play"</span>
     </button>

@@ -31,7 +31,7 @@ var move_number = @bookmark.move
 var is_borrowed = @bookmark.is_borrowed
 
 // Each of these takes the last one's place, and goes when the game or the moment changes.
-pub type Message = hint(Hint) | bad_link
+pub type Message = hint(Hint) | bad_link | copied | copy_by_hand(link: Text)
 
 pub var message: Message? = none
 pub live advice = if @message is some(:hint(hint)) { some(hint) } else { none }
@@ -181,6 +181,8 @@ pub fn start_over() {
 }
 
 pub fn ask_for_hint() { @message = hint_for(@shown).map(hint => Message.hint(hint)) }
+
+pub fn say(take latest: Message) { @message = latest }
 
 // After a jump in time or place, neither the film nor the message applies any more.
 fn jump() {

@@ -1,8 +1,9 @@
-// What the page says when a game is won, and its hints and warnings.
+// What the page says when a game is won, and its hints, warnings and words about links.
 import icons { Icon }
 import ./play
 import ./puzzle { Standing }
 import ./rocks { Rock }
+import ./sharing { LinkToCopy }
 import ./stars { Stars }
 
 pub view Triumph() {
@@ -42,6 +43,8 @@ pub view Notice() {
       match message {
         :hint(hint) => <p>{hint.in_words()}</p>
         :bad_link => <p>"That link isn't a game."</p>
+        :copied => <p>"Link copied."</p>
+        :copy_by_hand(link) => <LinkToCopy link={link}/>
       }
     } else if play.is_at_rest and play.shown.stranded_rock() is some(rock) {
       <p>{mishap(play.level.errands[rock].rock, play.shown.standing(rock))}</p>
