@@ -412,3 +412,8 @@ button.valley[aria-current="true"] { background: #dcebf5; box-shadow: inset 0 0 
   .triumph strong { font-size: 0.85rem }
   .triumph button { width: min-content; padding: 0 8px; font-size: 0.8rem; line-height: 1.1; white-space: normal }
 }
+
+/* The title's icon gives way to the buttons, or a third line of title would push the map down. */
+@media (max-width: 19.5rem) {
+  h1 svg { display: none }
+}
