@@ -6,6 +6,7 @@ import ./century { Climate }
 import ./commands { shortcut_list }
 import ./controls { ClimateIcon }
 import ./glacier { boulder_height }
+import ./link { most_centuries }
 
 pub view Help(on.close) {
   <dialog.Dialog class="folio help light" aria-label="How to play" on.close={on.close()}>
@@ -74,6 +75,18 @@ pub view Help(on.close) {
         </p>
         <p>
           "The trail is strong up to the moment shown, and faint from there to a hollow ring, where the rock ends up."
+        </p>
+      </section>
+      <section>
+        <h3>"Sharing"</h3>
+        <p>
+          "Share "
+          <Icon name={icons.share_2}/>
+          " copies a link to this valley and all of its centuries. A friend who opens it can look back, ask for a hint, edit and play on. "
+          "A link holds up to {most_centuries.with_commas()} centuries."
+        </p>
+        <p>
+          "Opening a link changes none of your games or records. Once you move in it, it replaces your own game in that valley."
         </p>
       </section>
     </div>

@@ -22,11 +22,12 @@ test "the rules say how far along an arm a ridge counts" with test_tabs {
   )
 }
 
-test "the rules explain the timeline, editing and trails, and list their keys" with test_tabs {
+test "the rules explain the timeline, editing, trails and Share, and list the keys" with test_tabs {
   tab = open_game()
   tab.click("How to play")
   expect tab.texts(css(".rules h3"))
-    == ["Boulders", "Forks", "Keys", "Looking back", "Changing a century", "Trails"]
+    == ["Boulders", "Forks", "Keys", "Looking back", "Changing a century", "Trails", "Sharing"]
+  expect tab.has_text(css(".rules"), "copies a link to this valley and all of its centuries.")
   for words in ["A century earlier", "A century later", "Insert a century", "Remove a century"] {
     expect tab.has_text(css(".keys"), words)
   }

@@ -3,7 +3,7 @@ import url
 import ./century { Climate }
 
 const last_valley = 1_000_000
-const most_centuries = 1000
+pub const most_centuries = 1000
 
 pub type GameLink { pub readonly valley: Int, pub readonly climates: List<Climate> }
   claim 1 <= @valley <= last_valley and @climates.size <= most_centuries
