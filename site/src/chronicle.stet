@@ -22,12 +22,21 @@ pub type Chronicle {
 
 // The centuries are played again, and not just restored, so that they can still be undone.
 pub fn Chronicle.new(puzzle: Puzzle, climates: [Climate]) -> Chronicle {
+  claim result.version.game.puzzle == puzzle and result.version.game.follows(climates)
+  claim result.moment == result.end()
+
   var chronicle = Chronicle {
     version: Version { game: Game(puzzle) },
     history: undo.History<Version>.new(),
   }
 
-  for climate in climates { chronicle.add(climate) }
+  for played, climate in climates {
+    invariant chronicle.version.game.puzzle == puzzle and chronicle.moment == chronicle.end()
+    invariant chronicle.version.game.follows(climates[..played])
+
+    chronicle.add(climate)
+  }
+
   chronicle
 }
 

@@ -1,5 +1,10 @@
 // Opening a link on the page.
+import random { Rng }
 import test_tabs { BrowserTab, css, open_blank_tab }
+import ./campaign { level_numbered }
+import ./description { describe }
+import ./game { Game }
+import ./link { request_in }
 import ./playing {
   century_numbered, description_in, hint_in, message_in, open_game, open_valley, pick_valley,
   play_centuries, tally_in, timeline_in, unfinished_in,
@@ -164,4 +169,37 @@ test "a link opens with the storage full, and again after a reload" {
   tab.visit("/?valley=12&run=SM")
   tab.reload()
   expect game_in(tab) == "The Trident: SM, now"
+}
+
+// A link to any valley, which more often than not has had something spliced into it.
+fn random_address(edit rng: Rng) -> Text {
+  run = List.filled_by(rng.below(40), _ => ["S", "M", "W", "s", "m", "w"][rng.below(6)]).join("")
+  query = "valley={1 + rng.below(1_000_000)}&run={run}"
+  junk = ["", "", "", "", "%", "%E0", "%00", "&", "=", "?", "#", "+", "/", "9", "é", "<b>", "&run="]
+  at = rng.below(query.size + 1)
+  "/?{query.first_bytes(at)}{junk[rng.below(junk.size)]}{query.bytes[at..].utf8_lossy()}"
+}
+
+test "whatever is done to a link, the page opens, with the link's game or the one that it had" {
+  set_time_limit(5m)
+  tab = open_game()
+  var rng = random.new(each(0..3)), opened = 0, refused = 0
+  for _ in 0..16 {
+    (address, before) = (random_address(edit rng), game_in(tab))
+    tab.visit(address)
+    request = request_in(address)
+    expect (address, message_in(tab) == bad_link) == (address, request is :mangled)
+    if request is :game(link) {
+      level = level_numbered(link.valley)
+      game = Game.made_by(level.puzzle(), link.climates)
+      expect tally_in(tab) == "{game.climates.size} used, par {level.par}"
+      expect description_in(tab) == describe(level, game.glacier)
+      opened += 1
+    } else {
+      expect game_in(tab) == before
+      refused += 1
+    }
+  }
+
+  expect opened > 0 and refused > 0
 }
