@@ -48,7 +48,7 @@ The brief leaves ties at a fork open. The code would take the first arm, but the
 - Opening a link shows its valley at the end of its centuries, and Undo steps back through them. Centuries after the first win are dropped. Small letters and percent escapes will do, and an empty run has no centuries. Any other part of the address is ignored, and so is a second `valley` or `run`.
 - If an address has `valley` or `run` but isn't such a link, the page opens as it would without them, and says "That link isn't a game."
 - Opening a link isn't a move. It leaves your own unfinished game in that valley as it was, and a link that wins earns no record, even after a reload or in a new tab. Your first move in it, which may be Undo, makes it that valley's kept game in place of your own, and a win from then on counts.
-- A link stays in the address bar until you move or open another game, so that a reload never takes you back to it.
+- A link stays in the address bar until you move or open another game. It's then taken out, so that a reload comes back to your own game.
 
 ## What's kept
 
@@ -72,7 +72,7 @@ In any pile, every lettered rock's letter can be read. Boulders lie in rows of t
 
 ## What's proved
 
-These hold for every valley and every run of centuries, for calls that return. Nothing is proved about panics, or about whether a search ends.
+These hold for every valley and every run of centuries, for calls that return. Apart from reading an address, nothing is proved about panics, or about whether a search ends.
 
 - **A century is exactly what the table says:** its rounds of melt, and then a unit of snow for each head in turn, once or twice. So no head goes without its snow, and a warm century takes just the cells that have fewer than two more of ice leading on from them.
 - **Ice changes only by whole units of snowfall and melt.** The ice on the ground always equals the first ice, plus the snowfall, less the melt. A unit of snow adds just the first bare cell on its route, or melts in a lake, and a round of melt takes just the end of each tongue.
@@ -90,7 +90,9 @@ These hold for every valley and every run of centuries, for calls that return. N
 - The film behind the animation and the forecast has just the steps of the century that the game would play. Drawing it is only tested.
 - Adding a result to the records never drops one, makes one worse or touches another valley's. Saving them is only tested.
 - **A game that's taken up is exactly what its saved centuries make of the start,** or a fresh one if they win.
-- Adding a game to the kept games touches no other valley's, and replaces its own valley's just when its move has a higher number. Numbering the moves, saving the games and putting one on the screen are only tested.
+- **A link reads back as the very valley and centuries that it was made from,** at any address that has no query or fragment. There's a link for just the games that are within the limits, and a game that's set up from a link's centuries has all of them up to its first win, and shows its end. Which letter stands for which weather, the copying, and passing the address to the game are only tested.
+- **Reading an address always ends, and never panics,** however it's mangled. Which addresses are refused, and that the page then opens, are only tested.
+- Adding a game to the kept games touches no other valley's, and replaces its own valley's just when its move has a higher number. A game that's marked as coming from a link is never added. Marking it, giving it no record, numbering the moves, saving the games and putting one on the screen are only tested.
 - The list of made-up valleys for the picker has just those with a record or a kept game of at least one century, in order of number. Showing it is only tested.
 
 ## What's checked as it's built or run
@@ -105,24 +107,25 @@ These hold for every valley and every run of centuries, for calls that return. N
 - That the made-up valleys haven't changed, for numbers 13 to 200 and two large ones, and that an old save can still be won in each of valleys 1 to 20.
 - The page: its buttons, keys, notebook, dialogs, stars and saves, and its fit in windows from 320 to 1700 pixels wide, upright and on their side. In 36 shapes of window, no message covers or moves anything. Random keys and reloads are compared with a model of the history and the record, and so are three tabs that play, open valleys and reload in turn. Saving is also tried with the storage full, with old saves and with a tab that missed another's moves.
 - Looking and editing: random looks, edits, Undo, Redo and reloads are compared with a model, both in the rules and on the page with its saves. The timeline is measured in ten windows from 280 to 1700 pixels wide, and used by touch in two.
+- Links: good, mangled and random ones are opened on the page, with reloads, other tabs, old saves and the storage full. Share is used by touch in three windows, and with a fake browser that's slow to copy or refuses.
 - Trails: tests read the strong and faint parts and the rings back from the canvas, in two valleys. By positions and sizes, no two trails run on top of each other along a way that they share, and no ring touches a sign, in any cell of any landform.
 - The map: tests read the ice, rocks, ridges, flags and signs' colors back from the canvas, and the forecast for a ride, a push, a melt, a mild century and a fork that turns. They also read the heights on two signs, all five letters on rocks and flags, and the letters in five kinds of pile, by comparing pixels with the shapes of a bold sans-serif font.
 - Where things go on the map: that each flag is by its own meadow and hides nothing, for every three meadows in every landform; that each boulder shows in a pile of up to six, where no lettered rock lies on the middle of another; and that no name is covered in the first 200 valleys. These go by positions and sizes, and not by pixels.
 
-Speed has only been measured by hand. With 300 made-up valleys solved, the picker opened in half a second. With 500 centuries, a look took up to 0.05 s and an edit up to 0.2 s, or 0.6 s with the processor slowed to a quarter.
+Speed has only been measured by hand. With 300 made-up valleys solved, the picker opened in half a second. With 500 centuries, a look took up to 0.05 s and an edit up to 0.2 s, or 0.6 s with the processor slowed to a quarter. A link with 1,000 centuries opened in under half a second.
 
 The scenery, the names on the map, the timeline's scroll bar and the forecast's dotted trails have only been looked at. The sounds run in a test, but nobody has listened to them.
 
 ## The code
 
-It's all in site/src, with each file's tests beside it. The model is in model.tests, the pinned valleys are in pins.tests, the page's looks and edits are in looking.tests and editing.tests, and the longer proofs are in site/src/proofs.
+It's all in site/src, with each file's tests beside it. The model is in model.tests, the pinned valleys are in pins.tests, the page's looks and edits are in looking.tests and editing.tests, its opening of links is in opening.tests, and the longer proofs are in site/src/proofs.
 
 | Part | Files |
 |-|-|
-| The rules and the search, with their claims | valley, glacier, century, puzzle, game, revision, chronicle, trail, forks, journal, solver, hint |
+| The rules and the search, with their claims | valley, glacier, century, puzzle, game, revision, chronicle, trail, forks, journal, link, solver, hint |
 | Levels | landform, atlas, level, rocks, campaign, uncharted |
 | From a glacier to a picture | point, chart, terrain, placement, scene, film, description, and paint/ |
-| State | play, projector, forecast, screen, sound, commands |
-| Views | app, map_view, timeline, controls, notebook, verdict, valley_picker, help, stars |
+| State | play, projector, forecast, screen, address, sound, commands |
+| Views | app, map_view, timeline, controls, notebook, verdict, sharing, valley_picker, help, stars |
 
-It uses Stet's look, icons, dialog, menus, shortcuts and extra/undo. It leaves out extra/zoomable, since the whole valley has to be seen at once, and toasts, since a hint or a warning has to stay until the game moves on. Tooltips would cover the forecast, and neither the notebook's two-line lists nor the picker's tiles have anything for extra/data_table to sort. The timeline doesn't use widgets/list_keys, since its arrows are shortcuts that work wherever the focus is.
+It uses Stet's look, icons, dialog, menus, shortcuts and extra/undo. It leaves out extra/zoomable, since the whole valley has to be seen at once, and toasts, since a hint or a warning has to stay until the game moves on. A link to copy by hand isn't in a dialog, which would hide the valley. Tooltips would cover the forecast, and neither the notebook's two-line lists nor the picker's tiles have anything for extra/data_table to sort. The timeline doesn't use widgets/list_keys, since its arrows are shortcuts that work wherever the focus is.
