@@ -112,6 +112,8 @@ These hold for every valley and every run of centuries, for calls that return. A
 - The map: tests read the ice, rocks, ridges, flags and signs' colors back from the canvas, and the forecast for a ride, a push, a melt, a mild century and a fork that turns. They also read the heights on two signs, all five letters on rocks and flags, and the letters in five kinds of pile, by comparing pixels with the shapes of a bold sans-serif font.
 - Where things go on the map: that each flag is by its own meadow and hides nothing, for every three meadows in every landform; that each boulder shows in a pile of up to six, where no lettered rock lies on the middle of another; and that no name is covered in the first 200 valleys. These go by positions and sizes, and not by pixels.
 
+Every made-up valley that a link can name, up to 1,000,000, was made once by hand in a native build, and none failed or hung. Only a sample has been drawn.
+
 Speed has only been measured by hand. With 300 made-up valleys solved, the picker opened in half a second. With 500 centuries, a look took up to 0.05 s and an edit up to 0.2 s, or 0.6 s with the processor slowed to a quarter. A link with 1,000 centuries opened in under half a second.
 
 The scenery, the names on the map, the timeline's scroll bar and the forecast's dotted trails have only been looked at. The sounds run in a test, but nobody has listened to them.
