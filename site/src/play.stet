@@ -239,5 +239,10 @@ fn stored<T: Json + Owned>(key: Str, take default: T) -> T {
 }
 
 fn current_bookmark() -> Bookmark {
-  Bookmark { valley: @level.id, climates: @game.climates, move: @move_number, is_borrowed: @is_borrowed }
+  Bookmark {
+    valley: @level.id,
+    climates: @game.climates,
+    move: @move_number,
+    is_borrowed: @is_borrowed,
+  }
 }
