@@ -72,28 +72,47 @@ In any pile, every lettered rock's letter can be read. Boulders lie in rows of t
 
 ## What's proved
 
-These hold for every valley and every run of centuries, for calls that return. Apart from reading an address, nothing is proved about panics, or about whether a search ends.
+These rules are proved for every valley and every run of centuries. They share two gaps:
 
-- **A century is exactly what the table says:** its rounds of melt, and then a unit of snow for each head in turn, once or twice. So no head goes without its snow, and a warm century takes just the cells that have fewer than two more of ice leading on from them.
-- **Ice changes only by whole units of snowfall and melt.** The ice on the ground always equals the first ice, plus the snowfall, less the melt. A unit of snow adds just the first bare cell on its route, or melts in a lake, and a round of melt takes just the end of each tongue.
-- **A boulder moves only when ice carries or pushes it.** Each unit of snow moves the riders on its route, and a lone boulder on the land that it covers, by one cell, and leaves the others alone. Melt moves none. Over a century, each goes only downstream, none moves in a warm one, and any that has moved has ice where it was.
-- **A boulder is never lost.** A game has as many as it began with, each is in a cell of the valley, and none rides where there's no ice.
+- The proofs are of the rules, and not of the page. It's only tested that a button or a key uses the right rule on the right game, and that the answer is then shown, drawn or saved.
+- They say what an answer is, but not that one always comes. Only reading an address is proved never to crash or hang.
+
+### Ice and boulders
+
+- **A century is exactly what the table says:** first the melt, and then the snow, a unit at a time for each head in turn.
+- **Ice changes only by whole units of snowfall and melt.** The ice on the ground always equals the first ice, plus the snowfall, less the melt. A unit of snow covers just the first bare cell on its route, or melts in a lake. A unit of melt takes just the end of a tongue.
+- **A boulder moves only when ice carries or pushes it,** and only downstream. Each unit of snow carries the boulders that ride on its route one cell on, and pushes a lone boulder one cell ahead of the ice. Nothing else moves one.
+- **A boulder is never lost.** A game has as many as it began with, each is in the valley, and none rides where there's no ice.
 - **Two or more boulders that lie in one cell of land are a ridge,** which never moves or comes apart.
-- **At a fork, ice takes a route that's no higher than the other, counting ridges.** A route's height is its floor, plus 10 m for each boulder in a ridge in its *reach*. The heights and the marked arm that are worked out for the signs and the notebook are those same ones. That a reach runs just as far as the next fork, meeting or lake is only tested.
-- **A game is won exactly when** every marked rock is in its own meadow, with no ice there. No century is played after that, and a game's glacier is always just what its listed centuries make of the start.
-- **A rock that's called stuck, sunk or beyond reach can never be delivered.** It's called so exactly when it's outside its meadow, and either is in a ridge or has no way down to the meadow. A game can be lost with no rock called so, and then only a hint tells you.
-- **The solver finds a shortest win whenever there's one.** A hint that names a century names the first of a shortest win, with its length. A hint says to change a century only if there's no win from the moment that it was given. No win is possible after that century, and one was just before it, provided that the valley can be won at all. Par is stored or made up without the solver, so par is only tested.
-- **However a game was edited, each moment is exactly what the centuries before it make of the start,** and only its end can be a win.
-- **An edit changes nothing before its own century.** It gives just the run that was asked for, cut off at its first win. The moment then goes to the end after a win, and otherwise stays for Remove and moves on one for the others. Which edit a button or a key asks for is only tested, and so is what Undo and Redo bring back.
-- **Looking back changes only the moment,** and neither the game nor what can be undone or redone. The page's function for a look never touches the storage, where the records are. That the timeline, the arrows and the same weather call just that function is only tested.
-- A rock's trail runs from its first cell to its last with no gap, through its cell at every moment. That it takes the same side of a mountain as the rock did within a century is only tested, and so is drawing it.
-- The film behind the animation and the forecast has just the steps of the century that the game would play. Drawing it is only tested.
-- Adding a result to the records never drops one, makes one worse or touches another valley's. Saving them is only tested.
-- **A game that's taken up is exactly what its saved centuries make of the start,** or a fresh one if they win.
-- **A link reads back as the very valley and centuries that it was made from,** at any address that has no query or fragment. There's a link for just the games that are within the limits, and a game that's set up from a link's centuries has all of them up to its first win, and shows its end. Which letter stands for which weather, the copying, and passing the address to the game are only tested.
-- **Reading an address always ends, and never panics,** however it's mangled. Which addresses are refused, and that the page then opens, are only tested.
-- Adding a game to the kept games touches no other valley's, and replaces its own valley's just when its move has a higher number. A game that's marked as coming from a link is never added. Marking it, giving it no record, numbering the moves, saving the games and putting one on the screen are only tested.
-- The list of made-up valleys for the picker has just those with a record or a kept game of at least one century, in order of number. Showing it is only tested.
+- **At a fork, ice never takes the higher route.** A route's height is its floor, plus 10 m for each boulder in a ridge along that arm. The signs and the notebook are given those same heights. That an arm runs just as far as the next fork, meeting or lake is only tested.
+- **The animation and the forecast have just the steps of the real century.**
+- **A rock's trail has no gap,** and runs from its first cell to its last, through its cell at every moment. If a rock goes all the way round a mountain within a century, it's only tested that the trail takes the same side.
+
+### Winning and hints
+
+- **A game is won exactly when every lettered rock is in its own meadow, with no ice there.** No century follows a win.
+- **A rock that's called stuck, sunk or beyond reach can never be delivered.** It's called so exactly when it's outside its meadow, and either is in a ridge or has no way down to the meadow. A game can be lost with no such rock, and then only a hint tells you.
+- **If there's a way to win, a hint gives the first century of a shortest one,** and its length.
+- **If there's none, a hint names the century that lost the game.** A win was possible just before it, and not after. That each valley can be won at all is only tested, and so are par and the stars.
+
+### Looking back and editing
+
+- **However a game was edited, each moment is exactly what the centuries before it make of the start.**
+- **An edit changes nothing before its own century.** It gives just the run that was asked for, cut off at its first win. After a win it shows the end. Otherwise Remove stays at the same moment, and the other edits move on one. What Undo and Redo bring back is only tested.
+- **Looking back changes neither the game nor what can be undone or redone,** and it saves nothing, so it can't change a saved record.
+
+### Links
+
+- **A link reads back as the very valley number and centuries that it was made from.** A link can be made for just the games that are within the limits. It's only tested that Share puts the whole game in it, that S, M and W stand for the right weather, and that a number means the same valley for everyone.
+- **A game that's set up from a link has all of its centuries, up to the first win,** and starts at its end.
+- **Reading an address never crashes or hangs,** however it's mangled. Which addresses are refused, and that the page then opens, are only tested.
+
+### Records and kept games
+
+- **Adding a win to the records never drops a record or makes one worse,** and changes no other valley's.
+- **A kept game is taken up exactly as its centuries left it,** or fresh if they win.
+- **When kept games are merged, as from two tabs, each valley keeps its later one,** going by a count of its moves. A game that's marked as a link's is left out. Counting the moves, marking a link's game and giving it no record are only tested. Your first move in a link's game, even Undo, does replace your own game in that valley.
+- **The picker's list of made-up valleys has just those with a record or a kept game,** in order of number. A game with no centuries doesn't count.
 
 ## What's checked as it's built or run
 
