@@ -153,6 +153,46 @@ test "a move in a link's game makes it the valley's kept game, in every tab" {
   expect timeline_in(first) == "SMW, now"
 }
 
+test "a link's game leaves an unfinished game alone, through moves and reloads" {
+  set_time_limit(120s)
+  tab = open_valley("The Trident")
+  play_centuries(tab, "SMWMSWMS")
+  tab.visit("/?valley=12&run=WWW")
+  tab.click("Undo")
+  play_centuries(tab, "S")
+  tab.reload()
+  expect game_in(tab) == "The Trident: WWS, now" and tally_in(tab) == "3 used, par 10"
+  tab.click("Start over")
+  play_centuries(tab, "M")
+  expect unfinished_in(tab) == ["12. The Trident: 8 used"]
+  pick_valley(tab, "The Trident")
+  expect timeline_in(tab) == "SMWMSWMS, now"
+  play_centuries(tab, "SS")
+  expect tab.is_visible("Found, after 10 centuries")
+}
+
+test "a link's game that's edited into a win earns a record, though it isn't kept" {
+  tab = open_valley("The Trident")
+  play_centuries(tab, "SMW")
+  tab.visit("/?valley=12&run=SSWMSWMSSS")
+  tab.click(century_numbered(2))
+  play_centuries(tab, "M")
+  expect tab.is_visible("Found, after 10 centuries") and record_in(tab, 12) == "Best 10, par 10"
+  expect unfinished_in(tab) == ["12. The Trident: 3 used"]
+  pick_valley(tab, "The Trident")
+  expect timeline_in(tab) == "SMW, now"
+}
+
+test "Undo and Redo neither keep a link's game nor earn a record, but a century keeps it" {
+  tab = open_game(address: "/?valley=12&run=SMWMSWMSSS")
+  for button in ["Undo", "Redo", "Undo"] { tab.click(button) }
+  expect record_in(tab, 12) == "Par 10" and unfinished_in(tab) == []
+  tab.visit("/?valley=500&run=SW")
+  play_centuries(tab, "M")
+  expect unfinished_in(tab) == ["500. The Bright Fells: 3 used"]
+  expect game_in(open_game()) == "The Bright Fells: SWM, now"
+}
+
 test "a link doesn't cost an old save its game, or a win its record" {
   tab = open_blank_tab()
   tab.store(:local, "glacier.bookmark", `{"valley":12,"climates":["snowy","mild","warm"]}`)
