@@ -135,22 +135,22 @@ test "a ridge changes the heights in the notebook, and the route that's marked" 
   expect tab.texts(css(".routes .taken span")) == ["Larch Arm"]
 }
 
-type Move = century(Climate) | undo | redo | start_over | reload
+pub type Move = century(Climate) | undo | redo | start_over | reload
 
 // The model of the page is the list of centuries on show, and the lists behind and ahead of it.
-data Session {
+pub data Session {
   behind: List<List<Climate>> = [],
   climates: List<Climate> = [],
   ahead: List<List<Climate>> = [],
 }
 
-fn Session.go_to(edit self, take climates: List<Climate>) {
+pub fn Session.go_to(edit self, take climates: List<Climate>) {
   if climates == @climates { return }
   @behind.push(replace(edit @climates, climates))
   @ahead = []
 }
 
-fn Session.make(edit self, move: Move, is_won: Bool) {
+pub fn Session.make(edit self, move: Move, is_won: Bool) {
   match move {
     :century(climate) => if not is_won { @go_to(@climates + [climate]) }
     :undo => if @behind.pop() is some(earlier) { @ahead.push(replace(edit @climates, earlier)) }
@@ -163,7 +163,7 @@ fn Session.make(edit self, move: Move, is_won: Bool) {
   }
 }
 
-fn make_in(tab: BrowserTab, move: Move) {
+pub fn make_in(tab: BrowserTab, move: Move) {
   match move {
     :century(climate) => tab.press("{Int(climate) + 1}")
     :undo => tab.press("z")
@@ -273,7 +273,7 @@ data Browser {
   best: Map<Int, Int> = Map(),
 }
 
-fn wins_in(valley: Int, climates: [Climate]) -> Bool {
+pub fn wins_in(valley: Int, climates: [Climate]) -> Bool {
   model_after(valley, climates).is_won(levels[valley - 1].meadows())
 }
 
