@@ -47,12 +47,14 @@ The brief leaves ties at a fork open. The code would take the first arm, but the
 - A link holds a valley from 1 to 1,000,000, in digits, and up to 1,000 centuries. Share is off for a game beyond that.
 - Opening a link shows its valley at the end of its centuries, and Undo steps back through them. Centuries after the first win are dropped. Small letters and percent escapes will do, and an empty run has no centuries. Any other part of the address is ignored, and so is a second `valley` or `run`.
 - If an address has `valley` or `run` but isn't such a link, the page opens as it would without them, and says "That link isn't a game."
-- Opening a link isn't a move. It leaves your own unfinished game in that valley as it was, and a link that wins earns no record, even after a reload or in a new tab. Your first move in it, which may be Undo, makes it that valley's kept game in place of your own, and a win from then on counts.
+- A link's game never replaces your unfinished game, which is one that has centuries and isn't won. While you have one in that valley, the link's game belongs to its tab alone, through any moves and reloads, and choosing the valley takes up yours.
+- If you have none there when you play or edit a century in it, the link's game becomes the kept game. From then on it's your own, like any other.
+- Opening a link, Undo, Redo and Start over neither keep its game nor earn a record. Once you've played or edited a century in it, a win counts, whether or not the game is kept.
 - A link stays in the address bar until you move or open another game. It's then taken out, so that a reload comes back to your own game.
 
 ## What's kept
 
-- Each valley keeps the game that was last moved there, in any tab. Only a century, an edit, Undo, Redo or Start over changes it, so opening a valley never loses or changes an unfinished game or a record.
+- Each valley keeps the game of your own that was last moved there, in any tab. Only a century, an edit, Undo, Redo or Start over changes it, so opening a valley never loses or changes an unfinished game or a record.
 - Opening a valley, by the picker or by Next valley, takes up that game, and Undo steps back through its centuries. If it was won or started over, the valley opens fresh. What could be redone isn't kept. The picker says how many centuries each unfinished game has used.
 - After the first twelve, the picker offers the first made-up valley that's unsolved, and each that's solved or has an unfinished game, four at a time in order of number. "Of 36 stars" counts only the first twelve.
 - A tab's screen changes only by what's done in that tab. It comes back to its own game after a reload, even if another tab has moved in that valley since, and choosing the valley again takes up the later game. A new tab shows the game that was last moved or opened.

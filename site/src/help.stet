@@ -86,7 +86,9 @@ pub view Help(on.close) {
           "A link holds up to {most_centuries.with_commas()} centuries."
         </p>
         <p>
-          "Opening a link changes none of your games or records. Once you move in it, it replaces your own game in that valley."
+          "A link never replaces your unfinished game in its valley. Choose the valley to go back to yours. "
+          "If you have none there, the link's game is kept once you play or change a century. "
+          "After you've played or changed one, a win counts either way."
         </p>
       </section>
     </div>

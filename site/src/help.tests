@@ -28,6 +28,7 @@ test "the rules explain the timeline, editing, trails and Share, and list the ke
   expect tab.texts(css(".rules h3"))
     == ["Boulders", "Forks", "Keys", "Looking back", "Changing a century", "Trails", "Sharing"]
   expect tab.has_text(css(".rules"), "copies a link to this valley and all of its centuries.")
+  expect tab.has_text(css(".rules"), "A link never replaces your unfinished game in its valley.")
   for words in ["A century earlier", "A century later", "Insert a century", "Remove a century"] {
     expect tab.has_text(css(".keys"), words)
   }

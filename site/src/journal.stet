@@ -1,6 +1,9 @@
 // What's kept from one visit to the next.
 import json { Json }
 import ./century { Climate }
+import ./game { Game }
+import ./glacier { Glacier }
+import ./puzzle { Puzzle }
 
 // The fewest centuries in which each valley has been solved, by the valley's id.
 pub data Records { best: Map<Int, Int> = Map() }
@@ -33,11 +36,35 @@ pub data Bookmark {
   valley: Int = 1,
   climates: List<Climate> = [],
   move: Int = 0,
-  // A game that came by a link is someone else's, until the player moves in it.
+  // A game that came by a link is someone else's, until it becomes its valley's kept game.
   is_borrowed: Bool = false,
+  // Whether the player has played or edited a century in such a game.
+  is_tried: Bool = false,
 }
 
 Bookmark is Json
+
+pub fn Bookmark.can_earn_record(self) -> Bool { not @is_borrowed or @is_tried }
+
+// A game is unfinished if it has centuries and isn't won.
+pub fn Bookmark.is_unfinished(self, puzzle: Puzzle) -> Bool {
+  claim result
+    == (not @climates.is_empty() and every played in 0..=@climates.size {
+      not puzzle.is_won_by(Glacier(puzzle.start), @climates[..played])
+    })
+
+  not Game.taken_up(puzzle, @climates).climates.is_empty()
+}
+
+// Notes that a century has been played or edited. Nothing else makes a link's game the player's.
+pub fn Bookmark.note_century(edit self, puzzle: Puzzle, games: KeptGames) {
+  spec has_own = games.game_in(old @valley).is_unfinished(puzzle)
+  claim @is_borrowed == (old @is_borrowed and has_own) and @can_earn_record()
+  claim identical(self, Bookmark { ..old self, is_borrowed: @is_borrowed, is_tried: @is_tried })
+
+  @is_borrowed = @is_borrowed and games.game_in(@valley).is_unfinished(puzzle)
+  @is_tried = @is_borrowed
+}
 
 // The game that was last moved in each valley, by the valley's id. One that was won or started over
 // stays too, so that a tab which still shows an earlier game can't bring that back.

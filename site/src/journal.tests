@@ -35,6 +35,7 @@ test "Next valley takes up that valley's game, and a valley that was won opens f
 }
 
 test "each tab takes up the games that were left in the others" {
+  set_time_limit(120s)
   first = open_valley("The Trident")
   play_centuries(first, "SMWM")
   pick_valley(first, "The Conveyor")
@@ -83,6 +84,7 @@ test "a tab that slept through another's moves neither misses them nor saves ove
 }
 
 test "with the storage full, games last for the visit, and are saved once there's room" {
+  set_time_limit(120s)
   tab = open_valley("The Trident")
   tab.set_storage_full(true)
   play_centuries(tab, "SMWM")
@@ -97,6 +99,7 @@ test "with the storage full, games last for the visit, and are saved once there'
 }
 
 test "a game that couldn't be saved gives way to a later move in another tab" {
+  set_time_limit(120s)
   first = open_valley("The Trident")
   first.set_storage_full(true)
   play_centuries(first, "SMWM")

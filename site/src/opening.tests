@@ -103,20 +103,20 @@ test "an address that isn't meant as a link brings no message, and is left as it
   expect tab.address() == "/?from=mail"
 }
 
-test "a reload, or a new tab, shows a link's game and all that's been done since" {
+test "a reload shows a link's game and all that's been done since, and a new tab only what's kept" {
   tab = open_game(address: "/?valley=12&run=SM")
   tab.reload()
   expect game_in(tab) == "The Trident: SM, now" and tab.address() == "/?valley=12&run=SM"
-  expect game_in(open_game()) == "The Trident: SM, now"
-  (step, game) = each(
-    ("3", "The Trident: SMW, now"),
-    ("z", "The Trident: S, now"),
-    ("r", "The Trident: , now"),
-    ("pick", "The Conveyor: , now"),
+  expect game_in(open_game()) == "The First Ride: , now"
+  (step, game, in_new_tab) = each(
+    ("3", "The Trident: SMW, now", "The Trident: SMW, now"),
+    ("z", "The Trident: S, now", "The First Ride: , now"),
+    ("r", "The Trident: , now", "The First Ride: , now"),
+    ("pick", "The Conveyor: , now", "The Conveyor: , now"),
   )
   if step == "pick" { pick_valley(tab, "The Conveyor") } else { tab.press(step) }
   tab.reload()
-  expect game_in(tab) == game and tab.address() == "/" and game_in(open_game()) == game
+  expect game_in(tab) == game and tab.address() == "/" and game_in(open_game()) == in_new_tab
 }
 
 test "until a move, a link changes no kept game and no record, however it comes back" {
@@ -140,17 +140,33 @@ test "until a move, a link changes no kept game and no record, however it comes 
   }
 }
 
-test "a move in a link's game makes it the valley's kept game, in every tab" {
+test "a century keeps a link's game, in every tab, only once the player's own is over" {
   first = open_valley("The Trident")
   play_centuries(first, "WWWW")
   second = open_game(address: "/?valley=12&run=SM")
   play_centuries(first, "W")
   expect unfinished_in(second) == ["12. The Trident: 5 used"]
   play_centuries(second, "W")
+  expect unfinished_in(first) == ["12. The Trident: 5 used"]
+  first.click("Start over")
+  second.click("Undo")
+  expect unfinished_in(first) == []
+  play_centuries(second, "M")
   first.reload()
-  expect timeline_in(first) == "WWWWW, now"
+  expect timeline_in(first) == ", now"
   pick_valley(first, "The Trident")
-  expect timeline_in(first) == "SMW, now"
+  expect timeline_in(first) == "SMM, now"
+}
+
+test "choosing the valley takes up the player's game, even if the link's has the same centuries" {
+  tab = open_game()
+  play_centuries(tab, "SS")
+  tab.visit("/?valley=1&run=SSW")
+  tab.click("Undo")
+  pick_valley(tab, "The First Ride")
+  expect timeline_in(tab) == "SS, now" and tab.is_disabled("Redo")
+  play_centuries(tab, "M")
+  expect unfinished_in(tab) == ["1. The First Ride: 3 used"]
 }
 
 test "a link's game leaves an unfinished game alone, through moves and reloads" {

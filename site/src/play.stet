@@ -9,6 +9,7 @@ import ./film { Film }
 import ./game { Game }
 import ./hint { Hint, hint_for }
 import ./journal { Bookmark, KeptGames, Records }
+import ./level { Level }
 import ./link { GameLink }
 import ./projector
 import ./sound
@@ -23,12 +24,13 @@ live saved_games = storage.slot(games_key, KeptGames {}, shows_notice: false)
 // A tab comes back to its own game, and a new one takes up the game that was last moved in any.
 live shared_bookmark = storage.slot("glacier.bookmark", Bookmark {}, shows_notice: false)
 live own_bookmark = storage.slot("glacier.tab", Bookmark {}, area: :tab, shows_notice: false)
-live bookmark = @own_bookmark.found else @shared_bookmark.value
+live first_bookmark = @own_bookmark.found else @shared_bookmark.value
 
-pub var level = level_numbered(@bookmark.valley)
+pub var level = level_numbered(@first_bookmark.valley)
 pub var chronicle = Chronicle(@level.puzzle(), [])
-var move_number = @bookmark.move
-var is_borrowed = @bookmark.is_borrowed
+
+// The game on the screen, as it's saved.
+var bookmark = Bookmark {}
 
 // Each of these takes the last one's place, and goes when the game or the moment changes.
 pub type Message = hint(Hint) | bad_link | copied | copy_by_hand(link: Text)
@@ -62,12 +64,12 @@ pub live is_at_rest = not projector.is_playing
 pub live is_found = @is_at_rest and @shown.is_won()
 
 task resume {
-  @chronicle = Chronicle(@level.puzzle(), @bookmark.climates)
+  set_up(@level, @first_bookmark)
 
   // A bookmark can be from an old save, or outlast a game or a record whose save failed.
   @own_games.add(@shared_bookmark.value)
-  @own_games.add(current_bookmark())
-  @own_bookmark.set(current_bookmark())
+  @own_games.add(@bookmark)
+  @own_bookmark.set(@bookmark)
   save_games()
   save_wins()
 
@@ -79,12 +81,15 @@ task resume {
   }
 }
 
+fn set_up(take opened: Level, take saved: Bookmark) {
+  @level = opened
+  @chronicle = Chronicle(@level.puzzle(), saved.climates)
+  @bookmark = Bookmark { ..saved, valley: @level.id, climates: @game.climates }
+}
+
 // This isn't a move, so the valley's kept game and its record stay as they are.
 fn open_link(link: GameLink) {
-  @level = level_numbered(link.valley)
-  @chronicle = Chronicle(@level.puzzle(), link.climates)
-  @move_number = 0
-  @is_borrowed = true
+  set_up(level_numbered(link.valley), Bookmark { climates: link.climates, is_borrowed: true })
   jump()
 }
 
@@ -93,16 +98,15 @@ pub fn open_valley(id: Int) {
   kept = kept_games().game_in(id)
   climates = Game.taken_up(opened.puzzle(), kept.climates).climates
 
-  // If that game is on the screen already, it keeps its hint and what could be redone.
-  if id == @level.id and climates == @game.climates {
+  // If that game is on the screen already, it keeps its hint and what could be redone. A link's
+  // game is another game, even with the same centuries.
+  if id == @level.id and climates == @game.climates and not @bookmark.is_borrowed {
     look_at(climates.size)
     return
   }
 
-  @level = opened
-  @chronicle = Chronicle(@level.puzzle(), climates)
-  @move_number = kept.move
-  @is_borrowed = false
+  set_up(opened, Bookmark { ..kept, climates })
+  address.forget_link()
   jump()
 }
 
@@ -147,7 +151,8 @@ pub fn remove() {
 fn finish_move() {
   @message = none
   @has_looked = false
-  keep_game()
+  if @bookmark.is_borrowed { @bookmark.note_century(@level.puzzle(), kept_games()) }
+  note_move()
   save()
   if @game.is_won() { celebrate() }
 }
@@ -161,20 +166,20 @@ action celebrate() {
 
 pub fn step_back() {
   if not @chronicle.undo() { return }
-  keep_game()
+  note_move()
   jump()
 }
 
 pub fn step_forward() {
   if not @chronicle.redo() { return }
-  keep_game()
+  note_move()
   jump()
 }
 
 pub fn start_over() {
   if not @game.climates.is_empty() {
     @chronicle.start_over()
-    keep_game()
+    note_move()
   }
 
   jump()
@@ -192,18 +197,19 @@ fn jump() {
   save()
 }
 
-// Makes the game that has just been moved its valley's kept game. The move is numbered on from
-// what's stored, so that if it can't be saved, it gives way to a later move in another tab.
-fn keep_game() {
-  @is_borrowed = false
-  @move_number = stored(games_key, KeptGames {}).game_in(@level.id).move + 1
-  @own_games.latest[@level.id] = current_bookmark()
+// A move makes the player's own game its valley's kept game. The move is numbered on from what's
+// stored, so that if it can't be saved, it gives way to a later move in another tab.
+fn note_move() {
+  @bookmark.climates = @game.climates
+  address.forget_link()
+  if @bookmark.is_borrowed { return }
+  @bookmark.move = stored(games_key, KeptGames {}).game_in(@level.id).move + 1
+  @own_games.latest[@level.id] = @bookmark
 }
 
 fn save() {
-  if not @is_borrowed { address.forget_link() }
-  @own_bookmark.set(current_bookmark())
-  @shared_bookmark.set(current_bookmark())
+  @own_bookmark.set(@bookmark)
+  if not @bookmark.is_borrowed { @shared_bookmark.set(@bookmark) }
   save_games()
   save_wins()
   sound.save_again()
@@ -221,7 +227,7 @@ pub fn kept_games() -> KeptGames {
 }
 
 fn save_wins() {
-  if @game.is_won() and not @is_borrowed { @wins.add(@level.id, @game.climates.size) }
+  if @game.is_won() and @bookmark.can_earn_record() { @wins.add(@level.id, @game.climates.size) }
   best = copy @wins.best
   if best.is_empty() { return }
 
@@ -236,13 +242,4 @@ fn save_wins() {
 fn stored<T: Json + Owned>(key: Str, take default: T) -> T {
   text = Storage.get(:local, key) else return default
   json.try_decode<T>(text) else default
-}
-
-fn current_bookmark() -> Bookmark {
-  Bookmark {
-    valley: @level.id,
-    climates: @game.climates,
-    move: @move_number,
-    is_borrowed: @is_borrowed,
-  }
 }
