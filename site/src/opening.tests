@@ -209,6 +209,22 @@ test "Undo and Redo neither keep a link's game nor earn a record, but a century 
   expect game_in(open_game()) == "The Bright Fells: SWM, now"
 }
 
+test "Back from a link shows the game that was left, as does a reload, and Forward the link's" {
+  set_time_limit(120s)
+  tab = open_valley("The Trident")
+  play_centuries(tab, "SMWMSWMS")
+  tab.visit("/?valley=12&run=WWW")
+  tab.back()
+  expect game_in(tab) == "The Trident: SMWMSWMS, now"
+  tab.reload()
+  expect game_in(tab) == "The Trident: SMWMSWMS, now"
+  tab.forward()
+  expect game_in(tab) == "The Trident: WWW, now"
+  tab.close()
+  later = open_game()
+  expect game_in(later) == "The Trident: SMWMSWMS, now" and tally_in(later) == "8 used, par 10"
+}
+
 test "a link doesn't cost an old save its game, or a win its record" {
   tab = open_blank_tab()
   tab.store(:local, "glacier.bookmark", `{"valley":12,"climates":["snowy","mild","warm"]}`)
