@@ -14,7 +14,9 @@ with test_tabs
 type Owner = player | friend | tried
 
 data Screen { valley: Int, session: Session, owner: Owner }
-data Seat { tab: BrowserTab, screen: Screen }
+
+// `behind` and `ahead` have the games that Back and Forward lead to.
+data Seat { tab: BrowserTab, screen: Screen, behind: List<Screen> = [], ahead: List<Screen> = [] }
 
 data Visits {
   seats: List<Seat>,
@@ -59,7 +61,7 @@ fn Visits.note_move(edit self, number: Int, is_century: Bool) {
 }
 
 fn Visits.make(edit self, number: Int, move: Move) {
-  Seat { tab, screen } = copy @seats[number]
+  Seat { tab, screen, .. } = copy @seats[number]
   make_in(tab, move)
   tab.press("end")
   @seats[number].screen.session.make(move, wins_in(screen.valley, screen.session.climates))
@@ -69,7 +71,7 @@ fn Visits.make(edit self, number: Int, move: Move) {
 }
 
 fn Visits.remove_first(edit self, number: Int) {
-  Seat { tab, screen } = copy @seats[number]
+  Seat { tab, screen, .. } = copy @seats[number]
   if screen.session.climates.is_empty() { return }
   for key in ["home", "delete", "end"] { tab.press(key) }
   @seats[number].screen.session.go_to(up_to_win(screen.valley, screen.session.climates[1..]))
@@ -77,7 +79,7 @@ fn Visits.remove_first(edit self, number: Int) {
 }
 
 fn Visits.choose(edit self, number: Int, valley: Int) {
-  Seat { tab, screen } = copy @seats[number]
+  Seat { tab, screen, .. } = copy @seats[number]
   pick_valley(tab, levels[valley - 1].title)
   climates = @unfinished(valley)
   if (screen.valley, screen.session.climates, screen.owner) != (valley, climates, :player) {
@@ -86,20 +88,37 @@ fn Visits.choose(edit self, number: Int, valley: Int) {
 }
 
 fn Visits.open_link(edit self, number: Int, valley: Int, climates: [Climate]) {
-  @seats[number].tab.visit("/?valley={valley}&run={letters_of(climates)}")
-  @seats[number].screen = opened(valley, climates, :friend)
+  edit seat = @seats[number]
+  address = "/?valley={valley}&run={letters_of(climates)}"
+
+  // A browser takes the address that's open already as a reload.
+  if seat.tab.address() == address { return }
+  seat.tab.visit(address)
+  seat.behind.push(replace(edit seat.screen, opened(valley, climates, :friend)))
+  seat.ahead = []
+}
+
+// Chromium has the page in its cache, so the reload shows what it would without.
+fn Seat.travel(edit self, is_back: Bool) {
+  arrival = (if is_back { @behind.pop() } else { @ahead.pop() }) else return
+  left = replace(edit @screen, opened(arrival.valley, arrival.session.climates, arrival.owner))
+  if is_back { @ahead.push(left) } else { @behind.push(left) }
+  if is_back { @tab.back() } else { @tab.forward() }
+  @expect_on_screen()
+  @tab.reload()
 }
 
 fn Visits.step_at_random(edit self, edit rng: Rng) {
   number = if rng.chance(0.75) { 0 } else { 1 }
   valley = if rng.chance(0.8) { 1 } else { 2 }
-  match rng.below(14) {
+  match rng.below(18) {
     0..=2 => @make(number, :century(Climate.all[rng.below(3)]))
     3 => @remove_first(number)
     4 => for move in [Move.undo, :redo] { @make(number, move) }
     5..=7 => @make(number, [Move.undo, :redo, :start_over][rng.below(3)])
     8 => @make(number, :reload)
     9 => @choose(number, valley)
+    14..=17 => @seats[number].travel(@seats[number].ahead.is_empty() or rng.chance(0.3))
     // The player's own game can come back by a link too, with or without another century.
     10 => {
       run = @unfinished(valley) + climates_of(["", "W"][rng.below(2)])
@@ -110,12 +129,13 @@ fn Visits.step_at_random(edit self, edit rng: Rng) {
   }
 }
 
-fn Visits.expect_on_page(self) {
-  for Seat { tab, screen } in @seats {
-    expect tab.texts(css("h2")) == [levels[screen.valley - 1].title]
-    expect timeline_in(tab) == "{letters_of(screen.session.climates)}, now"
-  }
+fn Seat.expect_on_screen(self) {
+  expect @tab.texts(css("h2")) == [levels[@screen.valley - 1].title]
+  expect timeline_in(@tab) == "{letters_of(@screen.session.climates)}, now"
+}
 
+fn Visits.expect_on_page(self) {
+  for seat in @seats { seat.expect_on_screen() }
   tab = @seats[0].tab
   games = json.decode<KeptGames>(tab.stored(:local, "glacier.games") else "\{}")
   for valley in [1, 2] {
