@@ -50,7 +50,8 @@ The brief leaves ties at a fork open. The code would take the first arm, but the
 - A link's game never replaces your unfinished game, which is one that has centuries and isn't won. While you have one in that valley, the link's game belongs to its tab alone, through any moves and reloads, and choosing the valley takes up yours.
 - If you have none there when you play or edit a century in it, the link's game becomes the kept game. From then on it's your own, like any other.
 - Opening a link, Undo, Redo and Start over neither keep its game nor earn a record. Once you've played or edited a century in it, a win counts, whether or not the game is kept.
-- A link stays in the address bar until you move or open another game. It's then taken out, so that a reload comes back to your own game.
+- A link stays in the address bar until you move or open another game. It's then taken out, so that a reload shows the game that was on the screen.
+- Back and Forward show each page of a tab's history with the game that was left on it, whether or not the browser had cached the page. A link that you haven't moved in is saved nowhere, so the plain address never shows it.
 
 ## What's kept
 

@@ -66,6 +66,31 @@ pub fn Bookmark.note_century(edit self, puzzle: Puzzle, games: KeptGames) {
   @is_tried = @is_borrowed
 }
 
+// The pages of one tab's history, by name. The tab's bookmark has the game of the `latest` page to
+// be saved, and `left` has the games of the others.
+pub data Pages { latest: Text = "", left: Map<Text, Bookmark> = Map() }
+Pages is Json
+
+// The game that a page opens with. One that's new to the tab takes up the tab's own.
+pub fn Pages.game_on(self, page: Str, tab_game: Bookmark?) -> Bookmark? {
+  if @left.get(page) is some(game) { game } else { tab_game }
+}
+
+// Hands the tab's bookmark over to a page, which is about to save its own game there.
+pub fn Pages.turn_to(edit self, page: Str, tab_game: Bookmark) {
+  claim @latest == page and not @left.has(page)
+
+  // Whatever it saves, the other pages will come back as they were.
+  claim old @latest == page or @left.get(old @latest) == some(tab_game)
+  claim every other, game in old @left {
+    other == page or other == old @latest or @left.get(other) == some(game)
+  }
+
+  @left[@latest] = tab_game
+  _ = @left.swap_remove(page)
+  @latest = page
+}
+
 // The game that was last moved in each valley, by the valley's id. One that was won or started over
 // stays too, so that a tab which still shows an earlier game can't bring that back.
 pub data KeptGames { latest: Map<Int, Bookmark> = Map() }

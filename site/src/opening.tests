@@ -225,6 +225,21 @@ test "Back from a link shows the game that was left, as does a reload, and Forwa
   expect game_in(later) == "The Trident: SMWMSWMS, now" and tally_in(later) == "8 used, par 10"
 }
 
+test "a link leaves alone a game that reached only its tab's storage" {
+  set_time_limit(120s)
+  tab = open_valley("The Trident")
+  saves = ["glacier.games", "glacier.bookmark"].map(key => (key, tab.stored(:local, key)))
+  tab.visit("/?valley=12&run=WWW")
+  tab.click("Undo")
+  tab.back()
+  play_centuries(tab, "SMW")
+  for (key, text) in saves { tab.store(:local, key, text) }
+  tab.forward()
+  if each(false, true) { tab.reload() }
+  play_centuries(tab, "SS")
+  expect timeline_in(tab) == "WWSS, now" and unfinished_in(tab) == ["12. The Trident: 3 used"]
+}
+
 test "a link doesn't cost an old save its game, or a win its record" {
   tab = open_blank_tab()
   tab.store(:local, "glacier.bookmark", `{"valley":12,"climates":["snowy","mild","warm"]}`)
@@ -252,12 +267,13 @@ fn random_address(edit rng: Rng) -> Text {
   "/?{query.first_bytes(at)}{junk[rng.below(junk.size)]}{query.bytes[at..].utf8_lossy()}"
 }
 
-test "whatever is done to a link, the page opens, with the link's game or the one that it had" {
+test "whatever is done to a link, the page opens, with the link's game or the player's own" {
   set_time_limit(5m)
-  tab = open_game()
+  tab = open_valley("The Trident")
+  play_centuries(tab, "SM")
   var rng = random.new(each(0..3)), opened = 0, refused = 0
   for _ in 0..16 {
-    (address, before) = (random_address(edit rng), game_in(tab))
+    address = random_address(edit rng)
     tab.visit(address)
     request = request_in(address)
     expect (address, message_in(tab) == bad_link) == (address, request is :mangled)
@@ -268,7 +284,7 @@ test "whatever is done to a link, the page opens, with the link's game or the on
       expect description_in(tab) == describe(level, game.glacier)
       opened += 1
     } else {
-      expect game_in(tab) == before
+      expect game_in(tab) == "The Trident: SM, now"
       refused += 1
     }
   }

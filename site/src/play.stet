@@ -1,5 +1,6 @@
 // The game that's being played, and all that the player can do to it.
 import json { Json }
+import page { StorageArea }
 import storage
 import ./address
 import ./campaign { level_numbered }
@@ -8,23 +9,28 @@ import ./chronicle { Chronicle }
 import ./film { Film }
 import ./game { Game }
 import ./hint { Hint, hint_for }
-import ./journal { Bookmark, KeptGames, Records }
+import ./journal { Bookmark, KeptGames, Pages, Records }
 import ./level { Level }
-import ./link { GameLink }
 import ./projector
 import ./sound
 
 const records_key = "glacier.records"
 pub const games_key = "glacier.games"
+const bookmark_key = "glacier.bookmark"
+const tab_key = "glacier.tab"
+const pages_key = "glacier.pages"
 
 // Stet's own notice of a failed save would cover the game, so the page shows `is_unsaved` instead.
 live saved_records = storage.slot(records_key, Records {}, shows_notice: false)
 live saved_games = storage.slot(games_key, KeptGames {}, shows_notice: false)
 
-// A tab comes back to its own game, and a new one takes up the game that was last moved in any.
-live shared_bookmark = storage.slot("glacier.bookmark", Bookmark {}, shows_notice: false)
-live own_bookmark = storage.slot("glacier.tab", Bookmark {}, area: :tab, shows_notice: false)
-live first_bookmark = @own_bookmark.found else @shared_bookmark.value
+// Each page of a tab comes back to its own game, and a new tab takes up the last that was moved.
+var page_name = address.page_name()
+live shared_bookmark = storage.slot(bookmark_key, Bookmark {}, shows_notice: false)
+live own_bookmark = storage.slot(tab_key, Bookmark {}, area: :tab, shows_notice: false)
+live pages = storage.slot(pages_key, Pages {}, area: :tab, shows_notice: false)
+live first_bookmark = @pages.value.game_on(@page_name, @own_bookmark.found)
+  else @shared_bookmark.value
 
 pub var level = level_numbered(@first_bookmark.valley)
 pub var chronicle = Chronicle(@level.puzzle(), [])
@@ -57,6 +63,7 @@ pub live is_unsaved = @saved_records.has_failed
   or @saved_games.has_failed
   or @shared_bookmark.has_failed
   or @own_bookmark.has_failed
+  or @pages.has_failed
   or sound.is_unsaved
 
 // The page holds back its verdicts until the map has caught up with the game.
@@ -65,32 +72,32 @@ pub live is_found = @is_at_rest and @shown.is_won()
 
 task resume {
   set_up(@level, @first_bookmark)
-
-  // A bookmark can be from an old save, or outlast a game or a record whose save failed.
-  @own_games.add(@shared_bookmark.value)
-  @own_games.add(@bookmark)
-  @own_bookmark.set(@bookmark)
+  gather_bookmarks()
   save_games()
   save_wins()
 
-  // This comes last, since a link's game replaces the bookmarks.
-  match address.request() {
-    :game(link) => open_link(link)
-    :mangled => @message = :bad_link
-    :nothing => {}
+  // Until it's moved, a link's game is only in the address.
+  request = address.request()
+  if request is :game(link) {
+    set_up(level_numbered(link.valley), Bookmark { climates: link.climates, is_borrowed: true })
+  } else {
+    save_page()
   }
+
+  if request is :mangled { @message = :bad_link }
+}
+
+// A bookmark can be from an old save, or outlast a game whose save failed.
+fn gather_bookmarks() {
+  @own_games.add(stored(bookmark_key, Bookmark {}))
+  @own_games.add(stored(tab_key, Bookmark {}, area: :tab))
+  for _, left in stored(pages_key, Pages {}, area: :tab).left { @own_games.add(left) }
 }
 
 fn set_up(take opened: Level, take saved: Bookmark) {
   @level = opened
   @chronicle = Chronicle(@level.puzzle(), saved.climates)
   @bookmark = Bookmark { ..saved, valley: @level.id, climates: @game.climates }
-}
-
-// This isn't a move, so the valley's kept game and its record stay as they are.
-fn open_link(link: GameLink) {
-  set_up(level_numbered(link.valley), Bookmark { climates: link.climates, is_borrowed: true })
-  jump()
 }
 
 pub fn open_valley(id: Int) {
@@ -151,7 +158,11 @@ pub fn remove() {
 fn finish_move() {
   @message = none
   @has_looked = false
-  if @bookmark.is_borrowed { @bookmark.note_century(@level.puzzle(), kept_games()) }
+  if @bookmark.is_borrowed {
+    gather_bookmarks()
+    @bookmark.note_century(@level.puzzle(), kept_games())
+  }
+
   note_move()
   save()
   if @game.is_won() { celebrate() }
@@ -208,11 +219,20 @@ fn note_move() {
 }
 
 fn save() {
-  @own_bookmark.set(@bookmark)
+  if address.request() is not :game(_) { save_page() }
   if not @bookmark.is_borrowed { @shared_bookmark.set(@bookmark) }
   save_games()
   save_wins()
   sound.save_again()
+}
+
+// A page that's back from the browser's cache may have missed the others' saves, so this goes by
+// what's stored.
+fn save_page() {
+  var all = stored(pages_key, Pages {}, area: :tab)
+  all.turn_to(@page_name, stored(tab_key, Bookmark {}, area: :tab))
+  @pages.set(all)
+  @own_bookmark.set(@bookmark)
 }
 
 fn save_games() {
@@ -239,7 +259,7 @@ fn save_wins() {
   })
 }
 
-fn stored<T: Json + Owned>(key: Str, take default: T) -> T {
-  text = Storage.get(:local, key) else return default
+fn stored<T: Json + Owned>(key: Str, take default: T, area: StorageArea = :local) -> T {
+  text = Storage.get(area, key) else return default
   json.try_decode<T>(text) else default
 }
