@@ -1,5 +1,7 @@
 import test_tabs { css, open_blank_tab }
-import ./playing { open_game, open_valley, pick_valley, play_centuries, tally_in, unfinished_in }
+import ./playing {
+  open_game, open_valley, pick_valley, play_centuries, tally_in, timeline_in, unfinished_in,
+}
 
 with test_tabs
 
@@ -73,6 +75,21 @@ test "R does nothing to a valley's game in a tab where there's nothing to start 
   expect unfinished_in(second) == ["1. The First Ride: 2 used"]
 }
 
+test "a new tab shows the kept game, though R was pressed in a tab that's behind" {
+  set_time_limit(120s)
+  first = open_valley("The Trident")
+  second = open_game()
+  play_centuries(second, "SMWMSWMS")
+  second.close()
+  first.press("r")
+  expect tally_in(first) == "0 used, par 10"
+  later = open_game()
+  expect timeline_in(later) == "SMWMSWMS, now"
+  play_centuries(later, "S")
+  pick_valley(first, "The Trident")
+  expect timeline_in(first) == "SMWMSWMSS, now"
+}
+
 test "a tab that slept through another's moves neither misses them nor saves over them" {
   tab = open_game()
   play_centuries(tab, "S")
@@ -110,14 +127,18 @@ test "a game that couldn't be saved gives way to a later move in another tab" {
   expect unfinished_in(open_game()) == ["12. The Trident: 1 used"]
 }
 
-test "a reload keeps a game that reached only its tab's bookmark" {
+test "a reload keeps a game that reached only its tab's bookmark, and a new tab shows it" {
+  set_time_limit(120s)
   tab = open_valley("The Trident")
   play_centuries(tab, "SM")
   saves = ["glacier.games", "glacier.bookmark"].map(key => (key, tab.stored(:local, key)))
-  play_centuries(tab, "WM")
+  play_centuries(tab, "WMSW")
   for (key, text) in saves { tab.store(:local, key, text) }
   tab.reload()
-  expect unfinished_in(tab) == ["12. The Trident: 4 used"]
+  expect timeline_in(tab) == "SMWMSW, now" and unfinished_in(tab) == ["12. The Trident: 6 used"]
+  tab.close()
+  later = open_game()
+  expect timeline_in(later) == "SMWMSW, now" and tally_in(later) == "6 used, par 10"
 }
 
 test "kept games that can't be read cost neither the records nor the game on the screen" {
