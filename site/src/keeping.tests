@@ -22,6 +22,8 @@ data Visits {
   seats: List<Seat>,
   kept: Map<Int, List<Climate>> = Map(),
   best: Map<Int, Int> = Map(),
+  // The player's own game that was last moved or chosen, in any tab.
+  last: Screen = opened(1, [], :player),
 }
 
 fn opened(valley: Int, climates: [Climate], owner: Owner) -> Screen {
@@ -54,7 +56,11 @@ fn Visits.note_move(edit self, number: Int, is_century: Bool) {
   }
 
   Screen { valley, session, owner } = copy screen
-  if owner == :player { @kept[valley] = session.climates }
+  if owner == :player {
+    @kept[valley] = session.climates
+    @last = opened(valley, session.climates, :player)
+  }
+
   if owner != :friend and wins_in(valley, session.climates) {
     @best[valley] = min(session.climates.size, @best.get(valley) else 99)
   }
@@ -82,6 +88,7 @@ fn Visits.choose(edit self, number: Int, valley: Int) {
   Seat { tab, screen, .. } = copy @seats[number]
   pick_valley(tab, levels[valley - 1].title)
   climates = @unfinished(valley)
+  @last = opened(valley, climates, :player)
   if (screen.valley, screen.session.climates, screen.owner) != (valley, climates, :player) {
     @seats[number].screen = opened(valley, climates, :player)
   }
@@ -108,19 +115,43 @@ fn Seat.travel(edit self, is_back: Bool) {
   @tab.reload()
 }
 
+fn Visits.replace_tab(edit self, number: Int) {
+  @seats[number].tab.close()
+  climates = @unfinished(@last.valley)
+  screen = if climates.is_empty() { @last } else { opened(@last.valley, climates, :player) }
+  @seats[number] = Seat { tab: open_game(), screen }
+}
+
+// A step that reaches only its tab's own storage is as good as saved, once the tab is reloaded.
+fn Visits.step_unsaved(edit self, number: Int, edit rng: Rng) {
+  tab = copy @seats[number].tab
+  saves = ["games", "bookmark", "records"].map(it => {
+    ("glacier.{it}", tab.stored(:local, "glacier.{it}"))
+  })
+
+  if rng.chance(0.5) { @choose(number, 1 + rng.below(2)) } else { @make(number, :century(:warm)) }
+  for (key, text) in saves { tab.store(:local, key, text) }
+  @make(number, :reload)
+}
+
 fn Visits.step_at_random(edit self, edit rng: Rng) {
   number = if rng.chance(0.75) { 0 } else { 1 }
   valley = if rng.chance(0.8) { 1 } else { 2 }
-  match rng.below(18) {
+  match rng.below(22) {
     0..=2 => @make(number, :century(Climate.all[rng.below(3)]))
     3 => @remove_first(number)
     4 => for move in [Move.undo, :redo] { @make(number, move) }
     5..=7 => @make(number, [Move.undo, :redo, :start_over][rng.below(3)])
     8 => @make(number, :reload)
     9 => @choose(number, valley)
-    14..=17 => @seats[number].travel(@seats[number].ahead.is_empty() or rng.chance(0.3))
+    10..=13 => @seats[number].travel(@seats[number].ahead.is_empty() or rng.chance(0.3))
+    14 | 15 => @replace_tab(1)
+    16 | 17 => {
+      @step_unsaved(number, edit rng)
+      @replace_tab(1)
+    }
     // The player's own game can come back by a link too, with or without another century.
-    10 => {
+    18 => {
       run = @unfinished(valley) + climates_of(["", "W"][rng.below(2)])
       @open_link(number, valley, up_to_win(valley, run))
     }
