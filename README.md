@@ -58,9 +58,10 @@ The brief leaves ties at a fork open. The code would take the first arm, but the
 - Each valley keeps the game of your own that was last moved there, in any tab. Only a century, an edit, Undo, Redo or Start over changes it, so opening a valley never loses or changes an unfinished game or a record.
 - Opening a valley, by the picker or by Next valley, takes up that game, and Undo steps back through its centuries. If it was won or started over, the valley opens fresh. What could be redone isn't kept. The picker says how many centuries each unfinished game has used.
 - After the first twelve, the picker offers the first made-up valley that's unsolved, and each that's solved or has an unfinished game, four at a time in order of number. "Of 36 stars" counts only the first twelve.
-- A tab's screen changes only by what's done in that tab. It comes back to its own game after a reload, even if another tab has moved in that valley since, and choosing the valley again takes up the later game. A new tab shows the game that was last moved or opened.
+- A tab's screen changes only by what's done in that tab. It comes back to its own game after a reload, even if another tab has moved in that valley since, and choosing the valley again takes up the later game.
+- A new tab opens the valley that you last played in or chose. A link's game that isn't kept doesn't count, and nor does a reload. If that valley has an unfinished game, it shows that one, and otherwise the win or the fresh start that you left there.
 - The game in an old save becomes its valley's kept game.
-- A game or a record that couldn't be saved is tried again with each move, for as long as the page is open. Such a game gives way to one that another tab has saved in that valley meanwhile.
+- A game or a record that couldn't be saved is tried again with each move, for as long as the page is open, and after a reload if the tab's own storage had room for it. Such a game gives way to one that another tab has saved in that valley meanwhile.
 - Records and games are saved under a valley's number, so a number has to go on meaning the same valley.
 
 ## What's shown

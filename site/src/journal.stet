@@ -40,6 +40,9 @@ pub data Bookmark {
   is_borrowed: Bool = false,
   // Whether the player has played or edited a century in such a game.
   is_tried: Bool = false,
+  // Each move in a game of the player's own, and each choice of a valley, is a turn. These are
+  // numbered from 1 too, through all the valleys, and this is the game's last.
+  turn: Int = 0,
 }
 
 Bookmark is Json
@@ -127,6 +130,19 @@ pub fn KeptGames.add(edit self, game: Bookmark) {
   }
 
   if is_later { @latest[game.valley] = game }
+}
+
+// The game for a new tab, given the bookmark of the last turn. In an old save that can be behind
+// its valley's kept game, or be a link's.
+pub fn KeptGames.for_new_tab(self, last: Bookmark, puzzle: Puzzle) -> Bookmark {
+  spec own = @game_in(last.valley)
+  claim if own.is_unfinished(puzzle) { result == own }
+
+  // Nor is it ever an older game than the kept one, or a link's.
+  claim result == own or (result == last and last.move >= own.move and not last.is_borrowed)
+
+  kept = @game_in(last.valley)
+  if kept.is_unfinished(puzzle) or kept.move > last.move or last.is_borrowed { kept } else { last }
 }
 
 // The valleys from a number on that are solved or begun.

@@ -90,11 +90,23 @@ test "a new tab shows the kept game, though R was pressed in a tab that's behind
   expect timeline_in(first) == "SMWMSWMSS, now"
 }
 
+test "a new tab opens the valley that was last chosen, which neither a reload nor an idle R is" {
+  set_time_limit(120s)
+  (first, second) = (open_valley("The Trident"), open_valley("The Conveyor"))
+  first.press("r")
+  first.reload()
+  expect open_game().texts(css("h2")) == ["The Conveyor"]
+  pick_valley(first, "The Trident")
+  second.reload()
+  expect open_game().texts(css("h2")) == ["The Trident"]
+}
+
+const trident_games = `{"latest":[[12,{"valley":12,"climates":["snowy","mild"],"move":2}]]}`
+
 test "a tab that slept through another's moves neither misses them nor saves over them" {
   tab = open_game()
   play_centuries(tab, "S")
-  games = `{"latest":[[12,{"valley":12,"climates":["snowy","mild"],"move":2}]]}`
-  tab.store(:local, "glacier.games", games, is_heard: false)
+  tab.store(:local, "glacier.games", trident_games, is_heard: false)
   if each(false, true) { play_centuries(tab, "W") }
   pick_valley(tab, "The Trident")
   expect tally_in(tab) == "2 used, par 10"
@@ -141,6 +153,21 @@ test "a reload keeps a game that reached only its tab's bookmark, and a new tab 
   expect timeline_in(later) == "SMWMSW, now" and tally_in(later) == "6 used, par 10"
 }
 
+test "a new tab shows the latest game, though the storage had room for only a bookmark or two" {
+  set_time_limit(120s)
+  tab = open_valley("The Trident")
+  play_centuries(tab, "SM")
+  games = tab.stored(:local, "glacier.games")
+  play_centuries(tab, "W")
+  tab.store(:local, "glacier.games", games)
+  bookmark = tab.stored(:local, "glacier.bookmark")
+  play_centuries(tab, "M")
+  tab.store(:local, "glacier.games", games)
+  tab.store(:local, "glacier.bookmark", bookmark)
+  tab.reload()
+  expect timeline_in(open_game()) == "SMWM, now"
+}
+
 test "kept games that can't be read cost neither the records nor the game on the screen" {
   tab = open_game()
   play_centuries(tab, "SSW")
@@ -165,6 +192,19 @@ test "the game in an old save becomes its valley's kept game" {
   expect tab.texts(css("#record-1 small")) == ["Best 3, par 3"]
   tab.click("The Trident")
   expect tally_in(tab) == "4 used, par 10"
+}
+
+test "a new tab shows the unfinished game, whatever an old save's bookmark has in its valley" {
+  shared = each(
+    `{"valley":12}`,
+    `{"valley":12,"climates":["warm"],"move":2}`,
+    `{"valley":12,"climates":["warm"],"is_borrowed":true}`,
+  )
+  tab = open_blank_tab()
+  tab.store(:local, "glacier.bookmark", shared)
+  tab.store(:local, "glacier.games", trident_games)
+  tab.visit("/")
+  expect timeline_in(tab) == "SM, now" and tally_in(tab) == "2 used, par 10"
 }
 
 test "an old save's two bookmarks are both kept, and in one valley the last moved counts" {

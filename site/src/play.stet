@@ -24,15 +24,14 @@ const pages_key = "glacier.pages"
 live saved_records = storage.slot(records_key, Records {}, shows_notice: false)
 live saved_games = storage.slot(games_key, KeptGames {}, shows_notice: false)
 
-// Each page of a tab comes back to its own game, and a new tab takes up the last that was moved.
+// Each page of a tab comes back to its own game, and a new tab opens the valley of the last turn.
 var page_name = address.page_name()
 live shared_bookmark = storage.slot(bookmark_key, Bookmark {}, shows_notice: false)
 live own_bookmark = storage.slot(tab_key, Bookmark {}, area: :tab, shows_notice: false)
 live pages = storage.slot(pages_key, Pages {}, area: :tab, shows_notice: false)
-live first_bookmark = @pages.value.game_on(@page_name, @own_bookmark.found)
-  else @shared_bookmark.value
+live page_game = @pages.value.game_on(@page_name, @own_bookmark.found)
 
-pub var level = level_numbered(@first_bookmark.valley)
+pub var level = level_numbered(@page_game?.valley else @shared_bookmark.value.valley)
 pub var chronicle = Chronicle(@level.puzzle(), [])
 
 // The game on the screen, as it's saved.
@@ -47,9 +46,11 @@ pub live advice = if @message is some(:hint(hint)) { some(hint) } else { none }
 // Whether the moment shown was come to by a look, and not by a move.
 pub var has_looked = false
 
-// The wins and the games of this visit. Each save adds them all, in case an earlier one failed.
+// The wins, the games and the last turn of this visit. Each save adds them all, in case an earlier
+// one failed.
 var wins = Records {}
 var own_games = KeptGames {}
+var last_turn = Bookmark {}
 
 // `game` has every century, and `shown` only those before the moment that the page is showing.
 pub live game = @chronicle.version.game
@@ -71,10 +72,10 @@ pub live is_at_rest = not projector.is_playing
 pub live is_found = @is_at_rest and @shown.is_won()
 
 task resume {
-  set_up(@level, @first_bookmark)
   gather_bookmarks()
-  save_games()
-  save_wins()
+  last = Bookmark { ..@shared_bookmark.value, valley: @level.id }
+  set_up(@level, @page_game else kept_games().for_new_tab(last, @level.puzzle()))
+  save_for_all_tabs()
 
   // Until it's moved, a link's game is only in the address.
   request = address.request()
@@ -87,11 +88,13 @@ task resume {
   if request is :mangled { @message = :bad_link }
 }
 
-// A bookmark can be from an old save, or outlast a game whose save failed.
+// A bookmark can be from an old save, or outlast a game or a turn whose save failed.
 fn gather_bookmarks() {
-  @own_games.add(stored(bookmark_key, Bookmark {}))
-  @own_games.add(stored(tab_key, Bookmark {}, area: :tab))
-  for _, left in stored(pages_key, Pages {}, area: :tab).left { @own_games.add(left) }
+  latest = [stored(bookmark_key, Bookmark {}), stored(tab_key, Bookmark {}, area: :tab)]
+  for found in latest.list() + stored(pages_key, Pages {}, area: :tab).left.values() {
+    @own_games.add(found)
+    if found.turn > @last_turn.turn { @last_turn = found }
+  }
 }
 
 fn set_up(take opened: Level, take saved: Bookmark) {
@@ -109,12 +112,15 @@ pub fn open_valley(id: Int) {
   // game is another game, even with the same centuries.
   if id == @level.id and climates == @game.climates and not @bookmark.is_borrowed {
     look_at(climates.size)
-    return
+    @bookmark.move = kept.move
+  } else {
+    set_up(opened, Bookmark { ..kept, climates })
+    jump()
   }
 
-  set_up(opened, Bookmark { ..kept, climates })
   address.forget_link()
-  jump()
+  note_turn()
+  save()
 }
 
 // A look isn't a move, so it saves nothing. There's nothing to see beyond either end.
@@ -179,12 +185,14 @@ pub fn step_back() {
   if not @chronicle.undo() { return }
   note_move()
   jump()
+  save()
 }
 
 pub fn step_forward() {
   if not @chronicle.redo() { return }
   note_move()
   jump()
+  save()
 }
 
 pub fn start_over() {
@@ -194,6 +202,7 @@ pub fn start_over() {
   }
 
   jump()
+  save()
 }
 
 pub fn ask_for_hint() { @message = hint_for(@shown).map(hint => Message.hint(hint)) }
@@ -205,7 +214,6 @@ fn jump() {
   projector.stop()
   @message = none
   @has_looked = false
-  save()
 }
 
 // A move makes the player's own game its valley's kept game. The move is numbered on from what's
@@ -214,15 +222,24 @@ fn note_move() {
   @bookmark.climates = @game.climates
   address.forget_link()
   if @bookmark.is_borrowed { return }
-  @bookmark.move = stored(games_key, KeptGames {}).game_in(@level.id).move + 1
+
+  // When the storage is nearly full, a move can reach the shared bookmark alone.
+  var games = stored(games_key, KeptGames {})
+  games.add(stored(bookmark_key, Bookmark {}))
+  @bookmark.move = games.game_in(@level.id).move + 1
+  note_turn()
   @own_games.latest[@level.id] = @bookmark
+}
+
+// A turn is numbered in the same way, for the same reason.
+fn note_turn() {
+  @bookmark.turn = stored(bookmark_key, Bookmark {}).turn + 1
+  @last_turn = @bookmark
 }
 
 fn save() {
   if address.request() is not :game(_) { save_page() }
-  if not @bookmark.is_borrowed { @shared_bookmark.set(@bookmark) }
-  save_games()
-  save_wins()
+  save_for_all_tabs()
   sound.save_again()
 }
 
@@ -235,8 +252,10 @@ fn save_page() {
   @own_bookmark.set(@bookmark)
 }
 
-fn save_games() {
+fn save_for_all_tabs() {
+  if @last_turn.turn > stored(bookmark_key, Bookmark {}).turn { @shared_bookmark.set(@last_turn) }
   if not @own_games.latest.is_empty() { @saved_games.set(kept_games()) }
+  save_wins()
 }
 
 // This doesn't go by the slot, which hears of no other tab's moves once its own save has failed.
