@@ -179,6 +179,30 @@ test "kept games that can't be read cost neither the records nor the game on the
   expect tab.stored(:local, "glacier.records") == `{"best":[[1,3]]}`
 }
 
+test "a record or a kept game that can't be read costs only itself" {
+  set_time_limit(120s)
+  tab = open_blank_tab()
+  tab.store(:local, "glacier.sound", "false")
+  tab.store(:local, "glacier.records", `{"best":[[1,3],[2,"x"],[3,-5],[4,7],[13,11]]}`)
+  games = `{"latest":[[12,{"valley":12,"climates":["snowy","mild"],"move":2}],`
+    + `[2,{"valley":2,"climates":["x"],"move":1}]]}`
+  tab.store(:local, "glacier.games", games)
+  tab.visit("/")
+  tab.set_frame_rate(10)
+  expect unfinished_in(tab) == ["12. The Trident: 2 used"]
+  tab.click("Valleys")
+  expect tab.texts(css(".earned-stars")) == ["5 of 36 stars"]
+  expect tab.texts(css(":is(#record-2, #record-3, #record-13) small"))
+    == ["Par 5", "Par 5", "Best 11, par 8"]
+  tab.click("The Conveyor")
+  play_centuries(tab, "SSWMW")
+  tab.reload()
+  tab.click("Valleys")
+  expect tab.texts(css(".earned-stars")) == ["8 of 36 stars"]
+  tab.click("The Trident")
+  expect timeline_in(tab) == "SM, now"
+}
+
 const old_trident = `{"valley":12,"climates":["snowy","mild","warm","mild"]}`
 
 test "the game in an old save becomes its valley's kept game" {
