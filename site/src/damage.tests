@@ -1,0 +1,79 @@
+// Saves in which some of the entries are damaged.
+import json
+import random { Rng }
+import test_tabs { css, open_blank_tab }
+import ./campaign { levels }
+import ./journal { Bookmark, KeptGames, Records }
+import ./playing { climates_of, play_centuries, unfinished_in }
+
+with test_tabs
+
+// None of these is a record, a game, a whole entry or a list of centuries.
+const junk = [
+  `"x"`,
+  `true`,
+  `0`,
+  `-5`,
+  `2.5`,
+  `1e99`,
+  `99999999999999999999`,
+  `["x"]`,
+  `[[[1]]]`,
+  `"\ud800"`,
+  `{"move":1,"move":"x"}`,
+]
+
+// An entry is `[valley, value]`, and any part of that can be damaged.
+fn damaged(valley: Int, value: Str, edit rng: Rng) -> Text {
+  bad = junk[rng.below(junk.size)]
+  match rng.below(8) {
+    0 => bad
+    1 => ["null", "[]", "[{valley}]", "[{valley},{value},1]", "[{valley},null]"][rng.below(5)]
+    2 => "[\"x\",{value}]"
+    3 => "[{valley},\{\"valley\":{valley},\"climates\":{bad},\"move\":1}]"
+    else => "[{valley},{bad}]"
+  }
+}
+
+test "whichever entries are damaged, and however, just the others show and stay saved" {
+  set_time_limit(120s)
+  var rng = random.new(each(0..6)), records = Records {}, games = KeptGames {}
+  var record_entries = List<Text>(), game_entries = List<Text>(), listed = List<Text>()
+  for level in levels[1..] {
+    (valley, best) = (level.id, 1 + rng.below(20))
+    if rng.chance(0.5) {
+      records.best[valley] = best
+      record_entries.push("[{valley},{best}]")
+    } else {
+      record_entries.push(damaged(valley, "{best}", edit rng))
+    }
+
+    game = Bookmark { valley, climates: climates_of("W"), move: 1 + rng.below(9) }
+    if rng.chance(0.5) {
+      games.latest[valley] = game
+      game_entries.push("[{valley},{json.encode(game)}]")
+      listed.push("{valley}. {level.title}: 1 used")
+    } else {
+      game_entries.push(damaged(valley, json.encode(game), edit rng))
+    }
+  }
+
+  tab = open_blank_tab()
+  tab.store(:local, "glacier.sound", "false")
+  tab.store(:local, "glacier.records", "\{\"best\":[{record_entries.join(",")}]}")
+  tab.store(:local, "glacier.games", "\{\"latest\":[{game_entries.join(",")}]}")
+  tab.visit("/")
+  tab.set_frame_rate(10)
+  expect unfinished_in(tab) == listed
+  tab.click("Valleys")
+  expect tab.texts(css(".record small")) == levels.map(level => {
+    records.best.get(level.id).map(it => "Best {it}, par {level.par}") else "Par {level.par}"
+  })
+
+  tab.click("Close")
+  play_centuries(tab, "SSW")
+  records.best[1] = 3
+  expect json.decode<Records>(tab.stored(:local, "glacier.records") else "\{}") == records
+  saved = json.decode<KeptGames>(tab.stored(:local, "glacier.games") else "\{}")
+  for level in levels[1..] { expect saved.game_in(level.id) == games.game_in(level.id) }
+}
