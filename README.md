@@ -60,6 +60,7 @@ The brief leaves ties at a fork open. The code would take the first arm, but the
 - After the first twelve, the picker offers the first made-up valley that's unsolved, and each that's solved or has an unfinished game, four at a time in order of number. "Of 36 stars" counts only the first twelve.
 - A tab's screen changes only by what's done in that tab. It comes back to its own game after a reload, even if another tab has moved in that valley since, and choosing the valley again takes up the later game.
 - A new tab opens the valley that you last played in or chose. A link's game that isn't kept doesn't count, and nor does a reload. If that valley has an unfinished game, it shows that one, and otherwise the win or the fresh start that you left there.
+- A record or a kept game that can't be read costs only itself, and a record below 1 counts as none. But if the list of records, or of kept games, can't be read at all, as when its text is cut short, it counts as empty, and the next save replaces it.
 - The game in an old save becomes its valley's kept game.
 - A game or a record that couldn't be saved is tried again with each move, for as long as the page is open, and after a reload if the tab's own storage had room for it. Such a game gives way to one that another tab has saved in that valley meanwhile.
 - Records and games are saved under a valley's number, so a number has to go on meaning the same valley.

@@ -1,5 +1,5 @@
 // What's kept from one visit to the next.
-import json { Json }
+import json { Json, RawJson }
 import ./century { Climate }
 import ./game { Game }
 import ./glacier { Glacier }
@@ -7,7 +7,7 @@ import ./puzzle { Puzzle }
 
 // The fewest centuries in which each valley has been solved, by the valley's id.
 pub data Records { best: Map<Int, Int> = Map() }
-Records is Json
+Records is Json { is_saved = true }
 
 pub fn Records.add(edit self, valley: Int, centuries: Int) {
   claim @best.get(valley) == some(min(centuries, old @best.get(valley) else centuries))
@@ -19,6 +19,27 @@ pub fn Records.add(edit self, valley: Int, centuries: Int) {
   claim every other, best in @best { other == valley or (old @best).get(other) == some(best) }
 
   @best[valley] = min(centuries, @best.get(valley) else centuries)
+}
+
+// Each entry of a save is read as if it were the only one, so one that's damaged costs only itself.
+data RawRecords is Json { best: List<RawJson> = [] }
+data RawGames is Json { latest: List<RawJson> = [] }
+
+pub fn read_records(text: Str) -> Records? {
+  claim if result is some(records) {
+    every _, best in records.best { best >= 1 }
+  }
+
+  saved = try json.try_decode<RawRecords>(text)
+  var records = Records {}
+  for entry in saved.best {
+    alone = json.try_decode<Records>(json.encode(RawRecords { best: [entry] })) else continue
+    for valley, centuries in alone.best {
+      if centuries >= 1 { records.add(valley, centuries) }
+    }
+  }
+
+  records
 }
 
 pub fn Records.first_unsolved(self, from: Int) -> Int {
@@ -97,7 +118,18 @@ pub fn Pages.turn_to(edit self, page: Str, tab_game: Bookmark) {
 // The game that was last moved in each valley, by the valley's id. One that was won or started over
 // stays too, so that a tab which still shows an earlier game can't bring that back.
 pub data KeptGames { latest: Map<Int, Bookmark> = Map() }
-KeptGames is Json
+KeptGames is Json { is_saved = true }
+
+pub fn read_games(text: Str) -> KeptGames? {
+  saved = try json.try_decode<RawGames>(text)
+  var games = KeptGames {}
+  for entry in saved.latest {
+    alone = json.try_decode<KeptGames>(json.encode(RawGames { latest: [entry] })) else continue
+    for valley, game in take alone.latest { games.add(Bookmark { ..game, valley }) }
+  }
+
+  games
+}
 
 pub fn KeptGames.game_in(self, valley: Int) -> Bookmark {
   @latest.get(valley) else Bookmark { valley }

@@ -9,7 +9,7 @@ import ./chronicle { Chronicle }
 import ./film { Film }
 import ./game { Game }
 import ./hint { Hint, hint_for }
-import ./journal { Bookmark, KeptGames, Pages, Records }
+import ./journal { Bookmark, KeptGames, Pages, Records, read_games, read_records }
 import ./level { Level }
 import ./projector
 import ./sound
@@ -21,8 +21,8 @@ const tab_key = "glacier.tab"
 const pages_key = "glacier.pages"
 
 // Stet's own notice of a failed save would cover the game, so the page shows `is_unsaved` instead.
-live saved_records = storage.slot(records_key, Records {}, shows_notice: false)
-live saved_games = storage.slot(games_key, KeptGames {}, shows_notice: false)
+live saved_records = storage.slot(records_key, Records {}, from_text: read_records, shows_notice: false)
+live saved_games = storage.slot(games_key, KeptGames {}, from_text: read_games, shows_notice: false)
 
 // Each page of a tab comes back to its own game, and a new tab opens the valley of the last turn.
 var page_name = address.page_name()
@@ -224,7 +224,7 @@ fn note_move() {
   if @bookmark.is_borrowed { return }
 
   // When the storage is nearly full, a move can reach the shared bookmark alone.
-  var games = stored(games_key, KeptGames {})
+  var games = stored_games()
   games.add(stored(bookmark_key, Bookmark {}))
   @bookmark.move = games.game_in(@level.id).move + 1
   note_turn()
@@ -260,7 +260,7 @@ fn save_for_all_tabs() {
 
 // This doesn't go by the slot, which hears of no other tab's moves once its own save has failed.
 pub fn kept_games() -> KeptGames {
-  var games = stored(games_key, KeptGames {})
+  var games = stored_games()
   for _, own in @own_games.latest { games.add(own) }
   games
 }
@@ -272,10 +272,18 @@ fn save_wins() {
 
   // After a failed save, a slot holds on to its own value, and won't change one that another tab
   // has saved since. So it starts again from what's stored.
-  if @saved_records.has_failed { @saved_records.set(stored(records_key, Records {})) }
+  if @saved_records.has_failed { @saved_records.set(stored_records()) }
   @saved_records.change(it => {
     for valley, centuries in best { it.add(valley, centuries) }
   })
+}
+
+fn stored_records() -> Records {
+  read_records(Storage.get(:local, records_key) else "") else Records {}
+}
+
+fn stored_games() -> KeptGames {
+  read_games(Storage.get(:local, games_key) else "") else KeptGames {}
 }
 
 fn stored<T: Json + Owned>(key: Str, take default: T, area: StorageArea = :local) -> T {
