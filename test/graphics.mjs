@@ -79,7 +79,7 @@ async function press(...keys) {
 }
 
 async function testRestart() {
-  await open("/", 568, 320)
+  await open("/?valley=1", 568, 320)
   await send("Emulation.setTouchEmulationEnabled", { enabled: true })
   await press("1", "1", "3")
   await until("the game is won", () => inPage(`!!document.querySelector("#result")`))
@@ -90,10 +90,33 @@ async function testRestart() {
   await until("the map is as it was after a restart", async () => (await picture()) === before)
 }
 
+// Whatever the map shows, any one canvas can be wiped and given back, as often as the browser likes.
+async function testEachCanvas() {
+  for (const [address, width, height, ...keys] of [
+    ["/?valley=12&run=SMWM", 1280, 800],
+    ["/?valley=12&run=SMWMSWMS", 390, 800, "Home", "1", "1"],
+    ["/?valley=500", 667, 375, "2", "3", "z"],
+  ]) {
+    await open(address, width, height)
+    await press(...keys)
+    const before = await stillPicture(), count = await inPage(`document.querySelectorAll("canvas").length`)
+    for (let turn = 0; turn < 2 * count; turn++) {
+      await inPage(`{
+        const canvas = document.querySelectorAll("canvas")[${turn % count}]
+        canvas.dispatchEvent(new Event("contextlost"))
+        canvas.getContext("2d").reset()
+        canvas.dispatchEvent(new Event("contextrestored"))
+      }`)
+      await until(`canvas ${turn % count} of ${address} is as it was`, async () => (await picture()) === before)
+    }
+  }
+}
+
 const watchdog = setTimeout(() => { chromium.kill(); assert.fail("Chromium hung") }, 240_000)
 try {
   const { targetId } = await send("Target.createTarget", { url: "about:blank" })
   sessionId = (await send("Target.attachToTarget", { targetId, flatten: true })).sessionId
+  await testEachCanvas()
   await testRestart()
 } finally {
   send("Browser.close")
