@@ -73,6 +73,8 @@ The timeline is one row under the map, which scrolls sideways to keep the moment
 
 Each lettered rock that moves has a trail in its color, through every cell that it passes in the whole game. It's strong as far as the rock has come, and faint from there to a hollow ring where the rock ends up. Once the rock is there, it takes the ring's place. Each trail is a solid line in one of three lanes, and the forecast is dotted. No trail or ring hides a letter, flag or sign. While you look back, the map's description says where each lettered rock ends up.
 
+If the browser restarts its graphics, the whole map is drawn again as soon as it gives them back.
+
 In any pile, every lettered rock's letter can be read. Boulders lie in rows of three, with the lettered ones first, and the letters are painted over everything else.
 
 ## What's proved

@@ -18,24 +18,39 @@ const server = createServer(async (request, response) => {
   response.end(body)
 }).listen(process.env.PORT, "127.0.0.1")
 
-// SwiftShader stands in for a GPU. Root can't have Chromium's sandbox.
-const profile = await mkdtemp(join(tmpdir(), "glacier-"))
-const chromium = spawn(process.env.CHROME_PATH ?? "chromium", [
-  "--headless", "--remote-debugging-pipe", `--user-data-dir=${profile}`, "--use-angle=swiftshader",
-  "--ignore-gpu-blocklist", "--enable-gpu-rasterization", "--enable-unsafe-swiftshader",
-  ...(process.getuid() === 0 ? ["--no-sandbox"] : []),
-], { stdio: ["ignore", "ignore", "ignore", "pipe", "pipe"] })
-
+let chromium, sessionId, lastId = 0
 const waiting = new Map()
-let unread = "", lastId = 0, sessionId
-chromium.stdio[4].on("data", chunk => {
-  const messages = (unread + chunk).split("\0")
-  unread = messages.pop()
-  for (const message of messages.map(it => JSON.parse(it))) waiting.get(message.id)?.(message)
-})
+
+async function inChromium(flags, test) {
+  const profile = await mkdtemp(join(tmpdir(), "glacier-"))
+  chromium = spawn(process.env.CHROME_PATH ?? "chromium", [
+    "--headless", "--remote-debugging-pipe", `--user-data-dir=${profile}`, ...flags,
+    // Root can't have Chromium's sandbox.
+    ...(process.getuid() === 0 ? ["--no-sandbox"] : []),
+  ], { stdio: ["ignore", "ignore", "ignore", "pipe", "pipe"] })
+
+  let unread = ""
+  chromium.stdio[4].on("data", chunk => {
+    const messages = (unread + chunk).split("\0")
+    unread = messages.pop()
+    for (const message of messages.map(it => JSON.parse(it))) waiting.get(message.id)?.(message)
+  })
+
+  const watchdog = setTimeout(() => assert.fail("Chromium hung"), 240_000)
+  try {
+    const { targetId } = await send("Target.createTarget", { url: "about:blank" })
+    sessionId = (await send("Target.attachToTarget", { targetId, flatten: true })).sessionId
+    await test()
+  } finally {
+    send("Browser.close")
+    await once(chromium, "exit")
+    clearTimeout(watchdog)
+    await rm(profile, { recursive: true, force: true, maxRetries: 10 })
+  }
+}
 
 async function send(method, params = {}) {
-  const id = ++lastId, to = method.startsWith("Browser.") ? {} : { sessionId }
+  const id = ++lastId, to = /^(Browser|Target)/.test(method) ? {} : { sessionId }
   chromium.stdio[3].write(JSON.stringify({ id, method, params, ...to }) + "\0")
   const reply = await new Promise(resolve => waiting.set(id, resolve))
   assert.ifError(reply.error ?? reply.result.exceptionDetails)
@@ -54,20 +69,31 @@ async function until(what, condition) {
   }
 }
 
-const picture = () => inPage(`[...document.querySelectorAll("canvas")].map(it => it.toDataURL()) + ""`)
+// This runs in the page. It gives the pixels of all the canvases, laid over black.
+function pixels() {
+  const canvases = [...document.querySelectorAll("canvas")], { width, height } = canvases[0]
+  const pen = new OffscreenCanvas(width, height).getContext("2d", { willReadFrequently: true })
+  pen.fillRect(0, 0, width, height)
+  for (const canvas of canvases) pen.drawImage(canvas, 0, 0)
+  return pen.getImageData(0, 0, width, height).data
+}
 
-// The map's picture, once it has stopped changing.
-async function stillPicture() {
-  let last
+// The most that any color of the map has changed since it was remembered, out of 255.
+function change() {
+  return inPage(`(${pixels})().reduce((most, it, i) => Math.max(most, Math.abs(it - before[i])), 0)`)
+}
+
+async function rememberStillMap() {
   await until("the map is still", async () => {
-    await sleep(700)
-    return last === (last = await picture())
+    await inPage(`void (window.before = (${pixels})())`)
+    await sleep(1000)
+    return (await change()) === 0
   })
-  return last
 }
 
 async function open(address, width, height) {
-  await send("Emulation.setDeviceMetricsOverride", { width, height, deviceScaleFactor: 1, mobile: false })
+  const device = { width, height, deviceScaleFactor: 1, mobile: false }
+  await send("Emulation.setDeviceMetricsOverride", device)
   await send("Page.navigate", { url: process.env.URL + address })
   await until("the page opens", () => inPage(`!!document.querySelector("#scene")`))
 }
@@ -83,11 +109,13 @@ async function testRestart() {
   await send("Emulation.setTouchEmulationEnabled", { enabled: true })
   await press("1", "1", "3")
   await until("the game is won", () => inPage(`!!document.querySelector("#result")`))
-  const before = await stillPicture()
+  await rememberStillMap()
   await inPage(`var restored = 0; addEventListener("contextrestored", () => restored++, true)`)
   await send("Browser.crashGpuProcess")
   await until("the browser gives both canvases back", () => inPage("restored >= 2"))
-  await until("the map is as it was after a restart", async () => (await picture()) === before)
+
+  // A GPU doesn't always smooth the same edges in the same way, and has differed by up to 32.
+  await until("the map is as it was after a restart", async () => (await change()) <= 64)
 }
 
 // Whatever the map shows, any one canvas can be wiped and given back, as often as the browser likes.
@@ -99,7 +127,8 @@ async function testEachCanvas() {
   ]) {
     await open(address, width, height)
     await press(...keys)
-    const before = await stillPicture(), count = await inPage(`document.querySelectorAll("canvas").length`)
+    await rememberStillMap()
+    const count = await inPage(`document.querySelectorAll("canvas").length`)
     for (let turn = 0; turn < 2 * count; turn++) {
       await inPage(`{
         const canvas = document.querySelectorAll("canvas")[${turn % count}]
@@ -107,21 +136,17 @@ async function testEachCanvas() {
         canvas.getContext("2d").reset()
         canvas.dispatchEvent(new Event("contextrestored"))
       }`)
-      await until(`canvas ${turn % count} of ${address} is as it was`, async () => (await picture()) === before)
+      await until(`${address} is as it was after wipe ${turn}`, async () => (await change()) === 0)
     }
   }
 }
 
-const watchdog = setTimeout(() => { chromium.kill(); assert.fail("Chromium hung") }, 240_000)
-try {
-  const { targetId } = await send("Target.createTarget", { url: "about:blank" })
-  sessionId = (await send("Target.attachToTarget", { targetId, flatten: true })).sessionId
-  await testEachCanvas()
-  await testRestart()
-} finally {
-  send("Browser.close")
-  await once(chromium, "exit")
-  clearTimeout(watchdog)
-  server.close()
-  await rm(profile, { recursive: true, force: true, maxRetries: 10 })
-}
+// SwiftShader stands in for a GPU.
+const gpu = [
+  "--use-angle=swiftshader", "--enable-unsafe-swiftshader", "--ignore-gpu-blocklist",
+  "--enable-gpu-rasterization",
+]
+
+await inChromium(["--disable-gpu"], testEachCanvas)
+await inChromium(gpu, testRestart)
+server.close()

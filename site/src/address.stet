@@ -10,7 +10,9 @@ pub fn request() -> Request { request_in(Window.address()) }
 
 // Otherwise a reload would open the link again, in place of the tab's own game.
 pub fn forget_link() {
-  if request() is not :nothing { window.history.replace_state(window.history.state, "", own()) }
+  if request() is not :nothing {
+    window.history.replace_state(window.history.state, "", own())
+  }
 }
 
 // A name for this page of the tab's history, which lasts through reloads, Back and Forward.

@@ -26,8 +26,13 @@ live outcome = if play.is_looking_back { some(play.game.glacier) } else { none }
 live label = describe(play.level, play.shown.glacier, outcome: @outcome)
 
 pub view MapView() {
+  // A browser that restarts its graphics gives each canvas back blank.
+  var wipes = 0
+
+  fn watch_for_wipes(canvas: HTMLCanvasElement) { canvas.on_contextrestored(_ => @wipes += 1) }
+
   task keep_land_painted {
-    restart on @layout, screen.density
+    restart on @layout, screen.density, @wipes
 
     await next_draw()
     if fresh_pen(document.element("canvas#land"), screen.density) is some(pen) {
@@ -38,6 +43,7 @@ pub view MapView() {
   task keep_scene_painted {
     restart on @layout,
       screen.density,
+      @wipes,
       play.shown,
       @trails,
       projector.progress,
@@ -49,8 +55,21 @@ pub view MapView() {
   }
 
   <div class="map">
-    <canvas id="land" width={@width} height={@height} aria-hidden="true"></canvas>
-    <canvas id="scene" width={@width} height={@height} role="img" aria-label={@label}></canvas>
+    <canvas
+      id="land"
+      width={@width}
+      height={@height}
+      aria-hidden="true"
+      on.mount={watch_for_wipes(element)}
+    ></canvas>
+    <canvas
+      id="scene"
+      width={@width}
+      height={@height}
+      role="img"
+      aria-label={@label}
+      on.mount={watch_for_wipes(element)}
+    ></canvas>
   </div>
 }
 

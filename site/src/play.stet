@@ -21,7 +21,9 @@ const tab_key = "glacier.tab"
 const pages_key = "glacier.pages"
 
 // Stet's own notice of a failed save would cover the game, so the page shows `is_unsaved` instead.
-live saved_records = storage.slot(records_key, Records {}, from_text: read_records, shows_notice: false)
+live saved_records =
+  storage.slot(records_key, Records {}, from_text: read_records, shows_notice: false)
+
 live saved_games = storage.slot(games_key, KeptGames {}, from_text: read_games, shows_notice: false)
 
 // Each page of a tab comes back to its own game, and a new tab opens the valley of the last turn.
