@@ -1,4 +1,4 @@
-import test_tabs { BoundingBox, BrowserTab, css, wait }
+import test_tabs { BoundingBox, BrowserTab, css, open_blank_tab, wait }
 import ./campaign { levels }
 import ./chart { Chart }
 import ./playing { century_numbered, open_game, open_valley, play_centuries }
@@ -183,4 +183,30 @@ test "the page says that a save has failed until a move has saved it, but a hint
   tab.set_storage_full(false)
   tab.click("Warm century")
   expect tab.count(css(".notice p")) == 0
+}
+
+fn is_within(inner: BoundingBox, outer: BoundingBox) -> Bool {
+  inner.x >= outer.x
+    and inner.y >= outer.y
+    and inner.x + inner.width <= outer.x + outer.width
+    and inner.y + inner.height <= outer.y + outer.height
+}
+
+test "on a small phone that's on its side, a result's words are in their card and in the window" {
+  set_time_limit(120s)
+  tab = open_blank_tab()
+  tab.add_touch_screen()
+  tab.resize(568, 320)
+  tab.visit("/")
+  for weather in ["Snowy", "Snowy", "Warm"] { tab.tap("{weather} century") }
+  wait(4s)
+
+  // The map has to keep this size, so the card can't grow.
+  expect tab.bounding_box(css(".map")).width >= 243.5
+  words = css("#result > *")
+  expect tab.texts(words) == ["Found, after 3 centuries", "It can't be done in fewer."]
+  for box in tab.bounding_boxes(words) {
+    expect is_within(box, tab.bounding_box(css(".triumph")))
+    expect is_within(box, BoundingBox { x: 0.0, y: 0.0, width: 568.0, height: 320.0 })
+  }
 }
