@@ -210,3 +210,25 @@ test "on a small phone that's on its side, a result's words are in their card an
     expect is_within(box, BoundingBox { x: 0.0, y: 0.0, width: 568.0, height: 320.0 })
   }
 }
+
+// The card is narrowest just past each width at which site/style.css changes the layout.
+const widths = List.filled_by(36, step => 320 + 16 * step) + [369, 375, 561, 833, 1089, 1600]
+
+test "in a window of any width, all of a result is inside its card" {
+  set_time_limit(5m)
+  tab = open_blank_tab()
+  if each(false, true) { tab.add_touch_screen() }
+  tab.visit(each("/?valley=12&run=SMWMSWMSSS", "/?valley=1&run={"W".repeat(994)}SSSSSW"))
+  tab.set_frame_rate(2)
+  wait(2s)
+  for width in widths {
+    for height in [320, 900] {
+      tab.resize(width, height)
+      card = tab.bounding_box(css(".triumph"))
+      is_inside = tab.bounding_boxes(css(".triumph > *, #result > *"))
+          .all(it => is_within(it, card))
+        and not tab.overflows_horizontally(css(".triumph, .triumph *"))
+      expect (width, height, is_inside) == (width, height, true)
+    }
+  }
+}
