@@ -71,6 +71,8 @@ Nothing that the page tells you hides the valley. Hints and warnings have a stri
 
 The timeline is one row under the map, which scrolls sideways to keep the moment shown in view. It can be seen whenever the century buttons can, each century is at least 24 pixels each way, and nothing moves as it grows or when you look back. Now is always in view, and so is a century that a hint has marked.
 
+A win's result takes the century buttons' place. In any window that's at least 320 pixels each way, its words are all inside its card.
+
 Each lettered rock that moves has a trail in its color, through every cell that it passes in the whole game. It's strong as far as the rock has come, and faint from there to a hollow ring where the rock ends up. Once the rock is there, it takes the ring's place. Each trail is a solid line in one of three lanes, and the forecast is dotted. No trail or ring hides a letter, flag or sign. While you look back, the map's description says where each lettered rock ends up.
 
 If the browser restarts its graphics, the whole map is drawn again as soon as it gives them back.

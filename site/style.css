@@ -274,6 +274,7 @@ button.valley[aria-current="true"] { background: #dcebf5; box-shadow: inset 0 0 
   border-radius: 12px;
   background: var(--paper);
   color: var(--ink);
+  container-type: inline-size;
 }
 
 .triumph .stars { font-size: 1.7rem }
@@ -405,9 +406,13 @@ button.valley[aria-current="true"] { background: #dcebf5; box-shadow: inset 0 0 
   .tools button { flex-direction: row; gap: 5px; height: 40px }
 }
 
-/* The result has to fit in the century buttons' place, so that looking back moves nothing. */
+/* The result has to fit in the century buttons' place, so that looking back moves nothing. That
+   place can be narrow in a wide window too, so the words go by the width of their own card. */
 @media (max-width: 23rem) {
   .triumph { gap: 6px; padding: 0 6px }
+}
+
+@container (max-width: 22rem) {
   .triumph :is(.stars, small) { font-size: 0.7rem }
   .triumph strong { font-size: 0.85rem }
   .triumph button { width: min-content; padding: 0 8px; font-size: 0.8rem; line-height: 1.1; white-space: normal }
