@@ -77,3 +77,14 @@ test "whichever entries are damaged, and however, just the others show and stay 
   saved = json.decode<KeptGames>(tab.stored(:local, "glacier.games") else "\{}")
   for level in levels[1..] { expect saved.game_in(level.id) == games.game_in(level.id) }
 }
+
+test "a kept game whose count can't go any higher is damaged, and its valley can still be played" {
+  field = each("move", "turn")
+  entry = `{"valley":1,"climates":["warm"],"` + field + `":9223372036854775807}`
+  tab = open_blank_tab()
+  tab.store(:local, "glacier.games", "\{\"latest\":[[1,{entry}]]}")
+  tab.visit("/")
+  tab.reload()
+  for key in ["1", "1"] { tab.press(key) }
+  expect unfinished_in(tab) == ["1. The First Ride: 2 used"]
+}

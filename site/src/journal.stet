@@ -120,12 +120,17 @@ pub fn Pages.turn_to(edit self, page: Str, tab_game: Bookmark) {
 pub data KeptGames { latest: Map<Int, Bookmark> = Map() }
 KeptGames is Json { is_saved = true }
 
+// No player counts this high, and counting on from a damaged number could overflow.
+const most_turns = 1 << 53
+
 pub fn read_games(text: Str) -> KeptGames? {
   saved = try json.try_decode<RawGames>(text)
   var games = KeptGames {}
   for entry in saved.latest {
     alone = json.try_decode<KeptGames>(json.encode(RawGames { latest: [entry] })) else continue
-    for valley, game in take alone.latest { games.add(Bookmark { ..game, valley }) }
+    for valley, game in take alone.latest {
+      if max(game.move, game.turn) < most_turns { games.add(Bookmark { ..game, valley }) }
+    }
   }
 
   games
