@@ -7,7 +7,7 @@ There are twelve valleys that teach the game, and then as many made-up ones as y
 It's written in Stet, whose pages are experimental. It has only been tried in Chromium.
 
     stet run --watch    # serves it at http://127.0.0.1:8080
-    stet test           # runs the tests, some of them in Chromium
+    stet test           # runs the tests, some of them in Chromium. --scripts adds test/
     stet prove          # proves the claims
     stet release        # writes the site to site/dist
 
@@ -51,7 +51,7 @@ The brief leaves ties at a fork open. The code would take the first arm, but the
 - If you have none there when you play or edit a century in it, the link's game becomes the kept game. From then on it's your own, like any other.
 - Opening a link, Undo, Redo and Start over neither keep its game nor earn a record. Once you've played or edited a century in it, a win counts, whether or not the game is kept.
 - A link stays in the address bar until you move or open another game. It's then taken out, so that a reload shows the game that was on the screen.
-- Back and Forward show each page of a tab's history with the game that was left on it, whether or not the browser had cached the page. A link that you haven't moved in is saved nowhere, so the plain address never shows it.
+- Back and Forward show each page of a tab's history with the game that was left on it, whether or not the browser had cached the page. A link that you haven't moved in is saved nowhere, so the plain address never shows it. Like a tab that's behind, an earlier page can have an older game than the kept one.
 
 ## What's kept
 
@@ -61,8 +61,8 @@ The brief leaves ties at a fork open. The code would take the first arm, but the
 - A tab's screen changes only by what's done in that tab. It comes back to its own game after a reload, even if another tab has moved in that valley since, and choosing the valley again takes up the later game.
 - A new tab opens the valley that you last played in or chose. A link's game that isn't kept doesn't count, and nor does a reload. If that valley has an unfinished game, it shows that one, and otherwise the win or the fresh start that you left there.
 - A record or a kept game that can't be read costs only itself, and a record below 1 counts as none. But if the list of records, or of kept games, can't be read at all, as when its text is cut short, it counts as empty, and the next save replaces it.
-- The game in an old save becomes its valley's kept game.
-- A game or a record that couldn't be saved is tried again with each move, for as long as the page is open, and after a reload if the tab's own storage had room for it. Such a game gives way to one that another tab has saved in that valley meanwhile.
+- The game in an old save becomes its valley's kept game, unless it's a link's. Then a new tab opens that valley with your own game.
+- A game or a record that couldn't be saved is tried again with each move, for as long as the page is open, and after a reload if the tab's own storage had room for it. Such a game gives way to one that another tab has saved in that valley meanwhile, even from a link, since no other tab can know of it.
 - Records and games are saved under a valley's number, so a number has to go on meaning the same valley.
 
 ## What's shown
@@ -120,7 +120,11 @@ These rules are proved for every valley and every run of centuries. They share t
 
 - **Adding a win to the records never drops a record or makes one worse,** and changes no other valley's.
 - **A kept game is taken up exactly as its centuries left it,** or fresh if they win.
-- **When kept games are merged, as from two tabs, each valley keeps its later one,** going by a count of its moves. A game that's marked as a link's is left out. Counting the moves, marking a link's game and giving it no record are only tested. Your first move in a link's game, even Undo, does replace your own game in that valley.
+- **When kept games are merged, as from two tabs, each valley keeps its later one,** going by a count of its moves. A game that's marked as a link's is left out. Counting the moves is only tested.
+- **A century played or edited in a link's game makes it yours exactly when that valley's kept game isn't unfinished.** It's only tested that nothing else makes it yours, that the page then keeps just your own games, and which wins earn a record.
+- **If a new tab's valley has an unfinished kept game, that's the game that is chosen for it.** It's never given one with an earlier move than the kept one. Which valley it opens is only tested.
+- **When one page of a tab takes over the tab's bookmark, the other pages' games are put by unchanged.** That Back, Forward and a reload then find the right one is only tested.
+- **No record below 1 is ever read from a save.** That the sound records and games in a damaged save are all read is only tested.
 - **The picker's list of made-up valleys has just those with a record or a kept game,** in order of number. A game with no centuries doesn't count.
 
 ## What's checked as it's built or run
@@ -136,6 +140,10 @@ These rules are proved for every valley and every run of centuries. They share t
 - The page: its buttons, keys, notebook, dialogs, stars and saves, and its fit in windows from 320 to 1700 pixels wide, upright and on their side. In 36 shapes of window, no message covers or moves anything. Random keys and reloads are compared with a model of the history and the record, and so are three tabs that play, open valleys and reload in turn. Saving is also tried with the storage full, with old saves and with a tab that missed another's moves.
 - Looking and editing: random looks, edits, Undo, Redo and reloads are compared with a model, both in the rules and on the page with its saves. The timeline is measured in ten windows from 280 to 1700 pixels wide, and used by touch in two.
 - Links: good, mangled and random ones are opened on the page, with reloads, other tabs, old saves and the storage full. Share is used by touch in three windows, and with a fake browser that's slow to copy or refuses.
+- Whose a game is: two tabs open links, play, edit, choose valleys, reload, go Back and Forward, lose saves and give way to new tabs at random, and their screens, kept games and records are compared with a model. Chromium caches the pages there, so a reload stands in for one that it hadn't. Back with the cache off, and a shared storage that's really full while the tab's own isn't, were tried by hand.
+- Damaged saves: random entries are damaged in any of their parts, and just the others have to show and stay saved.
+- A result's fit in its card, in 84 windows from 320 to 1600 pixels wide, with and without a touch screen, in one machine's fonts.
+- A restart of the graphics: test/graphics.mjs crashes Chromium's GPU process, with a GPU that's drawn in software, and also wipes each canvas in turn. It compares the map's pixels before and after, and needs node.
 - Trails: tests read the strong and faint parts and the rings back from the canvas, in two valleys. By positions and sizes, no two trails run on top of each other along a way that they share, and no ring touches a sign, in any cell of any landform.
 - The map: tests read the ice, rocks, ridges, flags and signs' colors back from the canvas, and the forecast for a ride, a push, a melt, a mild century and a fork that turns. They also read the heights on two signs, all five letters on rocks and flags, and the letters in five kinds of pile, by comparing pixels with the shapes of a bold sans-serif font.
 - Where things go on the map: that each flag is by its own meadow and hides nothing, for every three meadows in every landform; that each boulder shows in a pile of up to six, where no lettered rock lies on the middle of another; and that no name is covered in the first 200 valleys. These go by positions and sizes, and not by pixels.
@@ -148,7 +156,7 @@ The scenery, the names on the map, the timeline's scroll bar and the forecast's 
 
 ## The code
 
-It's all in site/src, with each file's tests beside it. The model is in model.tests, the pinned valleys are in pins.tests, the page's looks and edits are in looking.tests and editing.tests, its opening of links is in opening.tests, and the longer proofs are in site/src/proofs.
+Apart from one script in test/, it's all in site/src, with each file's tests beside it. The model is in model.tests, the pinned valleys are in pins.tests, the page's looks and edits are in looking.tests and editing.tests, its opening of links is in opening.tests, the model of tabs and links is in keeping.tests, damaged saves are in damage.tests, and the longer proofs are in site/src/proofs.
 
 | Part | Files |
 |-|-|
