@@ -12,11 +12,13 @@ import { setTimeout as sleep } from "node:timers/promises"
 
 const types = { ".html": "text/html", ".js": "text/javascript", ".css": "text/css" }
 const server = createServer(async (request, response) => {
-  const path = new URL(request.url, process.env.URL).pathname.replace(/\/$/, "/index.html")
+  const path = new URL(request.url, origin).pathname.replace(/\/$/, "/index.html")
   const body = await readFile(join(process.env.SITE, path)).catch(() => null)
   response.writeHead(body ? 200 : 404, { "content-type": types[extname(path)] ?? "text/plain" })
   response.end(body)
-}).listen(process.env.PORT, "127.0.0.1")
+}).listen(0, "127.0.0.1")
+await once(server, "listening")
+const origin = `http://127.0.0.1:${server.address().port}`
 
 let chromium, sessionId, lastId = 0
 const waiting = new Map()
@@ -94,7 +96,7 @@ async function rememberStillMap() {
 async function open(address, width, height) {
   const device = { width, height, deviceScaleFactor: 1, mobile: false }
   await send("Emulation.setDeviceMetricsOverride", device)
-  await send("Page.navigate", { url: process.env.URL + address })
+  await send("Page.navigate", { url: origin + address })
   await until("the page opens", () => inPage(`!!document.querySelector("#scene")`))
 }
 
