@@ -65,6 +65,11 @@ The brief leaves ties at a fork open. The code would take the first arm, but the
 - A game or a record that couldn't be saved is tried again with each move, for as long as the page is open, and after a reload if the tab's own storage had room for it. Such a game gives way to one that another tab has saved in that valley meanwhile, even from a link, since no other tab can know of it.
 - Records and games are saved under a valley's number, so a number has to go on meaning the same valley.
 
+There are two ways in which you can still lose a game:
+
+- **A move in a tab or an earlier page that's behind replaces the kept game.** Nothing warns you that it's behind, and Undo there doesn't bring the later game back.
+- **Start over can't be undone after a reload,** or once you've opened another valley.
+
 ## What's shown
 
 Nothing that the page tells you hides the valley. Hints and warnings have a strip of their own, between the map and the century buttons, which is always as tall as the longest of them. So they cover nothing, and nothing moves when one comes or goes. The strip has one message at a time: the latest hint or message about a link, or else a rock that can't be delivered, or else a save that has failed. A message about a link goes as a hint does. A stranded rock's warning ends "Change a century." at every moment.
