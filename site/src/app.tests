@@ -1,4 +1,5 @@
-import test_tabs { BrowserTab, TestColor, css, wait }
+import test_tabs { BrowserTab, css, wait }
+import ./colors { sign_blue }
 import ./playing { color_on, open_game, open_valley, painted_ice, play_centuries }
 import ./point { point }
 
@@ -14,7 +15,7 @@ test "the map shows the ice, and marks the lower route with a blue sign" {
   set_time_limit(120s)
   tab = open_game()
   expect painted_ice(tab, 1) == [0, 1, 2, 3, 4, 5]
-  expect color_on(tab, "#scene", point(451.0, 418.0)) == TestColor { r: 23, g: 98, b: 156, a: 255 }
+  expect color_on(tab, "#scene", point(451.0, 418.0)) == sign_blue
 }
 
 test "centuries move the ice on the map, and Undo, Redo and Start over move it back and forth" {

@@ -1,17 +1,10 @@
 import test_tabs { BrowserTab, TestColor, css, wait }
 import ./campaign { levels }
 import ./chart { Chart }
+import ./colors { blueschist, granite, ice_gained, ice_lost, jasper, porphyry, rubble, sandstone }
 import ./paint/pen { lump }
 import ./playing { color_on, open_game, open_valley, play_centuries }
 import ./point { Point, point }
-
-const blue = TestColor { r: 23, g: 98, b: 156, a: 255 }
-const orange = TestColor { r: 217, g: 105, b: 11, a: 255 }
-const rubble = TestColor { r: 139, g: 141, b: 146, a: 255 }
-const sandstone = TestColor { r: 224, g: 138, b: 30, a: 255 }
-const blueschist = TestColor { r: 61, g: 111, b: 224, a: 255 }
-const porphyry = TestColor { r: 148, g: 85, b: 200, a: 255 }
-const jasper = TestColor { r: 185, g: 45, b: 28, a: 255 }
 
 // The cells of a valley in which all of some spots have this color.
 fn cells_showing(
@@ -52,11 +45,11 @@ test "pointing at a century shows the cells that it would change, and changes no
   set_time_limit(120s)
   tab = open_game()
   tab.hover("Snowy century")
-  expect badged(tab, blue) == [6, 15]
+  expect badged(tab, ice_gained) == [6, 15]
   tab.hover("Warm century")
-  expect badged(tab, orange) == [4, 5]
+  expect badged(tab, ice_lost) == [4, 5]
   tab.hover(css("h1"))
-  expect badged(tab, orange) == []
+  expect badged(tab, ice_lost) == []
   expect tab.texts(css(".tally")) == ["0 used, par 3"]
 }
 
@@ -67,8 +60,7 @@ test "the forecast outlines the granite where it would end up" with test_tabs {
   wait(200ms)
   center = Chart(levels[0], false).centers[6]
   expect any reach in 18..25 {
-    color_on(tab, "#scene", center + point(F64(reach), -3.0))
-      == TestColor { r: 229, g: 104, b: 154, a: 255 }
+    color_on(tab, "#scene", center + point(F64(reach), -3.0)) == granite
   }
 }
 
@@ -82,7 +74,7 @@ test "the forecast shows a boulder being pushed, and none that the ice won't rea
 
   play_centuries(tab, "S")
   tab.hover("Snowy century")
-  expect badged(tab, blue, valley: 3) == [16, 17]
+  expect badged(tab, ice_gained, valley: 3) == [16, 17]
   expect outlined(tab, 3, 0, porphyry) == [6] and outlined(tab, 3, 1, jasper) == [18]
 }
 
@@ -93,7 +85,7 @@ test "a mild century's forecast moves the boulders, and leaves the end of the ic
   // The sandstone would be set down at the fork, and then pushed into the lower arm.
   tab.hover("Mild century")
   expect outlined(tab, 2, 0, sandstone) == [5] and outlined(tab, 2, 1, blueschist) == [2]
-  expect badged(tab, blue, valley: 2) == [] and badged(tab, orange, valley: 2) == []
+  expect badged(tab, ice_gained, valley: 2) == [] and badged(tab, ice_lost, valley: 2) == []
 }
 
 test "the forecast follows a fork that turns partway through the century" with test_tabs {
@@ -103,7 +95,7 @@ test "the forecast follows a fork that turns partway through the century" with t
 
   // The first unit of snow would push one grey boulder onto the other, and the second turn aside.
   tab.hover("Snowy century")
-  expect badged(tab, blue, valley: 4) == [7, 16]
+  expect badged(tab, ice_gained, valley: 4) == [7, 16]
   expect outlined(tab, 4, 0, blueschist) == [7]
   expect outlined(tab, 4, 1, rubble, aside: -13.5) == [17]
   expect outlined(tab, 4, 2, rubble, aside: 13.5) == []
@@ -115,7 +107,7 @@ test "once a fork has turned, a mild century's forecast melts one arm and fills 
   tab = open_valley("Turned Aside")
   play_centuries(tab, "MM")
   tab.hover("Mild century")
-  expect badged(tab, orange, valley: 4) == [15] and badged(tab, blue, valley: 4) == [7]
+  expect badged(tab, ice_lost, valley: 4) == [15] and badged(tab, ice_gained, valley: 4) == [7]
   expect outlined(tab, 4, 0, blueschist) == [6]
 }
 
@@ -124,11 +116,11 @@ test "after a click, the forecast waits for the ice, and then shows the century 
   set_time_limit(120s)
   tab = open_game()
   tab.click("Snowy century")
-  expect badged(tab, blue) == []
+  expect badged(tab, ice_gained) == []
   wait(2s)
-  expect badged(tab, blue) == [16, 17]
+  expect badged(tab, ice_gained) == [16, 17]
   tab.press("z")
-  expect badged(tab, blue) == [6, 15]
+  expect badged(tab, ice_gained) == [6, 15]
 }
 
 test "the forecast starts from the moment shown" with test_tabs {
@@ -137,5 +129,5 @@ test "the forecast starts from the moment shown" with test_tabs {
   play_centuries(tab, "SSW")
   tab.press("home")
   tab.hover("Warm century")
-  expect badged(tab, orange) == [4, 5]
+  expect badged(tab, ice_lost) == [4, 5]
 }

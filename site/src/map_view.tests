@@ -1,20 +1,16 @@
 import random { Rng }
 import test_tabs { BrowserTab, TestColor, wait }
 import ./campaign { levels }
-import ./century { Climate }
 import ./chart { Link }
+import ./colors { blueschist, sandstone, sign_blue, sign_brown, white }
 import ./game { Game }
 import ./level { Level }
 import ./placement { flag_places, sign_place }
-import ./playing { color_on, open_valley, play_centuries }
+import ./playing { climates_of, color_on, open_valley, play_centuries }
 import ./point { Point, point, polar }
-import ./reading { height_at, letter_at, white }
+import ./reading { height_at, letter_at }
 
 with test_tabs
-
-const amber = TestColor { r: 224, g: 138, b: 30, a: 255 }
-const blue = TestColor { r: 61, g: 111, b: 224, a: 255 }
-const sign_blue = TestColor { r: 23, g: 98, b: 156, a: 255 }
 
 // The spot is on a boulder's flat top, beside its letter.
 fn is_rock_at(tab: BrowserTab, at: Point, color: TestColor) -> Bool {
@@ -29,17 +25,18 @@ test "each rock is painted where the centuries left it, and each flag by its own
 
   // The sandstone rides from cell 4 to 8 and is set down. The blueschist rides from 1 to 5.
   play_centuries(tab, "SSW")
-  expect is_rock_at(tab, map.centers[8], amber) and not is_rock_at(tab, map.centers[4], amber)
-  expect is_rock_at(tab, map.centers[5] - point(0.0, 6.0), blue)
-  expect not is_rock_at(tab, map.centers[1] - point(0.0, 6.0), blue)
+  expect is_rock_at(tab, map.centers[8], sandstone)
+    and not is_rock_at(tab, map.centers[4], sandstone)
+  expect is_rock_at(tab, map.centers[5] - point(0.0, 6.0), blueschist)
+  expect not is_rock_at(tab, map.centers[1] - point(0.0, 6.0), blueschist)
   flags = flag_places(map, [8, 6])
-  expect color_on(tab, "#scene", flags[0] + point(-11.0, -7.0)) == amber
-  expect color_on(tab, "#scene", flags[1] + point(-11.0, -7.0)) == blue
+  expect color_on(tab, "#scene", flags[0] + point(-11.0, -7.0)) == sandstone
+  expect color_on(tab, "#scene", flags[1] + point(-11.0, -7.0)) == blueschist
 
   // A meadow's dashed ring closes once its rock is delivered. This spot is between two dashes.
   gap = polar(0.463, 27.0)
-  expect color_on(tab, "#scene", map.centers[8] + gap) == amber
-  expect color_on(tab, "#scene", map.centers[6] + gap) != blue
+  expect color_on(tab, "#scene", map.centers[8] + gap) == sandstone
+  expect color_on(tab, "#scene", map.centers[6] + gap) != blueschist
 }
 
 test "a ridge is painted, the blue sign changes sides, and the tongue that's cut off turns grey" {
@@ -66,7 +63,7 @@ test "a ridge is painted, the blue sign changes sides, and the tongue that's cut
 fn sign_for(tab: BrowserTab, map: Chart, arm: Link) -> Text {
   place = sign_place(map, arm)
   is_blue = color_on(tab, "#scene", place - point(27.0, 0.0)) == sign_blue
-  ink = if is_blue { white } else { TestColor { r: 95, g: 74, b: 58, a: 255 } }
+  ink = if is_blue { white } else { sign_brown }
   words = height_at(tab, map, place, ink)
   if is_blue { "{words}, blue" } else { words }
 }
@@ -96,15 +93,6 @@ test "a rock and its flag carry that rock's letter" {
   expect flag_places(map, level.meadows()).map(at => letter_at(tab, map, at)).join("") == letters
 }
 
-fn game_after(level: Level, letters: Str) -> Game {
-  var game = Game(level.puzzle())
-  for letter in letters.bytes {
-    game.choose(Climate.all["SMW".bytes.find(letter) else panic("no such century")])
-  }
-
-  game
-}
-
 // What can be read on each marked rock.
 fn letters_on_rocks(tab: BrowserTab, map: Chart, game: Game) -> Text {
   List
@@ -120,7 +108,7 @@ test "on a phone, P, G and B can be read among the five boulders in Birch Arm's 
   tab = open_valley("The Crossing")
   tab.resize(375, 667)
   play_centuries(tab, "SSSSSS")
-  game = game_after(levels[9], "SSSSSS")
+  game = Game.made_by(levels[9].puzzle(), climates_of("SSSSSS"))
   expect game.glacier.lying_in(18) == 5
   expect letters_on_rocks(tab, Chart(levels[9], true), game) == "PGB"
 }
@@ -131,7 +119,7 @@ test "a letter can be read where another rock's ring lies over it" {
   play_centuries(tab, "SSSSSS")
   for _ in 0..2 { tab.press("left") }
   wait(200ms)
-  game = game_after(levels[9], "SSSS")
+  game = Game.made_by(levels[9].puzzle(), climates_of("SSSS"))
   expect game.glacier.boulders[..3].map(rock => rock.cell == 18) == [false, true, true]
   expect letters_on_rocks(tab, Chart(levels[9], false), game) == "PGB"
 }
@@ -161,7 +149,7 @@ fn Pile.largest(self, edit rng: Rng) -> (Level, Text) {
   })
 
   games.max_by(((level, letters)) => {
-    game = game_after(level, letters)
+    game = Game.made_by(level.puzzle(), climates_of(letters))
     if game.is_won() { 0 } else { [0, 1, 2].sum(rock => @size_round(game, rock)) }
   }) else panic("there are no games")
 }
@@ -171,7 +159,7 @@ test "in every kind of pile, each letter can be read, even through a forecast" {
   kind = Pile.all[each(0..Pile.all.size)]
   var rng = random.new(Int(kind))
   (level, letters) = kind.largest(edit rng)
-  game = game_after(level, letters)
+  game = Game.made_by(level.puzzle(), climates_of(letters))
   expect [0, 1, 2].any(rock => kind.size_round(game, rock) >= 3)
 
   tab = open_valley(level.title)

@@ -1,10 +1,9 @@
 // Reads the writing on the map back from its pixels. A mark that's no known character reads as "?".
 import test_tabs { BrowserTab, TestColor, css }
 import ./chart { Chart }
+import ./colors { white }
 import ./point { Point, point }
 import ./terrain { bleed }
-
-pub const white = TestColor { r: 255, g: 255, b: 255, a: 255 }
 
 // Some characters, and their shapes side by side, each in seven rows of five.
 data Alphabet { characters: Text, shapes: List<Text> }

@@ -1,5 +1,6 @@
 import tasks
-import test_tabs { BoundingBox, BrowserTab, css, open_blank_tab, open_tab, wait }
+import test_tabs { BrowserTab, css, open_blank_tab, open_tab, wait }
+import ./measuring { fixtures_of, is_in_window }
 import ./playing {
   century_numbered, description_in, hint_in, message_in, open_game, open_saved, open_valley,
   play_centuries, tally_in, timeline_in,
@@ -108,10 +109,6 @@ test "a copy that ends after the game has moved on brings no message"
   expect message_in(tab) == (if has_moved { "" } else { "Link copied." })
 }
 
-fn is_in_window(box: BoundingBox, width: Int, height: Int) -> Bool {
-  min(box.x, box.y) >= 0.0 and box.x + box.width <= F64(width) and box.y + box.height <= F64(height)
-}
-
 test "on a phone, Share is in view and works by touch, and the map is where it was without it" {
   set_time_limit(120s)
 
@@ -125,10 +122,10 @@ test "on a phone, Share is in view and works by touch, and the map is where it w
   tab.add_touch_screen()
   tab.resize(width, height)
   tab.visit("/")
-  expect is_in_window(tab.bounding_box("Share"), width, height)
+  expect is_in_window(tab, "Share", width, height)
   tab.tap("Share")
   expect tab.copied() == "{site}/?valley=1" and message_in(tab) == "Link copied."
-  expect is_in_window(tab.bounding_box(css(".notice p")), width, height)
+  expect is_in_window(tab, css(".notice p"), width, height)
   map = tab.bounding_box(css(".map"))
   expect map.y <= top and map.width >= map_width and map.height >= map_height
 }
@@ -140,16 +137,16 @@ test "in a window of any shape, the longest link to copy by hand covers and move
   if each(false, true) { tab.add_touch_screen() }
   tab.visit("/?valley=2&run={"W".repeat(1000)}")
   tab.set_frame_rate(2)
-  fixtures = css(".game button:not(#run *), #run, .map, .brief, .notebook")
   for (width, height) in [(280, 568), (320, 568), (667, 375), (768, 1024), (1700, 1000)] {
     tab.resize(width, height)
     for key in ["left", "end"] { tab.press(key) }
-    before = tab.bounding_boxes(fixtures)
+    before = fixtures_of(tab)
     tab.click("Share")
     wait(2s)
     field = tab.bounding_box("Copy this link:")
-    expect (width, tab.bounding_boxes(fixtures)) == (width, before)
-    expect is_in_window(field, width, height) and not before.any(it => it.overlaps(field))
+    expect (width, fixtures_of(tab)) == (width, before)
+    expect is_in_window(tab, "Copy this link:", width, height)
+    expect not before.any(it => it.overlaps(field))
     expect tab.value("Copy this link:") == "{site}/?valley=2&run={"W".repeat(1000)}"
   }
 }

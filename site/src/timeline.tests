@@ -1,5 +1,6 @@
 import test_tabs { BoundingBox, BrowserTab, css, open_blank_tab, wait }
 import ./campaign { levels }
+import ./measuring { is_in_window, is_within }
 import ./playing {
   century_numbered, description_in, hint_in, moment_described_in, open_game, open_saved,
   open_valley, pick_valley, play_centuries, tally_in, timeline_in,
@@ -41,26 +42,14 @@ test "in the timeline the focus follows the moment, and elsewhere it stays" {
   expect tab.is_focused("Now")
 }
 
-fn is_within(inner: BoundingBox, outer: BoundingBox) -> Bool {
-  inner.x >= outer.x
-    and inner.y >= outer.y
-    and inner.x + inner.width <= outer.x + outer.width
-    and inner.y + inner.height <= outer.y + outer.height
-}
-
-fn is_in_window(tab: BrowserTab, selector: Str, width: Int, height: Int) -> Bool {
-  boxes = tab.bounding_boxes(css(selector))
-  frame = BoundingBox { x: 0.0, y: 0.0, width: F64(width), height: F64(height) }
-  not boxes.is_empty() and boxes.all(box => is_within(box, frame))
-}
-
 // Whether all of a century shows in the timeline, at a size that a finger can hit.
 fn can_reach(tab: BrowserTab, number: Int) -> Bool {
   box = tab.bounding_box(century_numbered(number))
   is_within(box, tab.bounding_box(css("#run"))) and min(box.width, box.height) >= 24.0
 }
 
-fn fixtures_of(tab: BrowserTab) -> List<BoundingBox> {
+// These stay where they are as a game goes on, though the notebook and the buttons change.
+fn map_and_controls_in(tab: BrowserTab) -> List<BoundingBox> {
   tab.bounding_boxes(css(".map, #run, .timeline > button, .centuries, .triumph, .tools button"))
 }
 
@@ -76,14 +65,15 @@ test "in any window, the moment stays in view, and neither a look nor a long gam
   ) {
     tab.resize(width, height)
     expect (width, can_reach(tab, letters.size)) == (width, true)
-    before = fixtures_of(tab)
+    before = map_and_controls_in(tab)
     for (key, number) in [("left", letters.size), ("home", 1), ("end", letters.size)] {
       tab.press(key)
-      expect (width, key, can_reach(tab, number), fixtures_of(tab)) == (width, key, true, before)
+      expect (width, key, can_reach(tab, number), map_and_controls_in(tab))
+        == (width, key, true, before)
     }
 
     tab.press("r")
-    expect (width, fixtures_of(tab)) == (width, before)
+    expect (width, map_and_controls_in(tab)) == (width, before)
     tab.press("z")
   }
 }
@@ -93,9 +83,9 @@ test "on a narrow phone, more digits in the count don't wrap a long title" {
   tab = open_saved(6, "W".repeat(100))
   for width in 280..=330 by 10 {
     tab.resize(width, 667)
-    before = fixtures_of(tab)
+    before = map_and_controls_in(tab)
     tab.press("r")
-    expect (width, fixtures_of(tab)) == (width, before)
+    expect (width, map_and_controls_in(tab)) == (width, before)
     tab.press("z")
   }
 }
@@ -107,7 +97,7 @@ test "on a phone, every valley has its map, timeline and century buttons in the 
   tab.resize(width, height)
   for level in levels {
     pick_valley(tab, level.title)
-    expect (level.id, is_in_window(tab, ".map, .timeline, .century", width, height))
+    expect (level.id, is_in_window(tab, css(".map, .timeline, .century"), width, height))
       == (level.id, true)
   }
 }
@@ -125,10 +115,10 @@ test "scrolling down to the notebook keeps the timeline in view, and a look does
   tab = open_saved(12, "W".repeat(40))
   tab.resize(375, 400)
   tab.scroll_by(css("html"), 0.0, tab.bounding_box("Mild century").y - 50.0)
-  expect tab.bounding_box("Mild century").y < 52.0 and is_in_window(tab, ".timeline", 375, 400)
-  before = fixtures_of(tab)
+  expect tab.bounding_box("Mild century").y < 52.0 and is_in_window(tab, css(".timeline"), 375, 400)
+  before = map_and_controls_in(tab)
   tab.press("home")
-  expect fixtures_of(tab) == before and can_reach(tab, 1)
+  expect map_and_controls_in(tab) == before and can_reach(tab, 1)
 }
 
 test "on a phone, a finger can take out the first of 40 centuries, and put one in" {
@@ -140,11 +130,11 @@ test "on a phone, a finger can take out the first of 40 centuries, and put one i
   tab.visit("/")
   tab.set_frame_rate(10)
   pick_valley(tab, "The Conveyor")
-  (places, start) = (fixtures_of(tab), description_in(tab))
+  (places, start) = (map_and_controls_in(tab), description_in(tab))
   for _ in 0..40 { tab.tap("Warm century") }
   wait(8s)
-  expect fixtures_of(tab) == places and can_reach(tab, 40) and not can_reach(tab, 1)
-  expect is_in_window(tab, ".map, .timeline, .century, .tools", width, height)
+  expect map_and_controls_in(tab) == places and can_reach(tab, 40) and not can_reach(tab, 1)
+  expect is_in_window(tab, css(".map, .timeline, .century, .tools"), width, height)
 
   tab.scroll_by(css("#run"), -2000.0, 0.0)
   expect can_reach(tab, 1)
@@ -160,9 +150,9 @@ test "on a phone, a finger can take out the first of 40 centuries, and put one i
   expect tab.texts(css(".pocket-tally")) == ["39 used, par 5"] and moment_described_in(tab) == start
 
   tab.tap("Insert")
-  expect is_in_window(tab, "[role=menuitem]", width, height)
+  expect is_in_window(tab, css("[role=menuitem]"), width, height)
   most_of_map = BoundingBox { ..places[0], width: 0.9 * places[0].width }
   expect not tab.bounding_box(css("[role=menu]")).overlaps(most_of_map)
   tab.tap("Insert a snowy century")
-  expect timeline_in(tab) == "S{"W".repeat(39)}, before 2" and fixtures_of(tab) == places
+  expect timeline_in(tab) == "S{"W".repeat(39)}, before 2" and map_and_controls_in(tab) == places
 }

@@ -2,6 +2,7 @@ import test_tabs { BrowserTab, TestColor, wait }
 import ./campaign { levels }
 import ./century { Climate }
 import ./chart { Chart, Link }
+import ./colors { blueschist, granite, sandstone }
 import ./level { Level }
 import ./model { Model }
 import ./placement { lane_at, ring_place }
@@ -35,10 +36,6 @@ test "a trail goes round the side of the mountain that its rock did" {
   // This grey boulder starts at the fork, and takes the Long Way to Lowdale's lake.
   expect trail_of(game, 3) == [4, 10, 11, 12, 13, 14, 15, 16, 17, 18, 19, 20, 21]
 }
-
-const pink = TestColor { r: 229, g: 104, b: 154, a: 255 }
-const blue = TestColor { r: 61, g: 111, b: 224, a: 255 }
-const amber = TestColor { r: 224, g: 138, b: 30, a: 255 }
 
 // Whether this could be a color that's painted thinly, over a pale ground.
 fn is_wash_of(found: TestColor, color: TestColor) -> Bool {
@@ -79,13 +76,13 @@ test "a trail is strong up to the moment shown, and faint from there to a ring" 
   tab = open_saved(12, "SMWMSWMS")
 
   // From Raven Dale 5, the granite goes by Raven Dale 6 and The Neck 1 to 3 to Willow Arm 1.
-  expect painted_trail(tab, levels[11], 0, pink) == Painted { strong: [5, 14, 15, 16, 23] }
+  expect painted_trail(tab, levels[11], 0, granite) == Painted { strong: [5, 14, 15, 16, 23] }
   tab.click(century_numbered(5))
-  expect painted_trail(tab, levels[11], 0, pink)
+  expect painted_trail(tab, levels[11], 0, granite)
     == Painted { strong: [5, 14, 15, 16], faint: [23], rings: [23] }
-  expect painted_trail(tab, levels[11], 1, blue)
+  expect painted_trail(tab, levels[11], 1, blueschist)
     == Painted { strong: [4, 5, 14, 15], faint: [16, 17], rings: [17] }
-  expect painted_trail(tab, levels[11], 2, amber) == Painted {}
+  expect painted_trail(tab, levels[11], 2, sandstone) == Painted {}
 }
 
 test "an edit sends the faint trail down the other arm" with test_tabs {
@@ -93,10 +90,11 @@ test "an edit sends the faint trail down the other arm" with test_tabs {
   tab = open_saved(4, "MSSSW")
 
   // Alder Arm begins at cell 15, and Larch Arm at 7.
-  expect painted_trail(tab, levels[3], 0, blue) == Painted { strong: [4, 5, 6, 15, 16, 17, 18] }
+  expect painted_trail(tab, levels[3], 0, blueschist)
+    == Painted { strong: [4, 5, 6, 15, 16, 17, 18] }
   tab.click(century_numbered(2))
   play_centuries(tab, "W")
-  expect painted_trail(tab, levels[3], 0, blue)
+  expect painted_trail(tab, levels[3], 0, blueschist)
     == Painted { strong: [4], faint: [5, 6, 7, 8], rings: [8] }
 }
 

@@ -1,6 +1,7 @@
 import test_tabs { BoundingBox, BrowserTab, css, open_blank_tab, wait }
 import ./campaign { levels }
 import ./chart { Chart }
+import ./measuring { fixtures_of, is_in_window, is_within }
 import ./playing { century_numbered, open_game, open_valley, play_centuries }
 
 with test_tabs
@@ -108,10 +109,6 @@ test "on a phone, the warning that a rock has gone into a lake leaves both lakes
 
 const unsaved = "Your changes couldn't be saved on this device."
 
-fn fixtures_of(tab: BrowserTab) -> List<BoundingBox> {
-  tab.bounding_boxes(css("h1, .game button:not(#run *), #run, .map, .stage, .brief, .notebook"))
-}
-
 // What's wrong with how some words are shown, given where everything was before they came.
 fn fault_in_message(tab: BrowserTab, words: Str, before: [BoundingBox], width: Int) -> Text? {
   message = tab.bounding_box(css(":is([role=status], [role=alert]) :not(:has(*))", showing: words))
@@ -185,13 +182,6 @@ test "the page says that a save has failed until a move has saved it, but a hint
   expect tab.count(css(".notice p")) == 0
 }
 
-fn is_within(inner: BoundingBox, outer: BoundingBox) -> Bool {
-  inner.x >= outer.x
-    and inner.y >= outer.y
-    and inner.x + inner.width <= outer.x + outer.width
-    and inner.y + inner.height <= outer.y + outer.height
-}
-
 test "on a small phone that's on its side, a result's words are in their card and in the window" {
   set_time_limit(120s)
   tab = open_blank_tab()
@@ -205,10 +195,8 @@ test "on a small phone that's on its side, a result's words are in their card an
   expect tab.bounding_box(css(".map")).width >= 243.5
   words = css("#result > *")
   expect tab.texts(words) == ["Found, after 3 centuries", "It can't be done in fewer."]
-  for box in tab.bounding_boxes(words) {
-    expect is_within(box, tab.bounding_box(css(".triumph")))
-    expect is_within(box, BoundingBox { x: 0.0, y: 0.0, width: 568.0, height: 320.0 })
-  }
+  for box in tab.bounding_boxes(words) { expect is_within(box, tab.bounding_box(css(".triumph"))) }
+  expect is_in_window(tab, words, 568, 320)
 }
 
 // The card is narrowest just past each width at which site/style.css changes the layout.
