@@ -1,11 +1,9 @@
-import json
 import random
 import test_tabs { css }
 import ./campaign { levels }
-import ./journal { KeptGames, Records }
 import ./level { Level }
 import ./model { Model }
-import ./playing { open_game, timeline_in }
+import ./playing { games_saved_in, letters_of, open_game, records_saved_in, timeline_in }
 
 type Deed = add(Climate) | revise(Revision) | look(u8) | undo | redo | start_over | reload
 
@@ -140,14 +138,12 @@ test "random looks and edits leave the page, the kept game and the record where 
     View { run, moment } = copy diary.now
     if diary.wins(run) { best = min(run.size, best else run.size) }
 
-    letters = run.map(climate => climate.label.first_bytes(1)).join("")
     expect timeline_in(tab)
-      == "{letters}, {if moment == run.size { "now" } else { "before {moment + 1}" }}"
+      == "{letters_of(run)}, {if moment == run.size { "now" } else { "before {moment + 1}" }}"
     model = diary.ice_after(run[..moment])
     expect tab.texts(css(".ledger dd"))[1..3] == ["+{model.snowfall}", "−{model.melt}"]
-    games = json.decode<KeptGames>(tab.stored(:local, "glacier.games") else "\{}")
-    records = json.decode<Records>(tab.stored(:local, "glacier.records") else "\{}")
-    expect games.game_in(1).climates == run and records.best.get(1) == best
+    expect games_saved_in(tab).game_in(1).climates == run
+    expect records_saved_in(tab).best.get(1) == best
   }
 
   expect best is not none

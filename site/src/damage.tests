@@ -1,10 +1,12 @@
 // Saves in which some of the entries are damaged.
 import json
 import random { Rng }
-import test_tabs { css, open_blank_tab }
+import test_tabs { css }
 import ./campaign { levels }
 import ./journal { Bookmark, KeptGames, Records }
-import ./playing { climates_of, play_centuries, unfinished_in }
+import ./playing {
+  climates_of, games_saved_in, open_with_saves, play_centuries, records_saved_in, unfinished_in,
+}
 
 with test_tabs
 
@@ -58,12 +60,10 @@ test "whichever entries are damaged, and however, just the others show and stay 
     }
   }
 
-  tab = open_blank_tab()
-  tab.store(:local, "glacier.sound", "false")
-  tab.store(:local, "glacier.records", "\{\"best\":[{record_entries.join(",")}]}")
-  tab.store(:local, "glacier.games", "\{\"latest\":[{game_entries.join(",")}]}")
-  tab.visit("/")
-  tab.set_frame_rate(10)
+  tab = open_with_saves(
+    records: "\{\"best\":[{record_entries.join(",")}]}",
+    games: "\{\"latest\":[{game_entries.join(",")}]}",
+  )
   expect unfinished_in(tab) == listed
   tab.click("Valleys")
   expect tab.texts(css(".record small")) == levels.map(level => {
@@ -73,17 +73,15 @@ test "whichever entries are damaged, and however, just the others show and stay 
   tab.click("Close")
   play_centuries(tab, "SSW")
   records.best[1] = 3
-  expect json.decode<Records>(tab.stored(:local, "glacier.records") else "\{}") == records
-  saved = json.decode<KeptGames>(tab.stored(:local, "glacier.games") else "\{}")
+  expect records_saved_in(tab) == records
+  saved = games_saved_in(tab)
   for level in levels[1..] { expect saved.game_in(level.id) == games.game_in(level.id) }
 }
 
 test "a kept game whose count can't go any higher is damaged, and its valley can still be played" {
   field = each("move", "turn")
   entry = `{"valley":1,"climates":["warm"],"` + field + `":9223372036854775807}`
-  tab = open_blank_tab()
-  tab.store(:local, "glacier.games", "\{\"latest\":[[1,{entry}]]}")
-  tab.visit("/")
+  tab = open_with_saves(games: "\{\"latest\":[[1,{entry}]]}")
   tab.reload()
   for key in ["1", "1"] { tab.press(key) }
   expect unfinished_in(tab) == ["1. The First Ride: 2 used"]

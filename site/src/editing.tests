@@ -2,18 +2,10 @@
 import test_tabs { BrowserTab, css, wait }
 import ./playing {
   century_numbered, hint_in, open_game, open_saved, open_valley, painted_ice, play_centuries,
-  timeline_in,
+  record_in, timeline_in, unfinished_in,
 }
 
 with test_tabs
-
-// What the picker says of a valley's unfinished game, and of its record.
-fn record_in(tab: BrowserTab, valley: Int) -> List<Text> {
-  tab.click("Valleys")
-  words = tab.texts(css("#record-{valley} :is(.used, small)"))
-  tab.click("Close")
-  words
-}
 
 // The result's words and stars, once the ice has stopped.
 fn result_in(tab: BrowserTab) -> (Text, Int) {
@@ -31,7 +23,8 @@ test "replacing a century can win, and one Undo brings back the run and the mome
   expect timeline_in(tab) == "SMWMSWMSSS, now" and tab.count(css(".rocks .delivered")) == 3
   tab.click("Undo")
   expect timeline_in(tab) == "SSWMSWMSSS, before 2"
-  expect record_in(tab, 12) == ["10 used", "Best 10, par 10"]
+  expect record_in(tab, 12) == "Best 10, par 10"
+  expect unfinished_in(tab) == ["12. The Trident: 10 used"]
 }
 
 test "an edit moves on one, and after a reload Undo steps back through the edited centuries" {
@@ -85,7 +78,8 @@ test "an insert can win, and a won game that's spoiled is unfinished but keeps i
   expect timeline_in(tab) == "SSWSW, before 5" and result_in(tab) == ("", 0)
 
   later = open_game()
-  expect timeline_in(later) == "SSWSW, now" and record_in(later, 2) == ["5 used", "Best 5, par 5"]
+  expect timeline_in(later) == "SSWSW, now" and record_in(later, 2) == "Best 5, par 5"
+  expect unfinished_in(later) == ["2. The Conveyor: 5 used"]
 }
 
 test "removing centuries from a slow win makes it quicker" {
@@ -99,7 +93,7 @@ test "removing centuries from a slow win makes it quicker" {
     expect result_in(tab) == ("Found, after {centuries} centuries", stars)
   }
 
-  expect record_in(tab, 13) == ["Best 8, par 8"]
+  expect record_in(tab, 13) == "Best 8, par 8" and unfinished_in(tab) == []
 }
 
 test "the same weather isn't a step, Remove keeps the moment, and Insert moves on" {

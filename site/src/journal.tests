@@ -1,6 +1,7 @@
-import test_tabs { css, open_blank_tab }
+import test_tabs { css }
 import ./playing {
-  open_game, open_valley, pick_valley, play_centuries, tally_in, timeline_in, unfinished_in,
+  losing_saves, open_game, open_valley, open_with_saves, pick_valley, play_centuries, record_in,
+  tally_in, timeline_in, unfinished_in,
 }
 
 with test_tabs
@@ -32,8 +33,7 @@ test "Next valley takes up that valley's game, and a valley that was won opens f
   expect tab.count(css(".triumph .earned")) == 3
   pick_valley(tab, "The First Ride")
   expect tally_in(tab) == "0 used, par 3" and unfinished_in(tab) == []
-  tab.click("Valleys")
-  expect tab.texts(css("#record-1 small")) == ["Best 3, par 3"]
+  expect record_in(tab, 1) == "Best 3, par 3"
 }
 
 test "each tab takes up the games that were left in the others" {
@@ -143,9 +143,7 @@ test "a reload keeps a game that reached only its tab's bookmark, and a new tab 
   set_time_limit(120s)
   tab = open_valley("The Trident")
   play_centuries(tab, "SM")
-  saves = ["glacier.games", "glacier.bookmark"].map(key => (key, tab.stored(:local, key)))
-  play_centuries(tab, "WMSW")
-  for (key, text) in saves { tab.store(:local, key, text) }
+  losing_saves(tab, ["glacier.games", "glacier.bookmark"], () => play_centuries(tab, "WMSW"))
   tab.reload()
   expect timeline_in(tab) == "SMWMSW, now" and unfinished_in(tab) == ["12. The Trident: 6 used"]
   tab.close()
@@ -157,13 +155,8 @@ test "a new tab shows the latest game, though the storage had room for only a bo
   set_time_limit(120s)
   tab = open_valley("The Trident")
   play_centuries(tab, "SM")
-  games = tab.stored(:local, "glacier.games")
-  play_centuries(tab, "W")
-  tab.store(:local, "glacier.games", games)
-  bookmark = tab.stored(:local, "glacier.bookmark")
-  play_centuries(tab, "M")
-  tab.store(:local, "glacier.games", games)
-  tab.store(:local, "glacier.bookmark", bookmark)
+  losing_saves(tab, ["glacier.games"], () => play_centuries(tab, "W"))
+  losing_saves(tab, ["glacier.games", "glacier.bookmark"], () => play_centuries(tab, "M"))
   tab.reload()
   expect timeline_in(open_game()) == "SMWM, now"
 }
@@ -181,14 +174,10 @@ test "kept games that can't be read cost neither the records nor the game on the
 
 test "a record or a kept game that can't be read costs only itself" {
   set_time_limit(120s)
-  tab = open_blank_tab()
-  tab.store(:local, "glacier.sound", "false")
-  tab.store(:local, "glacier.records", `{"best":[[1,3],[2,"x"],[3,-5],[4,7],[13,11]]}`)
+  records = `{"best":[[1,3],[2,"x"],[3,-5],[4,7],[13,11]]}`
   games = `{"latest":[[12,{"valley":12,"climates":["snowy","mild"],"move":2}],`
     + `[2,{"valley":2,"climates":["x"],"move":1}]]}`
-  tab.store(:local, "glacier.games", games)
-  tab.visit("/")
-  tab.set_frame_rate(10)
+  tab = open_with_saves(records: records, games: games)
   expect unfinished_in(tab) == ["12. The Trident: 2 used"]
   tab.click("Valleys")
   expect tab.texts(css(".earned-stars")) == ["5 of 36 stars"]
@@ -206,15 +195,11 @@ test "a record or a kept game that can't be read costs only itself" {
 const old_trident = `{"valley":12,"climates":["snowy","mild","warm","mild"]}`
 
 test "the game in an old save becomes its valley's kept game" {
-  tab = open_blank_tab()
-  tab.store(:local, "glacier.bookmark", old_trident)
-  tab.store(:local, "glacier.records", `{"best":[[1,3]]}`)
-  tab.visit("/")
+  tab = open_with_saves(records: `{"best":[[1,3]]}`, shared_bookmark: old_trident)
   pick_valley(tab, "The First Ride")
   tab.reload()
-  tab.click("Valleys")
-  expect tab.texts(css("#record-1 small")) == ["Best 3, par 3"]
-  tab.click("The Trident")
+  expect record_in(tab, 1) == "Best 3, par 3"
+  pick_valley(tab, "The Trident")
   expect tally_in(tab) == "4 used, par 10"
 }
 
@@ -224,10 +209,7 @@ test "a new tab shows the unfinished game, whatever an old save's bookmark has i
     `{"valley":12,"climates":["warm"],"move":2}`,
     `{"valley":12,"climates":["warm"],"is_borrowed":true}`,
   )
-  tab = open_blank_tab()
-  tab.store(:local, "glacier.bookmark", shared)
-  tab.store(:local, "glacier.games", trident_games)
-  tab.visit("/")
+  tab = open_with_saves(games: trident_games, shared_bookmark: shared)
   expect timeline_in(tab) == "SM, now" and tally_in(tab) == "2 used, par 10"
 }
 
@@ -238,10 +220,7 @@ test "an old save's two bookmarks are both kept, and in one valley the last move
     (`{"valley":12,"climates":[]}`, "12. The Trident: 4 used"),
     (`{"valley":1,"climates":["snowy","snowy","warm"]}`, "12. The Trident: 4 used"),
   )
-  tab = open_blank_tab()
-  tab.store(:local, "glacier.bookmark", shared)
-  tab.store(:tab, "glacier.tab", old_trident)
-  tab.visit("/")
+  tab = open_with_saves(shared_bookmark: shared, tab_bookmark: old_trident)
   expect tally_in(tab) == "4 used, par 10"
   pick_valley(tab, "The Bulldozer")
   expect unfinished_in(open_game()).join("; ") == games

@@ -1,12 +1,13 @@
 // Random visits to the page, against a model of whose each game is and what's kept.
-import json
 import random { Rng }
 import test_tabs { BrowserTab, css }
 import ./campaign { levels }
 import ./century { Climate }
-import ./journal { KeptGames, Records }
 import ./play { Move, Session, make_in, wins_in }
-import ./playing { climates_of, open_game, pick_valley, timeline_in }
+import ./playing {
+  climates_of, games_saved_in, letters_of, losing_saves, open_game, pick_valley, records_saved_in,
+  timeline_in,
+}
 
 with test_tabs
 
@@ -31,8 +32,6 @@ fn opened(valley: Int, climates: [Climate], owner: Owner) -> Screen {
   session.make(:reload, false)
   Screen { valley, session, owner }
 }
-
-fn letters_of(climates: [Climate]) -> Text { climates.map(it => it.label.first_bytes(1)).join("") }
 
 fn up_to_win(valley: Int, run: [Climate]) -> List<Climate> {
   for size in 0..run.size {
@@ -125,12 +124,10 @@ fn Visits.replace_tab(edit self, number: Int) {
 // A step that reaches only its tab's own storage is as good as saved, once the tab is reloaded.
 fn Visits.step_unsaved(edit self, number: Int, edit rng: Rng) {
   tab = copy @seats[number].tab
-  saves = ["games", "bookmark", "records"].map(it => {
-    ("glacier.{it}", tab.stored(:local, "glacier.{it}"))
+  losing_saves(tab, ["glacier.games", "glacier.bookmark", "glacier.records"], () => {
+    if rng.chance(0.5) { @choose(number, 1 + rng.below(2)) } else { @make(number, :century(:warm)) }
   })
 
-  if rng.chance(0.5) { @choose(number, 1 + rng.below(2)) } else { @make(number, :century(:warm)) }
-  for (key, text) in saves { tab.store(:local, key, text) }
   @make(number, :reload)
 }
 
@@ -168,12 +165,12 @@ fn Seat.expect_on_screen(self) {
 fn Visits.expect_on_page(self) {
   for seat in @seats { seat.expect_on_screen() }
   tab = @seats[0].tab
-  games = json.decode<KeptGames>(tab.stored(:local, "glacier.games") else "\{}")
+  games = games_saved_in(tab)
   for valley in [1, 2] {
     expect games.game_in(valley).climates == (@kept.get(valley) else [])
   }
 
-  expect json.decode<Records>(tab.stored(:local, "glacier.records") else "\{}").best == @best
+  expect records_saved_in(tab).best == @best
 }
 
 test "whatever two tabs do, the screens, kept games and records are where a model has them" {

@@ -1,28 +1,19 @@
 // Opening a link on the page.
 import random { Rng }
-import test_tabs { BrowserTab, css, open_blank_tab }
+import test_tabs { css }
 import ./campaign { level_numbered }
 import ./description { describe }
 import ./game { Game }
 import ./link { request_in }
 import ./playing {
-  century_numbered, description_in, hint_in, message_in, open_game, open_valley, pick_valley,
-  play_centuries, tally_in, timeline_in, unfinished_in,
+  century_numbered, description_in, game_in, hint_in, losing_saves, message_in, open_game,
+  open_valley, open_with_saves, pick_valley, play_centuries, record_in, tally_in, timeline_in,
+  unfinished_in,
 }
 
 with test_tabs
 
 const bad_link = "That link isn't a game."
-
-// As in "The Trident: SM, now".
-fn game_in(tab: BrowserTab) -> Text { "{tab.texts(css("h2")).join("")}: {timeline_in(tab)}" }
-
-fn record_in(tab: BrowserTab, valley: Int) -> Text {
-  tab.click("Valleys")
-  record = tab.texts(css("#record-{valley} small")).join("")
-  tab.click("Close")
-  record
-}
 
 test "a friend's lost game can be given a hint, and mended for a record" {
   tab = open_game(address: "/?valley=12&run=SSWMSWMSSS")
@@ -228,12 +219,13 @@ test "Back from a link shows the game that was left, as does a reload, and Forwa
 test "a link leaves alone a game that reached only its tab's storage" {
   set_time_limit(120s)
   tab = open_valley("The Trident")
-  saves = ["glacier.games", "glacier.bookmark"].map(key => (key, tab.stored(:local, key)))
-  tab.visit("/?valley=12&run=WWW")
-  tab.click("Undo")
-  tab.back()
-  play_centuries(tab, "SMW")
-  for (key, text) in saves { tab.store(:local, key, text) }
+  losing_saves(tab, ["glacier.games", "glacier.bookmark"], () => {
+    tab.visit("/?valley=12&run=WWW")
+    tab.click("Undo")
+    tab.back()
+    play_centuries(tab, "SMW")
+  })
+
   tab.forward()
   if each(false, true) { tab.reload() }
   play_centuries(tab, "SS")
@@ -241,10 +233,11 @@ test "a link leaves alone a game that reached only its tab's storage" {
 }
 
 test "a link doesn't cost an old save its game, or a win its record" {
-  tab = open_blank_tab()
-  tab.store(:local, "glacier.bookmark", `{"valley":12,"climates":["snowy","mild","warm"]}`)
-  tab.store(:tab, "glacier.tab", `{"valley":1,"climates":["snowy","snowy","warm"]}`)
-  tab.visit("/?valley=12&run=W")
+  tab = open_with_saves(
+    shared_bookmark: `{"valley":12,"climates":["snowy","mild","warm"]}`,
+    tab_bookmark: `{"valley":1,"climates":["snowy","snowy","warm"]}`,
+    address: "/?valley=12&run=W",
+  )
   tab.reload()
   expect game_in(tab) == "The Trident: W, now" and record_in(tab, 1) == "Best 3, par 3"
   expect unfinished_in(tab) == ["12. The Trident: 3 used"]

@@ -85,7 +85,7 @@ test "wherever three meadows lie, each flag is in plain sight and by its own" {
 }
 
 // Points along a reach's name. A letter is about half as wide as the type is high.
-fn letters_of(chart: Chart, level: Level, reach: Int) -> List<Point> {
+fn points_along_name(chart: Chart, level: Level, reach: Int) -> List<Point> {
   (place, size) = (name_place(chart, level, reach), level.landform.reaches[reach].name.size)
   step = place.heading * (if chart.is_upright { 10.5 } else { 8.5 })
   List.filled_by(size, letter => place.at + step * (F64(letter) - F64(size - 1) / 2.0))
@@ -94,7 +94,7 @@ fn letters_of(chart: Chart, level: Level, reach: Int) -> List<Point> {
 test "on a phone, the sign at the Trident's second fork doesn't cover the name of The Neck" {
   chart = Chart(levels[11], true)
   sign = sign_place(chart, Link { from: 16, to: 17 })
-  for letter in letters_of(chart, levels[11], 2) {
+  for letter in points_along_name(chart, levels[11], 2) {
     expect not overlap(letter, letter_size, sign, sign_size(chart))
   }
 }
@@ -106,7 +106,7 @@ test "in the first 200 valleys, no name is under a sign, a flag or the ice" {
     for chart in [Chart(level, false), Chart(level, true)] {
       flags = flag_places(chart, level.meadows())
       for number, reach in level.landform.reaches {
-        is_hidden = letters_of(chart, level, number).any(letter => {
+        is_hidden = points_along_name(chart, level, number).any(letter => {
           sign_places(chart).any(sign => overlap(letter, letter_size, sign, sign_size(chart)))
             or flags.any(flag => overlap(letter, letter_size, flag, cloth))
             or nearest(letter, chart.centers) < 36.0

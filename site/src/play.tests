@@ -1,11 +1,14 @@
 import json
 import random { Rng }
-import test_tabs { BrowserTab, css, open_blank_tab, open_tab, wait }
+import test_tabs { BrowserTab, css, wait }
 import ./campaign { levels }
 import ./description { describe }
 import ./glacier { Glacier }
 import ./model { Model }
-import ./playing { open_game, pick_valley, play_centuries, tally_in, unfinished_in }
+import ./playing {
+  earned_in, letters_of, open_game, open_with_saves, pick_valley, play_centuries, record_in,
+  screen_in, unfinished_in,
+}
 
 with test_tabs
 
@@ -51,8 +54,7 @@ test "two tabs each add their own record, and keep their own game" {
   play_centuries(first, "SS")
   play_centuries(second, "SSWMW")
   play_centuries(first, "W")
-  second.click("Valleys")
-  expect second.texts(css(".earned-stars")) == ["6 of 36 stars"]
+  expect earned_in(second) == "6 of 36 stars"
   expect first.texts(css("h2")) == ["The First Ride"]
 }
 
@@ -66,13 +68,10 @@ test "a reload comes back to its own tab's game, whatever another tab has played
 }
 
 test "a win whose record wasn't saved gets it when the game is opened again" {
-  tab = open_blank_tab()
-  tab.store(:local, "glacier.bookmark", `{"valley":1,"climates":["snowy","snowy","warm"]}`)
-  tab.visit("/")
+  tab = open_with_saves(shared_bookmark: `{"valley":1,"climates":["snowy","snowy","warm"]}`)
   expect tab.is_visible("Found, after 3 centuries")
   tab.click("Next valley")
-  tab.click("Valleys")
-  expect tab.texts(css("#record-1 small")) == ["Best 3, par 3"]
+  expect record_in(tab, 1) == "Best 3, par 3"
 }
 
 test "however a win comes onto the screen, it's in the records" {
@@ -97,8 +96,7 @@ test "a win that found the storage full is still there after the next valley and
   tab.set_storage_full(false)
   tab.click("Next valley")
   tab.reload()
-  tab.click("Valleys")
-  expect tab.texts(css("#record-1 small")) == ["Best 3, par 3"]
+  expect record_in(tab, 1) == "Best 3, par 3"
 }
 
 test "once there's room, any move saves all that the page shows, and keeps another tab's record" {
@@ -114,16 +112,15 @@ test "once there's room, any move saves all that the page shows, and keeps anoth
   tab.press(each("1", "z", "y", "r"))
 
   later = open_game()
-  expect game_in(later) == game_in(tab)
+  expect screen_in(later) == screen_in(tab)
+  expect record_in(later, 1) == "Best 3, par 3"
   later.click("Valleys")
-  expect later.texts(css("#record-1 small")) == ["Best 3, par 3"]
   expect later.count(css("#record-4 .earned")) == (if had_other { 3 } else { 0 })
 }
 
 test "a damaged save opens the first valley" {
   saved = each("\{", `{"valley":-4}`, `{"valley":2,"climates":["hot"]}`)
-  open_tab("/").store(:local, "glacier.bookmark", saved)
-  expect open_tab("/").texts(css("h2")) == ["The First Ride"]
+  expect open_with_saves(shared_bookmark: saved).texts(css("h2")) == ["The First Ride"]
 }
 
 test "a ridge changes the heights in the notebook, and the route that's marked" {
@@ -224,13 +221,6 @@ test "random keys and reloads leave the page and its saves where a model has the
   expect best is not none
 }
 
-// The valley and the centuries that a tab is showing.
-fn game_in(tab: BrowserTab) -> List<Text> {
-  tab.texts(css("h2"))
-    + tab.texts(css(".tally"))
-    + [tab.attribute(css("#scene"), "aria-label") else ""]
-}
-
 fn move_at_random(tab: BrowserTab, edit rng: Rng) {
   if rng.chance(0.3) {
     tab.click("Valleys")
@@ -243,7 +233,7 @@ fn move_at_random(tab: BrowserTab, edit rng: Rng) {
 test "only a move in a tab changes its game, and a new tab takes up the game that was last moved" {
   set_time_limit(120s)
   var rng = random.new(each(0..4)), tabs: List<BrowserTab> = [open_game()]
-  var games: List<List<Text>> = [game_in(tabs[0])], latest = game_in(tabs[0])
+  var games: List<List<Text>> = [screen_in(tabs[0])], latest = screen_in(tabs[0])
   for _ in 0..30 {
     number = rng.below(tabs.size)
     tab = copy tabs[number]
@@ -255,12 +245,12 @@ test "only a move in a tab changes its game, and a new tab takes up the game tha
       0 | 1 => tab.reload()
       else => {
         move_at_random(tab, edit rng)
-        if game_in(tab) != games[number] { latest = game_in(tab) }
-        games[number] = game_in(tab)
+        if screen_in(tab) != games[number] { latest = screen_in(tab) }
+        games[number] = screen_in(tab)
       }
     }
 
-    expect tabs.map(game_in) == games
+    expect tabs.map(screen_in) == games
   }
 }
 
@@ -313,8 +303,11 @@ fn Seat.expect_on_screen(self) {
   (charted, climates) = (levels[@valley - 1], @session.climates)
   var replay = Game(charted.puzzle())
   for climate in climates { replay.choose(climate) }
-  expect game_in(@tab)
-    == [charted.title, "{climates.size} used, par {charted.par}", describe(charted, replay.glacier)]
+  expect screen_in(@tab) == [
+    "{charted.title}: {letters_of(climates)}, now",
+    "{climates.size} used, par {charted.par}",
+    describe(charted, replay.glacier),
+  ]
   expect @tab.is_disabled("Undo") == @session.behind.is_empty()
   expect @tab.is_disabled("Redo") == @session.ahead.is_empty()
 }

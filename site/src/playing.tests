@@ -1,19 +1,65 @@
 // Helpers for the page tests.
 import json
-import test_tabs { BrowserTab, TestColor, css, open_tab, wait }
+import test_tabs { BrowserTab, TestColor, css, open_blank_tab, wait }
 import ./campaign { levels }
 import ./century { Climate }
 import ./chart { Chart }
-import ./journal { Bookmark }
+import ./journal { Bookmark, KeptGames, Records }
 import ./point { Point, point }
 import ./terrain { bleed }
 
 // Sound needs a real browser, and most tests are quicker without one.
-pub fn open_game(address: Str = "/") -> BrowserTab {
-  tab = open_tab(address)
+fn load(tab: BrowserTab, address: Str) -> BrowserTab {
   tab.store(:local, "glacier.sound", "false")
+  tab.visit(address)
   tab.set_frame_rate(10)
   tab
+}
+
+pub fn open_game(
+  address: Str = "/",
+  window: (Int, Int)? = none,
+  has_touch_screen: Bool = false,
+) -> BrowserTab {
+  tab = open_blank_tab()
+  if has_touch_screen { tab.add_touch_screen() }
+  if window is some((width, height)) { tab.resize(width, height) }
+  load(tab, address)
+}
+
+// Opens the page with this text stored under each key, and nothing under one that's left out.
+pub fn open_with_saves(
+  records: Str? = none,
+  games: Str? = none,
+  shared_bookmark: Str? = none,
+  tab_bookmark: Str? = none,
+  address: Str = "/",
+) -> BrowserTab {
+  tab = open_blank_tab()
+  tab.store(:local, "glacier.records", records)
+  tab.store(:local, "glacier.games", games)
+  tab.store(:local, "glacier.bookmark", shared_bookmark)
+  tab.store(:tab, "glacier.tab", tab_bookmark)
+  load(tab, address)
+}
+
+// Opens a game from a save, which is quicker than playing a long one.
+pub fn open_saved(valley: Int, letters: Str) -> BrowserTab {
+  open_with_saves(tab_bookmark: json.encode(Bookmark { valley, climates: climates_of(letters) }))
+}
+
+pub fn open_valley(title: Str) -> BrowserTab {
+  tab = open_game()
+  pick_valley(tab, title)
+  tab
+}
+
+pub fn climates_of(letters: Str) -> List<Climate> {
+  letters.bytes.map(letter => Climate.all["SMW".bytes.find(letter) else panic("no such century")])
+}
+
+pub fn letters_of(climates: [Climate]) -> Text {
+  climates.map(climate => climate.label.first_bytes(1)).join("")
 }
 
 // Clicks a century for each letter of a text such as "SSW", and waits for the ice to stop.
@@ -46,12 +92,6 @@ pub fn painted_ice(tab: BrowserTab, valley: Int) -> List<Int> {
   })
 }
 
-pub fn open_valley(title: Str) -> BrowserTab {
-  tab = open_game()
-  pick_valley(tab, title)
-  tab
-}
-
 pub fn pick_valley(tab: BrowserTab, title: Str) {
   tab.click("Valleys")
   tab.click(title)
@@ -63,6 +103,22 @@ pub fn unfinished_in(tab: BrowserTab) -> List<Text> {
   (titles, counts) = (tab.texts(css(".valley:has(.used) strong")), tab.texts(css(".valley .used")))
   tab.click("Close")
   List.filled_by(titles.size, tile => "{titles[tile]}: {counts[tile]}")
+}
+
+// What the picker says of a valley's record, as in "Best 5, par 3" or "Par 3".
+pub fn record_in(tab: BrowserTab, valley: Int) -> Text {
+  tab.click("Valleys")
+  record = tab.texts(css("#record-{valley} small")).join("")
+  tab.click("Close")
+  record
+}
+
+// The picker's count of stars, as in "3 of 36 stars".
+pub fn earned_in(tab: BrowserTab) -> Text {
+  tab.click("Valleys")
+  earned = tab.texts(css(".earned-stars")).join("")
+  tab.click("Close")
+  earned
 }
 
 pub fn tally_in(tab: BrowserTab) -> Text { tab.texts(css(".tally")).join("") }
@@ -87,18 +143,6 @@ pub fn hint_in(tab: BrowserTab) -> Text {
   message_in(tab)
 }
 
-pub fn climates_of(letters: Str) -> List<Climate> {
-  letters.bytes.map(letter => Climate.all["SMW".bytes.find(letter) else panic("no such century")])
-}
-
-// Opens a game from a save, which is quicker than playing a long one.
-pub fn open_saved(valley: Int, letters: Str) -> BrowserTab {
-  tab = open_game()
-  tab.store(:tab, "glacier.tab", json.encode(Bookmark { valley, climates: climates_of(letters) }))
-  tab.reload()
-  tab
-}
-
 // A century's button in the timeline.
 pub fn century_numbered(number: Int) -> Text { css("#century-{number} button") }
 
@@ -113,4 +157,27 @@ pub fn timeline_in(tab: BrowserTab) -> Text {
 
   marked = tab.texts(css(".timeline [aria-current=true]")).join(" and ")
   "{letters.join("")}, {if marked == "Now" { "now" } else { "before {marked}" }}"
+}
+
+// The valley and its timeline, as in "The Trident: SM, now".
+pub fn game_in(tab: BrowserTab) -> Text { "{tab.texts(css("h2")).join("")}: {timeline_in(tab)}" }
+
+// The game, its count of centuries and its map, to compare one tab with another.
+pub fn screen_in(tab: BrowserTab) -> List<Text> {
+  [game_in(tab), tally_in(tab), description_in(tab)]
+}
+
+pub fn games_saved_in(tab: BrowserTab) -> KeptGames {
+  json.decode<KeptGames>(tab.stored(:local, "glacier.games") else "\{}")
+}
+
+pub fn records_saved_in(tab: BrowserTab) -> Records {
+  json.decode<Records>(tab.stored(:local, "glacier.records") else "\{}")
+}
+
+// Takes some steps, and then puts these keys of the shared storage back, as if it had had no room.
+pub fn losing_saves(tab: BrowserTab, keys: [Str], steps: fn()) {
+  before = keys.map(key => tab.stored(:local, key))
+  steps()
+  for number, key in keys { tab.store(:local, key, before[number]) }
 }

@@ -1,5 +1,5 @@
 import tasks
-import test_tabs { BrowserTab, css, open_blank_tab, open_tab, wait }
+import test_tabs { BrowserTab, css, open_tab, wait }
 import ./measuring { fixtures_of, is_in_window }
 import ./playing {
   century_numbered, description_in, hint_in, message_in, open_game, open_saved, open_valley,
@@ -118,10 +118,7 @@ test "on a phone, Share is in view and works by touch, and the map is where it w
     (667, 375, 48.0, 305.5, 192.3),
     (280, 568, 143.0, 161.0, 256.0),
   )
-  tab = open_blank_tab()
-  tab.add_touch_screen()
-  tab.resize(width, height)
-  tab.visit("/")
+  tab = open_game(window: (width, height), has_touch_screen: true)
   expect is_in_window(tab, "Share", width, height)
   tab.tap("Share")
   expect tab.copied() == "{site}/?valley=1" and message_in(tab) == "Link copied."
@@ -133,9 +130,7 @@ test "on a phone, Share is in view and works by touch, and the map is where it w
 test "in a window of any shape, the longest link to copy by hand covers and moves nothing"
     with Copier = SlowCopier { is_willing: false } {
   set_time_limit(5m)
-  tab = open_blank_tab()
-  if each(false, true) { tab.add_touch_screen() }
-  tab.visit("/?valley=2&run={"W".repeat(1000)}")
+  tab = open_game(address: "/?valley=2&run={"W".repeat(1000)}", has_touch_screen: each(false, true))
   tab.set_frame_rate(2)
   for (width, height) in [(280, 568), (320, 568), (667, 375), (768, 1024), (1700, 1000)] {
     tab.resize(width, height)

@@ -1,4 +1,4 @@
-import test_tabs { BoundingBox, BrowserTab, css, open_blank_tab, wait }
+import test_tabs { BoundingBox, BrowserTab, css, wait }
 import ./campaign { levels }
 import ./measuring { is_in_window, is_within }
 import ./playing {
@@ -124,11 +124,7 @@ test "scrolling down to the notebook keeps the timeline in view, and a look does
 test "on a phone, a finger can take out the first of 40 centuries, and put one in" {
   set_time_limit(5m)
   (width, height) = each((375, 667), (667, 375))
-  tab = open_blank_tab()
-  tab.add_touch_screen()
-  tab.resize(width, height)
-  tab.visit("/")
-  tab.set_frame_rate(10)
+  tab = open_game(window: (width, height), has_touch_screen: true)
   pick_valley(tab, "The Conveyor")
   (places, start) = (map_and_controls_in(tab), description_in(tab))
   for _ in 0..40 { tab.tap("Warm century") }

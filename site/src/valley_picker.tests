@@ -1,7 +1,7 @@
 import random
-import test_tabs { BrowserTab, css, open_blank_tab }
+import test_tabs { BrowserTab, css }
 import ./campaign { level_numbered }
-import ./playing { open_game, play_centuries, tally_in }
+import ./playing { open_game, open_with_saves, play_centuries, tally_in }
 
 with test_tabs
 
@@ -25,15 +25,10 @@ test "a made-up valley that's solved can be played again, for more stars" {
 }
 
 // Opens the page with these records, and with one warm century played in each valley that's begun.
-fn open_with(best: Map<Int, Int>, begun: [Int]) -> BrowserTab {
+fn open_with_progress(best: Map<Int, Int>, begun: [Int]) -> BrowserTab {
   records = best.map((id, centuries) => "[{id},{centuries}]").join(",")
   games = begun.map(id => "[{id},\{\"valley\":{id},\"climates\":[\"warm\"],\"move\":1}]").join(",")
-  tab = open_blank_tab()
-  tab.store(:local, "glacier.sound", "false")
-  tab.store(:local, "glacier.records", "\{\"best\":[{records}]}")
-  tab.store(:local, "glacier.games", "\{\"latest\":[{games}]}")
-  tab.visit("/")
-  tab
+  open_with_saves(records: "\{\"best\":[{records}]}", games: "\{\"latest\":[{games}]}")
 }
 
 // All that the tiles after the first twelve say, from the page that's showing to the last.
@@ -69,14 +64,14 @@ test "the picker offers just the made-up valleys that are solved or begun, in or
   }
 
   best[2] = 5
-  tab = open_with(best, begun + [3])
+  tab = open_with_progress(best, begun + [3])
   tab.click("Valleys")
   expect made_up_tiles(tab) == ids.sorted().map(id => tiles[id])
   expect tab.texts(css(".earned-stars")) == ["3 of 36 stars"]
 }
 
 fn open_with_300_solved() -> BrowserTab {
-  open_with(Map.of(List.filled_by(300, n => 13 + n), id => (id, 9)), [])
+  open_with_progress(Map.of(List.filled_by(300, n => 13 + n), id => (id, 9)), [])
 }
 
 fn numbers_in(tab: BrowserTab) -> List<Text> {
@@ -105,7 +100,7 @@ test "with 300 solved, the picker makes only a few, and any of them is one choic
 
 test "a made-up valley keeps its game, and leaves the picker once that's started over" {
   set_time_limit(120s)
-  tab = open_with(Map(), [13, 14, 15, 16, 20])
+  tab = open_with_progress(Map(), [13, 14, 15, 16, 20])
   tab.click("Valleys")
   tab.click("Later valleys")
   other = open_game()

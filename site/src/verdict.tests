@@ -1,4 +1,4 @@
-import test_tabs { BoundingBox, BrowserTab, css, open_blank_tab, wait }
+import test_tabs { BoundingBox, BrowserTab, css, wait }
 import ./campaign { levels }
 import ./chart { Chart }
 import ./measuring { fixtures_of, is_in_window, is_within }
@@ -184,10 +184,7 @@ test "the page says that a save has failed until a move has saved it, but a hint
 
 test "on a small phone that's on its side, a result's words are in their card and in the window" {
   set_time_limit(120s)
-  tab = open_blank_tab()
-  tab.add_touch_screen()
-  tab.resize(568, 320)
-  tab.visit("/")
+  tab = open_game(window: (568, 320), has_touch_screen: true)
   for weather in ["Snowy", "Snowy", "Warm"] { tab.tap("{weather} century") }
   wait(4s)
 
@@ -204,9 +201,8 @@ const widths = List.filled_by(36, step => 320 + 16 * step) + [369, 375, 561, 833
 
 test "in a window of any width, all of a result is inside its card" {
   set_time_limit(5m)
-  tab = open_blank_tab()
-  if each(false, true) { tab.add_touch_screen() }
-  tab.visit(each("/?valley=12&run=SMWMSWMSSS", "/?valley=1&run={"W".repeat(994)}SSSSSW"))
+  link = each("/?valley=12&run=SMWMSWMSSS", "/?valley=1&run={"W".repeat(994)}SSSSSW")
+  tab = open_game(address: link, has_touch_screen: each(false, true))
   tab.set_frame_rate(2)
   wait(2s)
   for width in widths {
