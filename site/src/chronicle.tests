@@ -2,7 +2,7 @@ import random
 import test_tabs { css }
 import ./campaign { levels }
 import ./level { Level }
-import ./model { Model }
+import ./model { model_after, wins_in }
 import ./playing { games_saved_in, letters_of, open_game, records_saved_in, timeline_in }
 
 type Deed = add(Climate) | revise(Revision) | look(u8) | undo | redo | start_over | reload
@@ -11,18 +11,10 @@ type Deed = add(Climate) | revise(Revision) | look(u8) | undo | redo | start_ove
 data View { run: List<Climate> = [], moment: Int = 0 }
 data Diary { level: Level, now: View = View {}, steps: List<(View, View)> = [], done: Int = 0 }
 
-fn Diary.ice_after(self, run: [Climate]) -> Model {
-  var model = Model(Glacier(@level.puzzle().start))
-  for climate in run { model.pass(climate) }
-  model
-}
-
-fn Diary.wins(self, run: [Climate]) -> Bool { @ice_after(run).is_won(@level.meadows()) }
-
 fn Diary.step(edit self, run: List<Climate>, moment: Int) {
   var next = View { run, moment }
   for size in reverse 0..=run.size {
-    if @wins(run[..size]) { next = View { run: run[..size], moment: size } }
+    if wins_in(@level, run[..size]) { next = View { run: run[..size], moment: size } }
   }
 
   @steps.truncate(@done)
@@ -34,7 +26,7 @@ fn Diary.step(edit self, run: List<Climate>, moment: Int) {
 fn Diary.carry_out(edit self, deed: Deed) {
   View { run, moment } = copy @now
   match deed {
-    :add(climate) => if not @wins(run) { @step(run + [climate], run.size + 1) }
+    :add(climate) => if not wins_in(@level, run) { @step(run + [climate], run.size + 1) }
     :revise(:replace(climate)) => @step(run[..moment] + [climate] + run[moment + 1..], moment + 1)
     :revise(:insert(climate)) => @step(run[..moment] + [climate] + run[moment..], moment + 1)
     :revise(:remove) => @step(run[..moment] + run[moment + 1..], moment)
@@ -90,7 +82,8 @@ test "looks, edits, Undo and Redo leave the centuries and the moment where a mod
     expect chronicle.history.can_undo() == (diary.done > 0)
     expect chronicle.history.can_redo() == (diary.done < diary.steps.size)
 
-    (shown, model) = (chronicle.shown().glacier, diary.ice_after(diary.now.run[..diary.now.moment]))
+    (shown, model) =
+      (chronicle.shown().glacier, model_after(diary.level, diary.now.run[..diary.now.moment]))
     expect shown.ice == model.ice() and shown.boulders == model.boulders()
     expect shown.snowfall == model.snowfall and shown.melt == model.melt
   }
@@ -136,11 +129,11 @@ test "random looks and edits leave the page, the kept game and the record where 
 
     if diary.now.deed_for(keys) is some(deed) { diary.carry_out(deed) }
     View { run, moment } = copy diary.now
-    if diary.wins(run) { best = min(run.size, best else run.size) }
+    if wins_in(diary.level, run) { best = min(run.size, best else run.size) }
 
     expect timeline_in(tab)
       == "{letters_of(run)}, {if moment == run.size { "now" } else { "before {moment + 1}" }}"
-    model = diary.ice_after(run[..moment])
+    model = model_after(diary.level, run[..moment])
     expect tab.texts(css(".ledger dd"))[1..3] == ["+{model.snowfall}", "−{model.melt}"]
     expect games_saved_in(tab).game_in(1).climates == run
     expect records_saved_in(tab).best.get(1) == best

@@ -4,6 +4,7 @@
 // It shares no code with the rules, and finds an arm by walking it and not by its reach's number.
 import ./century { Climate }
 import ./glacier { Boulder, Glacier }
+import ./level { Level }
 import ./valley { Outlet }
 
 data Patch { outlet: Outlet, floor: Int, block: List<Int>? = none, ground: List<Int> = [] }
@@ -154,4 +155,14 @@ pub fn Model.fewest_centuries(self, meadows: [Int], limit: Int = Int.max_value()
   }
 
   none
+}
+
+pub fn model_after(level: Level, climates: [Climate]) -> Model {
+  var model = Model(Glacier(level.puzzle().start))
+  for climate in climates { model.pass(climate) }
+  model
+}
+
+pub fn wins_in(level: Level, climates: [Climate]) -> Bool {
+  model_after(level, climates).is_won(level.meadows())
 }

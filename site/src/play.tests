@@ -1,14 +1,10 @@
 import json
 import random { Rng }
-import test_tabs { BrowserTab, css, wait }
+import test_tabs { BrowserTab, css }
 import ./campaign { levels }
-import ./description { describe }
-import ./glacier { Glacier }
-import ./model { Model }
-import ./playing {
-  earned_in, letters_of, open_game, open_with_saves, pick_valley, play_centuries, record_in,
-  screen_in, unfinished_in,
-}
+import ./model { model_after }
+import ./playing { earned_in, open_game, open_with_saves, play_centuries, record_in, screen_in }
+import ./session { Move, Session, make_in }
 
 with test_tabs
 
@@ -132,50 +128,6 @@ test "a ridge changes the heights in the notebook, and the route that's marked" 
   expect tab.texts(css(".routes .taken span")) == ["Larch Arm"]
 }
 
-pub type Move = century(Climate) | undo | redo | start_over | reload
-
-// The model of the page is the list of centuries on show, and the lists behind and ahead of it.
-pub data Session {
-  behind: List<List<Climate>> = [],
-  climates: List<Climate> = [],
-  ahead: List<List<Climate>> = [],
-}
-
-pub fn Session.go_to(edit self, take climates: List<Climate>) {
-  if climates == @climates { return }
-  @behind.push(replace(edit @climates, climates))
-  @ahead = []
-}
-
-pub fn Session.make(edit self, move: Move, is_won: Bool) {
-  match move {
-    :century(climate) => if not is_won { @go_to(@climates + [climate]) }
-    :undo => if @behind.pop() is some(earlier) { @ahead.push(replace(edit @climates, earlier)) }
-    :redo => if @ahead.pop() is some(later) { @behind.push(replace(edit @climates, later)) }
-    :start_over => @go_to([])
-    :reload => {
-      @behind = List.filled_by(@climates.size, size => @climates[..size].list())
-      @ahead = []
-    }
-  }
-}
-
-pub fn make_in(tab: BrowserTab, move: Move) {
-  match move {
-    :century(climate) => tab.press("{Int(climate) + 1}")
-    :undo => tab.press("z")
-    :redo => tab.press("y")
-    :start_over => tab.press("r")
-    :reload => tab.reload()
-  }
-}
-
-fn model_after(valley: Int, climates: [Climate]) -> Model {
-  var model = Model(Glacier(levels[valley - 1].puzzle().start))
-  for climate in climates { model.pass(climate) }
-  model
-}
-
 // Chance alone would seldom win, so now and then it plays a slow win or a quick one.
 fn random_moves(seed: Int) -> List<Move> {
   (snowy, mild, warm) = (Move.century(:snowy), Move.century(:mild), Move.century(:warm))
@@ -202,7 +154,7 @@ test "random keys and reloads leave the page and its saves where a model has the
   for move in random_moves(each(0..6)) {
     make_in(tab, move)
     session.make(move, is_won)
-    model = model_after(1, session.climates)
+    model = model_after(levels[0], session.climates)
     used = session.climates.size
     is_won = model.is_won([16])
     if is_won { best = min(used, best else used) }
@@ -251,100 +203,5 @@ test "only a move in a tab changes its game, and a new tab takes up the game tha
     }
 
     expect tabs.map(screen_in) == games
-  }
-}
-
-// The model of several tabs. `kept` has the centuries that were last moved in each valley.
-data Seat { tab: BrowserTab, valley: Int, session: Session }
-
-data Browser {
-  seats: List<Seat>,
-  kept: Map<Int, List<Climate>> = Map(),
-  best: Map<Int, Int> = Map(),
-}
-
-pub fn wins_in(valley: Int, climates: [Climate]) -> Bool {
-  model_after(valley, climates).is_won(levels[valley - 1].meadows())
-}
-
-fn Browser.unfinished(self, valley: Int) -> List<Climate> {
-  climates = @kept.get(valley) else return []
-  if wins_in(valley, climates) { [] } else { climates }
-}
-
-fn Browser.make(edit self, number: Int, move: Move) {
-  Seat { tab, valley, session } = copy @seats[number]
-  make_in(tab, move)
-  @seats[number].session.make(move, wins_in(valley, session.climates))
-  climates = copy @seats[number].session.climates
-  if climates != session.climates { @kept[valley] = climates }
-  if wins_in(valley, climates) {
-    @best[valley] = min(climates.size, @best.get(valley) else 99)
-  }
-}
-
-fn Browser.open(edit self, number: Int, valley: Int) {
-  climates = @unfinished(valley)
-  edit seat = @seats[number]
-  if valley == seat.valley + 1 and wins_in(seat.valley, seat.session.climates) {
-    wait(4s)
-    seat.tab.click("Next valley")
-  } else {
-    pick_valley(seat.tab, levels[valley - 1].title)
-  }
-
-  if valley == seat.valley and climates == seat.session.climates { return }
-  seat.valley = valley
-  seat.session = Session { climates }
-  seat.session.make(:reload, false)
-}
-
-fn Seat.expect_on_screen(self) {
-  (charted, climates) = (levels[@valley - 1], @session.climates)
-  var replay = Game(charted.puzzle())
-  for climate in climates { replay.choose(climate) }
-  expect screen_in(@tab) == [
-    "{charted.title}: {letters_of(climates)}, now",
-    "{climates.size} used, par {charted.par}",
-    describe(charted, replay.glacier),
-  ]
-  expect @tab.is_disabled("Undo") == @session.behind.is_empty()
-  expect @tab.is_disabled("Redo") == @session.ahead.is_empty()
-}
-
-fn Browser.expect_in_picker(self, tab: BrowserTab) {
-  expect unfinished_in(tab) == levels[..3].filter_map(charted => {
-    used = @unfinished(charted.id).size
-    if used > 0 { "{charted.id}. {charted.title}: {used} used" } else { none }
-  })
-
-  tab.click("Valleys")
-  expect tab.texts(css(".record small"))[..3] == levels[..3].map(charted => {
-    @best.get(charted.id).map(best => "Best {best}, par {charted.par}") else "Par {charted.par}"
-  })
-
-  tab.click("Close")
-}
-
-test "however three tabs play, open and reload, each valley keeps the game that was last moved" {
-  set_time_limit(5m)
-  var rng = random.new(each(0..6))
-  var browser = Browser {
-    seats: List.filled_by(3, _ => Seat { tab: open_game(), valley: 1, session: Session {} }),
-  }
-
-  (snowy, warm) = (Move.century(:snowy), Move.century(:warm))
-  for _ in 0..50 {
-    number = rng.below(3)
-    match rng.below(12) {
-      0..=3 => browser.open(number, 1 + rng.below(3))
-      4..=6 => browser.make(number, :century(Climate.all[rng.below(3)]))
-      7..=10 => browser.make(number, [Move.undo, :redo, :start_over, :reload][rng.below(4)])
-      // This wins the first valley.
-      else => for move in [Move.start_over, snowy, snowy, warm] { browser.make(number, move) }
-    }
-
-    for seat in browser.seats { seat.expect_on_screen() }
-    if rng.chance(0.3) { browser.expect_in_picker(browser.seats[rng.below(3)].tab) }
   }
 }
