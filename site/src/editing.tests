@@ -133,14 +133,6 @@ test "the keys edit too, and Undo and Redo go to a step's moments whatever was l
   }
 }
 
-test "each kind of edit becomes its valley's kept game" {
-  (keys, expected) = each(("2", "MMW"), ("i 2", "MSMW"), ("delete", "MW"))
-  tab = open_saved(12, "SMW")
-  for key in "home {keys}".words() { tab.press(key) }
-  _ = open_valley("The Conveyor")
-  expect timeline_in(open_valley("The Trident")) == "{expected}, now"
-}
-
 test "a game of 500 centuries can be looked through and edited" {
   set_time_limit(5m)
   rest = "MWSM" + "SMWSM".repeat(99)

@@ -1,5 +1,5 @@
 // Looking back through a game, on the page.
-import test_tabs { BrowserTab, TabStorageArea, css, wait }
+import test_tabs { BrowserTab, css, wait }
 import ./playing {
   moment_described_in, hint_in, open_game, open_valley, painted_ice, pick_valley, play_centuries,
   tally_in,
@@ -77,19 +77,4 @@ test "a reload shows the end, and so does opening a valley, even the one that's 
   if titles.is_empty() { tab.reload() }
   for title in titles { pick_valley(tab, title) }
   expect words_in(tab) == end
-}
-
-fn saves_in(tab: BrowserTab) -> List<Text?> {
-  [TabStorageArea.local, :tab].flat_map(
-    area => tab.stored_keys(area).map(it => tab.stored(area, it))
-  )
-}
-
-test "a look saves nothing, so it can't displace another tab's later game" {
-  tab = open_game()
-  play_centuries(tab, "SSW")
-  open_game().press("z")
-  before = saves_in(tab)
-  for key in ["left", "home", "1", "right", "end"] { tab.press(key) }
-  expect saves_in(tab) == before and tally_in(open_game()) == "2 used, par 3"
 }

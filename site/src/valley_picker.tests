@@ -113,3 +113,10 @@ test "a made-up valley keeps its game, and leaves the picker once that's started
   other.click("Start over")
   expect numbers_in(tab) == ["13", "14", "15", "16"] and not tab.is_visible("Later valleys")
 }
+
+test "a picker that's open follows another tab's moves" {
+  (first, second) = (open_game(), open_game())
+  first.click("Valleys")
+  play_centuries(second, "SM")
+  expect first.texts(css(".valley .used")) == ["2 used"] and tally_in(first) == "0 used, par 3"
+}

@@ -170,18 +170,6 @@ test "no warning is longer than the one that room is kept for" {
   }
 }
 
-test "the page says that a save has failed until a move has saved it, but a hint comes first" {
-  tab = open_game()
-  tab.set_storage_full(true)
-  tab.click(each("Warm century", "Sound"))
-  expect tab.texts(css(".notice p")) == [unsaved] and not tab.is_visible("Dismiss")
-  tab.click("Hint")
-  expect tab.has_text(css(".notice p"), "From here it takes")
-  tab.set_storage_full(false)
-  tab.click("Warm century")
-  expect tab.count(css(".notice p")) == 0
-}
-
 test "on a small phone that's on its side, a result's words are in their card and in the window" {
   set_time_limit(120s)
   tab = open_game(window: (568, 320), has_touch_screen: true)

@@ -1,14 +1,51 @@
-// Saves in which some of the entries are damaged.
+// Saves that are damaged, as a whole or in some of their entries.
 import json
 import random { Rng }
 import test_tabs { css }
-import ./campaign { levels }
-import ./journal { Bookmark, KeptGames, Records }
-import ./playing {
-  climates_of, games_saved_in, open_with_saves, play_centuries, records_saved_in, unfinished_in,
+import ../campaign { levels }
+import ../journal { Bookmark, KeptGames, Records }
+import ../playing {
+  climates_of, games_saved_in, open_game, open_with_saves, play_centuries, records_saved_in,
+  timeline_in, unfinished_in,
 }
 
 with test_tabs
+
+test "a damaged bookmark opens the first valley" {
+  saved = each("\{", `{"valley":-4}`, `{"valley":2,"climates":["hot"]}`)
+  expect open_with_saves(shared_bookmark: saved).texts(css("h2")) == ["The First Ride"]
+}
+
+test "kept games that can't be read cost neither the records nor the game on the screen" {
+  tab = open_game()
+  play_centuries(tab, "SSW")
+  tab.click("Next valley")
+  play_centuries(tab, "SS")
+  tab.store(:local, "glacier.games", "\{")
+  tab.reload()
+  expect unfinished_in(tab) == ["2. The Conveyor: 2 used"]
+  expect tab.stored(:local, "glacier.records") == `{"best":[[1,3]]}`
+}
+
+test "a record or a kept game that can't be read costs only itself" {
+  set_time_limit(120s)
+  records = `{"best":[[1,3],[2,"x"],[3,-5],[4,7],[13,11]]}`
+  games = `{"latest":[[12,{"valley":12,"climates":["snowy","mild"],"move":2}],`
+    + `[2,{"valley":2,"climates":["x"],"move":1}]]}`
+  tab = open_with_saves(records: records, games: games)
+  expect unfinished_in(tab) == ["12. The Trident: 2 used"]
+  tab.click("Valleys")
+  expect tab.texts(css(".earned-stars")) == ["5 of 36 stars"]
+  expect tab.texts(css(":is(#record-2, #record-3, #record-13) small"))
+    == ["Par 5", "Par 5", "Best 11, par 8"]
+  tab.click("The Conveyor")
+  play_centuries(tab, "SSWMW")
+  tab.reload()
+  tab.click("Valleys")
+  expect tab.texts(css(".earned-stars")) == ["8 of 36 stars"]
+  tab.click("The Trident")
+  expect timeline_in(tab) == "SM, now"
+}
 
 // None of these is a record, a game, a whole entry or a list of centuries.
 const junk = [
