@@ -89,7 +89,7 @@ test "looks, edits, Undo and Redo leave the centuries and the moment where a mod
   }
 }
 
-// What some keys should do, in the ticket's words.
+// What some keys should do, by the rules in README.md.
 fn View.deed_for(self, keys: Str) -> Deed? {
   chosen = @run.get(@moment)
   (back, on) = (u8(max(@moment - 1, 0)), u8(min(@moment + 1, @run.size)))

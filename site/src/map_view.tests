@@ -1,16 +1,57 @@
 import random { Rng }
-import test_tabs { BrowserTab, TestColor, wait }
+import test_tabs { BrowserTab, TestColor, css, wait }
 import ./campaign { levels }
 import ./chart { Link }
 import ./colors { blueschist, sandstone, sign_blue, sign_brown, white }
 import ./game { Game }
 import ./level { Level }
 import ./placement { flag_places, sign_place }
-import ./playing { climates_of, color_on, open_valley, play_centuries }
+import ./playing { climates_of, color_on, open_game, open_valley, painted_ice, play_centuries }
 import ./point { Point, point, polar }
 import ./reading { height_at, letter_at }
 
 with test_tabs
+
+test "the map shows a lake at the end of the valley" {
+  set_time_limit(120s)
+  water = color_on(open_game(), "#land", point(975.0, 545.0))
+  expect water.b > water.r + 60
+}
+
+test "the map shows the ice, and marks the lower route with a blue sign" {
+  set_time_limit(120s)
+  tab = open_game()
+  expect painted_ice(tab, 1) == [0, 1, 2, 3, 4, 5]
+  expect color_on(tab, "#scene", point(451.0, 418.0)) == sign_blue
+}
+
+test "centuries move the ice on the map, and Undo, Redo and Start over move it back and forth" {
+  set_time_limit(120s)
+  tab = open_game()
+  expect tab.is_disabled("Undo") and tab.is_disabled("Redo") and tab.is_disabled("Start over")
+  play_centuries(tab, "S")
+  expect painted_ice(tab, 1) == [0, 1, 2, 3, 4, 5, 6, 15]
+  play_centuries(tab, "WW")
+  expect painted_ice(tab, 1) == [0, 1, 2, 3]
+  tab.click("Start over")
+  wait(1s)
+  expect painted_ice(tab, 1).size == 6
+  for _ in 0..3 { tab.click("Undo") }
+  tab.click("Redo")
+  wait(1s)
+  expect painted_ice(tab, 1).size == 6
+}
+
+test "a sharper screen gets a sharper map, which is painted again" {
+  set_time_limit(120s)
+  tab = open_game()
+  tab.resize(1280, 800, pixel_ratio: 2.0)
+  tab.resize(1290, 800, pixel_ratio: 2.0)
+  wait(1s)
+  expect tab.attribute(css("#land"), "width") == some("2800")
+  expect color_on(tab, "#land", point(540.0, 340.0)).a == 255
+  expect color_on(tab, "#scene", point(110.0, 260.0)).a == 255
+}
 
 // The spot is on a boulder's flat top, beside its letter.
 fn is_rock_at(tab: BrowserTab, at: Point, color: TestColor) -> Bool {

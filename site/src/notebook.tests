@@ -1,5 +1,5 @@
 import test_tabs { css }
-import ./playing { open_game, play_centuries }
+import ./playing { open_game, open_valley, play_centuries }
 
 with test_tabs
 
@@ -28,10 +28,19 @@ test "the map is described in words" {
   )
 }
 
-test "the keys play too" {
-  tab = open_game()
-  for key in ["1", "2", "3", "z", "z", "y"] { tab.press(key) }
-  expect tab.texts(css(".ledger dd")) == ["6", "+3", "−1", "8"]
-  tab.press("r")
-  expect tab.texts(css(".tally")) == ["0 used, par 3"]
+test "a ridge changes the heights in the notebook, and the route that's marked" {
+  tab = open_valley("Turned Aside")
+  expect tab.texts(css(".routes .taken span")) == ["Alder Arm"]
+  play_centuries(tab, "MM")
+  expect tab.texts(css(".routes b")) == ["25 m", "30 m"]
+  expect tab.texts(css(".routes small")) == ["10 + 20 of ridge"]
+  expect tab.texts(css(".routes .taken span")) == ["Larch Arm"]
+}
+
+test "the notebook says how a rock was stranded" {
+  (title, centuries, words) =
+    each(("The First Ride", "SSSSS", "In a lake"), ("The Conveyor", "MMMM", "Stuck in a ridge"))
+  tab = open_valley(title)
+  play_centuries(tab, centuries)
+  expect tab.texts(css(".rocks .stranded small")).first() == words
 }

@@ -3,19 +3,10 @@ import random
 import test_tabs { css }
 import ./campaign { levels }
 import ./model { model_after }
-import ./playing { open_game, play_centuries }
+import ./playing { open_game }
 import ./session { Move, Session, make_in }
 
 with test_tabs
-
-test "a ridge changes the heights in the notebook, and the route that's marked" {
-  tab = playing.open_valley("Turned Aside")
-  expect tab.texts(css(".routes .taken span")) == ["Alder Arm"]
-  play_centuries(tab, "MM")
-  expect tab.texts(css(".routes b")) == ["25 m", "30 m"]
-  expect tab.texts(css(".routes small")) == ["10 + 20 of ridge"]
-  expect tab.texts(css(".routes .taken span")) == ["Larch Arm"]
-}
 
 // Chance alone would seldom win, so now and then it plays a slow win or a quick one.
 fn random_moves(seed: Int) -> List<Move> {

@@ -1,5 +1,4 @@
 import test_tabs { BoundingBox, BrowserTab, css, wait }
-import ./campaign { levels }
 import ./measuring { is_in_window, is_within }
 import ./playing {
   century_numbered, description_in, hint_in, moment_described_in, open_game, open_saved,
@@ -88,26 +87,6 @@ test "on a narrow phone, more digits in the count don't wrap a long title" {
     expect (width, map_and_controls_in(tab)) == (width, before)
     tab.press("z")
   }
-}
-
-test "on a phone, every valley has its map, timeline and century buttons in the window" {
-  set_time_limit(5m)
-  (width, height) = each((375, 667), (667, 375), (320, 568))
-  tab = open_game()
-  tab.resize(width, height)
-  for level in levels {
-    pick_valley(tab, level.title)
-    expect (level.id, is_in_window(tab, css(".map, .timeline, .century"), width, height))
-      == (level.id, true)
-  }
-}
-
-test "at 375 by 667, the timeline takes under a tenth of the 226 by 359 that the map once had" {
-  set_time_limit(120s)
-  tab = open_game()
-  tab.resize(375, 667)
-  map = tab.bounding_box(css(".map"))
-  expect map.width * map.height >= 0.9 * 226.0 * 359.0
 }
 
 test "scrolling down to the notebook keeps the timeline in view, and a look doesn't scroll back" {

@@ -1,6 +1,6 @@
 import test_tabs { css }
 import ./model { Model }
-import ./playing { open_game, open_valley, play_centuries }
+import ./playing { open_valley, play_centuries }
 import ./solver { solve }
 
 test "an uncharted valley can be solved in par, and no sooner" {
@@ -27,13 +27,4 @@ test "the last charted valley leads to an uncharted one, which is the same after
   map = tab.attribute(css("#scene"), "aria-label")
   tab.reload()
   expect tab.attribute(css("#scene"), "aria-label") == map
-}
-
-test "the picker opens the first uncharted valley that's unsolved" with test_tabs {
-  tab = open_game()
-  tab.store(:local, "glacier.records", `{"best":[[1,3],[13,9],[14,9],[16,9]]}`)
-  tab.click("Valleys")
-  expect tab.has_text(css(".uncharted"), "3 solved")
-  tab.click("Explore valley 15")
-  expect tab.texts(css(".eyebrow")) == ["Valley 15"]
 }

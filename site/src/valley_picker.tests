@@ -120,3 +120,12 @@ test "a picker that's open follows another tab's moves" {
   play_centuries(second, "SM")
   expect first.texts(css(".valley .used")) == ["2 used"] and tally_in(first) == "0 used, par 3"
 }
+
+test "the picker opens the first uncharted valley that's unsolved" {
+  tab = open_game()
+  tab.store(:local, "glacier.records", `{"best":[[1,3],[13,9],[14,9],[16,9]]}`)
+  tab.click("Valleys")
+  expect tab.has_text(css(".uncharted"), "3 solved")
+  tab.click("Explore valley 15")
+  expect tab.texts(css(".eyebrow")) == ["Valley 15"]
+}

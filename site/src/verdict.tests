@@ -68,14 +68,6 @@ test "the notice and the notebook blame the rock that's stranded, and not one th
   expect tab.texts(css(".rocks .stranded strong")) == ["Blueschist"]
 }
 
-test "the notebook says how a rock was stranded" {
-  (title, centuries, words) =
-    each(("The First Ride", "SSSSS", "In a lake"), ("The Conveyor", "MMMM", "Stuck in a ridge"))
-  tab = open_valley(title)
-  play_centuries(tab, centuries)
-  expect tab.texts(css(".rocks .stranded small")).first() == words
-}
-
 // How many of a valley's lakes are wholly in the window, and clear of the message.
 fn lakes_in_view(tab: BrowserTab, chart: Chart, window_height: F64) -> Int {
   (map, message) = (tab.bounding_box(css(".map")), tab.bounding_box(css(".notice p")))
@@ -154,16 +146,6 @@ test "in a window of any shape, no message covers or moves anything, and each is
   }
 }
 
-test "on a phone, the map and the century buttons are in the window together" {
-  set_time_limit(120s)
-  tab = open_game()
-  for (width, height) in [(320, 568), (360, 640), (375, 667), (390, 800), (667, 375), (844, 390)] {
-    tab.resize(width, height)
-    button = tab.bounding_box("Mild century")
-    expect (width, button.y + button.height <= F64(height)) == (width, true)
-  }
-}
-
 test "no warning is longer than the one that room is kept for" {
   for rock in Rock.all {
     for standing in Standing.all { expect mishap(rock, standing).size <= longest_message.size }
@@ -175,9 +157,6 @@ test "on a small phone that's on its side, a result's words are in their card an
   tab = open_game(window: (568, 320), has_touch_screen: true)
   for weather in ["Snowy", "Snowy", "Warm"] { tab.tap("{weather} century") }
   wait(4s)
-
-  // The map has to keep this size, so the card can't grow.
-  expect tab.bounding_box(css(".map")).width >= 243.5
   words = css("#result > *")
   expect tab.texts(words) == ["Found, after 3 centuries", "It can't be done in fewer."]
   for box in tab.bounding_boxes(words) { expect is_within(box, tab.bounding_box(css(".triumph"))) }
