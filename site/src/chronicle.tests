@@ -89,6 +89,15 @@ test "looks, edits, Undo and Redo leave the centuries and the moment where a mod
   }
 }
 
+test "Undo goes back 1,000 steps and no further, and Redo brings them all back" {
+  set_time_limit(120s)
+  var chronicle = Chronicle(levels[1].puzzle(), List.filled(1003, Climate.warm)), undone = 0
+  while chronicle.undo() { undone += 1 }
+  expect undone == 1000 and chronicle.version.game.climates == List.filled(3, Climate.warm)
+  while chronicle.redo() { undone -= 1 }
+  expect undone == 0 and chronicle.version.game.climates == List.filled(1003, Climate.warm)
+}
+
 // What some keys should do, by the rules in README.md.
 fn View.deed_for(self, keys: Str) -> Deed? {
   chosen = @run.get(@moment)

@@ -4,6 +4,7 @@ import test_tabs { BrowserTab, css }
 import ../campaign { levels }
 import ../playing {
   game_in, open_game, open_valley, pick_valley, play_centuries, screen_in, tally_in, timeline_in,
+  unfinished_in,
 }
 
 with test_tabs
@@ -40,6 +41,25 @@ test "Back from a link shows the game that was left, as does a reload, and Forwa
   tab.close()
   later = open_game()
   expect game_in(later) == "The Trident: SMWMSWMS, now" and tally_in(later) == "8 used, par 10"
+}
+
+test "Back through two links that were played in shows each page's game, as does a reload" {
+  set_time_limit(120s)
+  tab = open_valley("The Trident")
+  play_centuries(tab, "SMWM")
+  tab.visit("/?valley=12&run=WW")
+  play_centuries(tab, "S")
+  tab.visit("/?valley=2&run=SS")
+  play_centuries(tab, "W")
+  for game in ["The Trident: WWS, now", "The Trident: SMWM, now"] {
+    tab.back()
+    expect game_in(tab) == game
+    tab.reload()
+    expect game_in(tab) == game
+  }
+
+  expect unfinished_in(tab) == ["2. The Conveyor: 3 used", "12. The Trident: 4 used"]
+  expect game_in(open_game()) == "The Conveyor: SSW, now"
 }
 
 test "a new tab shows the kept game, though R was pressed in a tab that's behind" {

@@ -5,8 +5,8 @@ import test_tabs { css }
 import ../campaign { levels }
 import ../journal { Bookmark, KeptGames, Records }
 import ../playing {
-  climates_of, games_saved_in, open_game, open_with_saves, play_centuries, records_saved_in,
-  timeline_in, unfinished_in,
+  climates_of, earned_in, games_saved_in, open_game, open_valley, open_with_saves, pick_valley,
+  play_centuries, records_saved_in, timeline_in, unfinished_in,
 }
 
 with test_tabs
@@ -25,6 +25,18 @@ test "kept games that can't be read cost neither the records nor the game on the
   tab.reload()
   expect unfinished_in(tab) == ["2. The Conveyor: 2 used"]
   expect tab.stored(:local, "glacier.records") == `{"best":[[1,3]]}`
+}
+
+test "records that are cut short count as none until the next win replaces them, and cost no game" {
+  tab = open_valley("The Trident")
+  play_centuries(tab, "SM")
+  tab.store(:local, "glacier.records", `{"best":[[1,3],[4,`)
+  tab.reload()
+  expect earned_in(tab) == "0 of 36 stars" and unfinished_in(tab) == ["12. The Trident: 2 used"]
+  pick_valley(tab, "The Conveyor")
+  play_centuries(tab, "SSWMW")
+  expect tab.stored(:local, "glacier.records") == `{"best":[[2,5]]}`
+  expect unfinished_in(tab) == ["12. The Trident: 2 used"]
 }
 
 test "a record or a kept game that can't be read costs only itself" {

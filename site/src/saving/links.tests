@@ -1,8 +1,8 @@
 // When a link's game is kept, and when it earns a record.
 import test_tabs
 import ../playing {
-  century_numbered, game_in, open_game, open_valley, pick_valley, play_centuries, record_in,
-  tally_in, timeline_in, unfinished_in,
+  century_numbered, earned_in, game_in, hint_in, open_game, open_valley, open_with_saves,
+  pick_valley, play_centuries, record_in, tally_in, timeline_in, unfinished_in,
 }
 
 with test_tabs
@@ -111,4 +111,30 @@ test "choosing the valley takes up the player's game, even if the link's has the
   expect timeline_in(tab) == "SS, now" and tab.is_disabled("Redo")
   play_centuries(tab, "M")
   expect unfinished_in(tab) == ["1. The First Ride: 3 used"]
+}
+
+test "Next valley from a link's win takes up the player's game, and earns no record" {
+  tab = open_valley("The Conveyor")
+  play_centuries(tab, "SS")
+  tab.visit("/?valley=1&run=SSW")
+  tab.click("Next valley")
+  expect game_in(tab) == "The Conveyor: SS, now" and tab.address() == "/"
+  expect earned_in(tab) == "0 of 36 stars"
+  expect hint_in(tab) == "Try a warm century. From here it takes 3 in all."
+}
+
+test "a link's win in a tab's bookmark earns a record only if it was tried, and is never kept" {
+  (is_tried, record) = each(("true", "Best 3, par 3"), ("false", "Par 3"))
+  tab = open_with_saves(
+    games: `{"latest":[[1,{"valley":1,"climates":["mild"],"move":1,`
+      + `"is_borrowed":false,"is_tried":false,"turn":1}]]}`,
+    tab_bookmark: `{"valley":1,"climates":["snowy","snowy","warm"],"move":0,`
+      + `"is_borrowed":true,"is_tried":`
+      + is_tried
+      + `,"turn":0}`,
+  )
+  expect tab.is_visible("Found, after 3 centuries") and record_in(tab, 1) == record
+  expect unfinished_in(tab) == ["1. The First Ride: 1 used"]
+  pick_valley(tab, "The First Ride")
+  expect timeline_in(tab) == "M, now"
 }

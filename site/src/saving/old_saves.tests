@@ -28,6 +28,12 @@ test "a new tab shows the unfinished game, whatever an old save's bookmark has i
   expect timeline_in(tab) == "SM, now" and tally_in(tab) == "2 used, par 10"
 }
 
+test "if an old save has only a link's game, a new tab opens its valley fresh" {
+  tab = open_with_saves(shared_bookmark: `{"valley":12,"climates":["warm"],"is_borrowed":true}`)
+  expect game_in(tab) == "The Trident: , now" and tally_in(tab) == "0 used, par 10"
+  expect unfinished_in(tab) == []
+}
+
 test "an old save's two bookmarks are both kept, and in one valley the last moved counts" {
   (shared, games) = each(
     (`{"valley":2,"climates":["snowy"]}`, "2. The Conveyor: 1 used; 12. The Trident: 4 used"),
