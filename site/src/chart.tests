@@ -1,10 +1,10 @@
 import ./campaign { levels }
 
-test "a link runs from the middle of one cell to the middle of the next" {
+test "a segment runs from the middle of one cell to the middle of the next" {
   chart = Chart(levels[0], false)
-  for link in chart.links {
-    expect distance(chart.along(link, 0.0), chart.centers[link.from]) < 0.001
-    expect distance(chart.along(link, 1.0), chart.centers[link.to]) < 0.001
+  for segment in chart.segments {
+    expect distance(chart.along(segment, 0.0), chart.centers[segment.from]) < 0.001
+    expect distance(chart.along(segment, 1.0), chart.centers[segment.to]) < 0.001
   }
 }
 

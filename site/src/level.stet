@@ -4,7 +4,7 @@ import ./landform { Landform }
 import ./puzzle { Puzzle }
 import ./rocks { Rock }
 
-// A marked rock, the cell where it starts, and the cell where it has to be left.
+// A lettered rock, the cell where it starts, and the cell where it has to be left.
 pub data Errand { rock: Rock, cell: Int, meadow: Int }
 
 pub data Level {

@@ -1,7 +1,7 @@
 import random { Rng }
 import test_tabs { BrowserTab, TestColor, css, wait }
 import ./campaign { levels }
-import ./chart { Link }
+import ./chart { Segment }
 import ./colors { blueschist, sandstone, sign_blue, sign_brown, white }
 import ./game { Game }
 import ./level { Level }
@@ -84,8 +84,8 @@ test "a ridge is painted, the blue sign changes sides, and the tongue that's cut
   set_time_limit(120s)
   tab = open_valley("Turned Aside")
   map = Chart(levels[3], false)
-  north_sign = sign_place(map, Link { from: 6, to: 7 }) - point(27.0, 0.0)
-  south_sign = sign_place(map, Link { from: 6, to: 15 }) - point(27.0, 0.0)
+  north_sign = sign_place(map, Segment { from: 6, to: 7 }) - point(27.0, 0.0)
+  south_sign = sign_place(map, Segment { from: 6, to: 15 }) - point(27.0, 0.0)
   ridge_end = map.centers[16] + map.headings[16].perpendicular() * 36.0 - map.headings[16] * 8.0
   tongue = map.centers[15] + point(14.0, 4.0)
   expect color_on(tab, "#scene", south_sign) == sign_blue
@@ -101,7 +101,7 @@ test "a ridge is painted, the blue sign changes sides, and the tongue that's cut
 }
 
 // What the sign at the top of an arm says, which is in white on the blue one.
-fn sign_for(tab: BrowserTab, map: Chart, arm: Link) -> Text {
+fn sign_for(tab: BrowserTab, map: Chart, arm: Segment) -> Text {
   place = sign_place(map, arm)
   is_blue = color_on(tab, "#scene", place - point(27.0, 0.0)) == sign_blue
   ink = if is_blue { white } else { sign_brown }
@@ -113,7 +113,7 @@ test "a sign gives its route's height, counting ridges" {
   set_time_limit(120s)
   tab = open_valley("Turned Aside")
   map = Chart(levels[3], false)
-  (larch, alder) = (Link { from: 6, to: 7 }, Link { from: 6, to: 15 })
+  (larch, alder) = (Segment { from: 6, to: 7 }, Segment { from: 6, to: 15 })
   play_centuries(tab, "")
   expect sign_for(tab, map, larch) == "25m" and sign_for(tab, map, alder) == "10m, blue"
   play_centuries(tab, "MM")
@@ -134,7 +134,7 @@ test "a rock and its flag carry that rock's letter" {
   expect flag_places(map, level.meadows()).map(at => letter_at(tab, map, at)).join("") == letters
 }
 
-// What can be read on each marked rock.
+// What can be read on each lettered rock.
 fn letters_on_rocks(tab: BrowserTab, map: Chart, game: Game) -> Text {
   List
     .filled_by(game.puzzle.meadows.size, rock => {
@@ -167,7 +167,7 @@ test "a letter can be read where another rock's ring lies over it" {
 
 type Pile = in_lake | in_ridge | under_ice | ridden_over | by_flag
 
-// How many boulders share a cell with a marked rock, if they make this kind of pile.
+// How many boulders share a cell with a lettered rock, if they make this kind of pile.
 fn Pile.size_round(self, game: Game, rock: Int) -> Int {
   (glacier, place) = (game.glacier, game.glacier.boulders[rock])
   pile = glacier.boulders.filter(it => it.cell == place.cell)
@@ -182,7 +182,7 @@ fn Pile.size_round(self, game: Game, rock: Int) -> Int {
   if is_kind { pile.size } else { 0 }
 }
 
-// Of many random games, the one that has the most boulders round its marked rocks.
+// Of many random games, the one that has the most boulders round its lettered rocks.
 fn Pile.largest(self, edit rng: Rng) -> (Level, Text) {
   games = List.filled_by(3000, _ => {
     letters = List.filled_by(4 + rng.below(10), _ => ["S", "S", "M", "M", "W"][rng.below(5)])

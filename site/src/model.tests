@@ -127,7 +127,7 @@ pub fn Model.pass(edit self, climate: Climate) {
   }
 }
 
-// The marked rocks are the first boulders.
+// The lettered rocks are the first boulders.
 pub fn Model.is_won(self, meadows: [Int]) -> Bool {
   every rock, meadow in meadows {
     @patches[meadow].block is none and @patches[meadow].ground.has(rock)

@@ -1,15 +1,15 @@
 // Finds room beside the valley for the signs, flags and names, where they hide nothing.
 import math { tau }
-import ./chart { Chart, Link }
+import ./chart { Chart, Segment }
 import ./level { Level }
 import ./point { Point, distance, nearest, point, polar }
 
 // A sign stands on the outer bank of its arm, just above the fork.
-pub fn sign_place(chart: Chart, link: Link) -> Point {
-  heading = chart.headings[link.from]
-  side = heading.cross(chart.centers[link.to] - chart.centers[link.from]).sign()
+pub fn sign_place(chart: Chart, segment: Segment) -> Point {
+  heading = chart.headings[segment.from]
+  side = heading.cross(chart.centers[segment.to] - chart.centers[segment.from]).sign()
   clearance = if chart.is_upright { 88.0 } else { 68.0 }
-  chart.centers[link.from] + heading.perpendicular() * (side * clearance) - heading * 14.0
+  chart.centers[segment.from] + heading.perpendicular() * (side * clearance) - heading * 14.0
 }
 
 // The foot of a flag's pole, from the middle of its cloth.
@@ -48,8 +48,8 @@ pub fn flag_places(chart: Chart, meadows: [Int]) -> List<Point> {
   flags
 }
 
-// Each marked rock's trail runs `aside` from the middle of the valley, which the forecast has. Its
-// ring is `ahead` of the middle of a cell, so that three can share one.
+// Each lettered rock's trail runs `aside` from the middle of the valley, which the forecast has.
+// Its ring is `ahead` of the middle of a cell, so that three can share one.
 data Lane { aside: F64, ahead: F64 }
 
 const lanes = [
@@ -58,11 +58,11 @@ const lanes = [
   Lane { aside: -26.0, ahead: -12.0 },
 ]
 
-pub fn lane_at(chart: Chart, link: Link, share: F64, rock: Int) -> Point {
+pub fn lane_at(chart: Chart, segment: Segment, share: F64, rock: Int) -> Point {
   // A lane turns more gently than the valley, or it would fold over on the inside of a sharp bend.
-  gentle = chart.headings[link.from].mix(chart.headings[link.to], share)
-  heading = gentle.mix(chart.heading_along(link, share), 0.4).normalize_or_zero()
-  chart.along(link, share) + heading.perpendicular() * lanes[rock].aside
+  gentle = chart.headings[segment.from].mix(chart.headings[segment.to], share)
+  heading = gentle.mix(chart.heading_along(segment, share), 0.4).normalize_or_zero()
+  chart.along(segment, share) + heading.perpendicular() * lanes[rock].aside
 }
 
 pub const ring_radius = 10.0
@@ -144,7 +144,9 @@ pub fn landmarks(chart: Chart) -> List<Point> { chart.centers + sign_places(char
 
 fn sign_places(chart: Chart) -> List<Point> {
   forks = chart.valley.forks()
-  chart.links.filter(link => forks.has(link.from)).map(link => sign_place(chart, link))
+  chart.segments
+    .filter(segment => forks.has(segment.from))
+    .map(segment => sign_place(chart, segment))
 }
 
 // A sign is wide, so where there's little room, keeping away from its middle isn't enough.

@@ -93,7 +93,7 @@ fn points_along_name(chart: Chart, level: Level, reach: Int) -> List<Point> {
 
 test "on a phone, the sign at the Trident's second fork doesn't cover the name of The Neck" {
   chart = Chart(levels[11], true)
-  sign = sign_place(chart, Link { from: 16, to: 17 })
+  sign = sign_place(chart, Segment { from: 16, to: 17 })
   for letter in points_along_name(chart, levels[11], 2) {
     expect not overlap(letter, letter_size, sign, sign_size(chart))
   }
@@ -123,18 +123,18 @@ test "in any cell, the trails and their rings keep clear of each other and of th
     for (is_mirrored, is_upright) in [(false, false), (false, true), (true, false), (true, true)] {
       chart = Chart(Level { ..levels[0], landform, is_mirrored }, is_upright)
       signs = sign_places(chart)
-      for link in chart.links {
-        rings = [0, 1, 2].map(rock => ring_place(chart, link.to, rock))
+      for segment in chart.segments {
+        rings = [0, 1, 2].map(rock => ring_place(chart, segment.to, rock))
         lines = [0, 1, 2].map(
-          rock => List.filled_by(13, at => lane_at(chart, link, F64(at) / 12.0, rock))
+          rock => List.filled_by(13, at => lane_at(chart, segment, F64(at) / 12.0, rock))
         )
         for rock, ring in rings {
           expect nearest(ring, rings[..rock]) > 20.0
-          expect nearest(ring, chart.centers) == distance(ring, chart.centers[link.to])
+          expect nearest(ring, chart.centers) == distance(ring, chart.centers[segment.to])
           expect not signs.any(sign => overlap(ring, point(26.5, 26.5), sign, sign_size(chart)))
 
           // A trail is 8 wide, and the forecast runs down the middle of the valley.
-          others = lines[..rock].flat_map(line => line) + chart.trace(link, 12)
+          others = lines[..rock].flat_map(line => line) + chart.trace(segment, 12)
           expect lines[rock].all(at => nearest(at, others) > 8.0)
         }
       }

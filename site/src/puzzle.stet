@@ -1,13 +1,13 @@
-// The aim of the game, which is to leave each marked rock in its meadow.
+// The aim of the game, which is to leave each lettered rock in its meadow.
 import ./century { Climate, after_centuries, after_century }
 import ./glacier { Glacier, Start }
 import ./valley { flow_carries_on }
 
-// The first boulders are the marked rocks, one for each meadow. The rest are plain rubble.
+// The first boulders are the lettered rocks, one for each meadow. The rest are plain rubble.
 pub data Puzzle { start: Start, meadows: List<Int> }
   where 1 <= meadows.size <= start.boulders.size and meadows.all(cell => start.valley.has(cell))
 
-// How a marked rock stands. Nothing but Undo or an edit can mend the last three.
+// How a lettered rock stands. Nothing but Undo or an edit can mend the last three.
 pub table Standing | label: Str                   | is_stranded: Bool {
   delivered        | "In its meadow"              | false
   riding           | "Riding the ice"             | false

@@ -1,7 +1,7 @@
 import ./glacier { Boulder }
 import ./samples { forked, glacier_in, lying, puzzle_of, riding }
 
-// The marked rock comes first, and its meadow is cell 7, in the lower arm.
+// The lettered rock comes first, and its meadow is cell 7, in the lower arm.
 fn standing_of(icy_cells: [Int], boulders: [Boulder]) -> Standing {
   glacier = glacier_in(forked, icy_cells, boulders)
   puzzle_of(glacier, [7]).standing(glacier, 0)

@@ -1,4 +1,4 @@
-// The kinds of marked rock. Each has its own initial, so that color is never the only clue.
+// The kinds of lettered rock. Each has its own initial, so that color is never the only clue.
 pub table Rock | label: Str   | color: Literal | field_note: Str {
   granite      | "Granite"    | "#e5689a"      | "Pink with feldspar. It cooled slowly, miles underground."
   sandstone    | "Sandstone"  | "#e08a1e"      | "Its grains were desert dunes, long before there was ice."

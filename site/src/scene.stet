@@ -1,6 +1,6 @@
 // Works out where the ice and the boulders are drawn, at rest or partway through a step.
 import math { pi }
-import ./chart { Chart, Link }
+import ./chart { Chart, Segment }
 import ./glacier { Glacier }
 import ./point { Point }
 
@@ -37,13 +37,18 @@ pub fn Scene.has_landing(self) -> Bool {
   any boulder, was in @before.boulders { was.is_riding and not @after.boulders[boulder].is_riding }
 }
 
-pub fn Scene.is_moving(self, link: Link) -> Bool { @course.has(link.from) and @course.has(link.to) }
+pub fn Scene.is_moving(self, segment: Segment) -> Bool {
+  @course.has(segment.from) and @course.has(segment.to)
+}
 
-// The part of a link that's under ice, as two shares of its length.
-pub fn Scene.cover(self, link: Link) -> (F64, F64)? {
-  (from, to) = (@ice_in(link.from), @ice_in(link.to))
+// The part of a segment that's under ice, as two shares of its length.
+pub fn Scene.cover(self, segment: Segment) -> (F64, F64)? {
+  (from, to) = (@ice_in(segment.from), @ice_in(segment.to))
   if from == 0.0 { return none }
-  if @is_moving(link) and @after.valley.is_lake(link.to) { return (0.0, 0.7 * (pi * @share).sin()) }
+  if @is_moving(segment) and @after.valley.is_lake(segment.to) {
+    return (0.0, 0.7 * (pi * @share).sin())
+  }
+
   if to == 0.0 { return none }
 
   // Where two glaciers are about to meet, the lower one reaches back to the upper.
@@ -55,8 +60,8 @@ pub data Pose { at: Point, lift: F64, burial: F64, roll: F64 }
 
 pub fn Scene.pose_of(self, chart: Chart, boulder: Int) -> Pose {
   (was, now) = (@before.boulders[boulder], @after.boulders[boulder])
-  link = Link { from: was.cell, to: now.cell }
-  center = if was.cell == now.cell { chart.centers[now.cell] } else { chart.along(link, @share) }
+  segment = Segment { from: was.cell, to: now.cell }
+  center = if was.cell == now.cell { chart.centers[now.cell] } else { chart.along(segment, @share) }
   aside = place_in_pile(chart, @before, boulder).mix(place_in_pile(chart, @after, boulder), @share)
   is_tumbling = was != now and not (was.is_riding and now.is_riding)
   Pose {
@@ -74,7 +79,7 @@ fn is_buried(glacier: Glacier, boulder: Int) -> Bool {
 const boulders_in_row = 3
 
 // Boulders that share a cell line up in rows across the valley, so that each can be seen. The
-// marked rocks come first, so they have the first row.
+// lettered rocks come first, so they have the first row.
 fn place_in_pile(chart: Chart, glacier: Glacier, boulder: Int) -> Point {
   place = glacier.boulders[boulder]
   size = glacier.boulders.count(other => other == place)
@@ -92,17 +97,17 @@ fn place_in_pile(chart: Chart, glacier: Glacier, boulder: Int) -> Point {
 }
 
 // The whole way from a cirque to a lake that the ice is taking, or will take when it gets there.
-pub fn route_from(glacier: Glacier, cirque: Int) -> List<Link> {
-  var links = List<Link>(), from = cirque
+pub fn route_from(glacier: Glacier, cirque: Int) -> List<Segment> {
+  var segments = List<Segment>(), from = cirque
   while not glacier.valley.is_lake(from) {
     to = glacier.next_cell(from)
-    links.push(Link { from, to })
+    segments.push(Segment { from, to })
     from = to
   }
 
-  links
+  segments
 }
 
-pub fn routes_of(glacier: Glacier) -> List<Link> {
+pub fn routes_of(glacier: Glacier) -> List<Segment> {
   glacier.valley.cirques.flat_map(cirque => route_from(glacier, cirque))
 }

@@ -12,9 +12,9 @@ test "halfway through a step, the snout and its rider are halfway to the next ce
   var after = before
   after.add_snow(0)
   scene = Scene { before, after, course: [0, 1, 2], share: 0.5 }
-  expect scene.cover(Link { from: 0, to: 1 }) == some((0.0, 1.0))
-  expect scene.cover(Link { from: 1, to: 2 }) == some((0.0, 0.5))
-  expect scene.cover(Link { from: 2, to: 3 }) is none
+  expect scene.cover(Segment { from: 0, to: 1 }) == some((0.0, 1.0))
+  expect scene.cover(Segment { from: 1, to: 2 }) == some((0.0, 0.5))
+  expect scene.cover(Segment { from: 2, to: 3 }) is none
   expect distance(
     scene.pose_of(first_chart, 0).at,
     first_chart.centers[1].mix(first_chart.centers[2], 0.5),
@@ -71,8 +71,8 @@ test "however up to six boulders share a cell, at least a quarter of each can be
   }
 }
 
-// The three marked rocks come first, and each bit of `riders` says whether a boulder rides.
-test "however up to six boulders share a cell, no marked rock lies on the middle of another" {
+// The three lettered rocks come first, and each bit of `riders` says whether a boulder rides.
+test "however up to six boulders share a cell, no lettered rock lies on the middle of another" {
   size = each(2..=6)
   for level in levels {
     for chart in [Chart(level, false), Chart(level, true)] {

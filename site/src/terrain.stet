@@ -60,7 +60,7 @@ pub fn Terrain.new(chart: Chart) -> Terrain {
 
 // A rough grid of triangles. It has extra rows at the front, since the tilt lifts those into view.
 fn survey_rows(chart: Chart) -> List<List<Spot>> {
-  floor = chart.links.flat_map(link => chart.trace(link, 3))
+  floor = chart.segments.flat_map(segment => chart.trace(segment, 3))
   basins = (chart.valley.cirques + chart.lakes()).map(cell => chart.centers[cell])
   row_count = ((chart.height + 2.0 * bleed + 110.0) / row_height).to_int_clamped()
   column_count = ((chart.width + 2.0 * bleed) / column_width).to_int_clamped() + 5

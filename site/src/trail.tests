@@ -1,7 +1,7 @@
 import test_tabs { BrowserTab, TestColor, wait }
 import ./campaign { levels }
 import ./century { Climate }
-import ./chart { Chart, Link }
+import ./chart { Chart, Segment }
 import ./colors { blueschist, granite, sandstone }
 import ./level { Level }
 import ./model { Model }
@@ -52,19 +52,19 @@ fn painted_trail(tab: BrowserTab, level: Level, rock: Int, color: TestColor) -> 
   wait(200ms)
   chart = Chart(level, false)
   var painted = Painted {}
-  for link in chart.links {
+  for segment in chart.segments {
     // Another trail, a boulder or a meadow's ring can be over some of these spots, and the
     // white edge of a fork's arrow can make one look faint.
     found = [0.2, 0.28, 0.35, 0.42, 0.48, 0.55, 0.65].map(
-      share => color_on(tab, "#scene", lane_at(chart, link, share, rock))
+      share => color_on(tab, "#scene", lane_at(chart, segment, share, rock))
     )
-    if found.count(it => it == color) >= 2 { painted.strong.push(link.to) }
-    if found.count(it => is_wash_of(it, color)) >= 2 { painted.faint.push(link.to) }
+    if found.count(it => it == color) >= 2 { painted.strong.push(segment.to) }
+    if found.count(it => is_wash_of(it, color)) >= 2 { painted.faint.push(segment.to) }
 
-    middle = ring_place(chart, link.to, rock)
+    middle = ring_place(chart, segment.to, rock)
     if [0.0, 2.1, 4.2].all(angle => color_on(tab, "#scene", middle + polar(angle, 10.0)) == color)
         and color_on(tab, "#scene", middle) != color {
-      painted.rings.push(link.to)
+      painted.rings.push(segment.to)
     }
   }
 

@@ -10,7 +10,7 @@ import ./level { Errand, Level, start_in }
 import ./rocks { Rock }
 import ./solver { Explorer, Future }
 
-const marked_rocks = 3
+const lettered_rocks = 3
 const lowest_par = 6
 const highest_par = 9
 const drafts_to_compare = 4
@@ -27,7 +27,7 @@ pub fn uncharted_level(id: Int) -> Level {
   }
 
   best = drafts.max_by(draft => draft.interest) else panic("there are no drafts")
-  kinds = rng.sample(Rock.all, marked_rocks)
+  kinds = rng.sample(Rock.all, lettered_rocks)
   Level {
     id,
     title: "The {moods[id % moods.size]} {places[id % places.size]}",
@@ -35,10 +35,10 @@ pub fn uncharted_level(id: Int) -> Level {
     landform,
     is_mirrored: rng.chance(0.5),
     ice: best.ice,
-    errands: List.filled_by(marked_rocks, rock => {
+    errands: List.filled_by(lettered_rocks, rock => {
       Errand { rock: kinds[rock], cell: best.cells[rock], meadow: best.meadows[rock] }
     }),
-    rubble: best.cells[marked_rocks..],
+    rubble: best.cells[lettered_rocks..],
     par: best.par,
   }
 }
@@ -76,10 +76,10 @@ fn scatter_boulders(glacier: Glacier, edit rng: Rng) -> List<Int> {
 }
 
 fn resting_places(glacier: Glacier) -> List<Int> {
-  glacier.boulders[..marked_rocks].map(it => it.cell)
+  glacier.boulders[..lettered_rocks].map(it => it.cell)
 }
 
-// The soonest future for each way of leaving the marked rocks, if it would make a fair puzzle.
+// The soonest future for each way of leaving the lettered rocks, if it would make a fair puzzle.
 fn fair_endings(start: Glacier) -> List<Future> {
   var explorer = Explorer(start), reached = Set<List<Int>>(), endings = List<Future>()
   while explorer.next() is some(future) {

@@ -138,9 +138,9 @@ view Sketch(level: Level) {
 
   <svg class="sketch" viewBox="0 30 1080 620" aria-hidden="true">
     for is_icy in [false, true] {
-      for number, link in @chart.links key number {
-        if @ice[link.to] != is_icy { continue }
-        (from, to) = (@chart.centers[link.from], @chart.centers[link.to])
+      for number, segment in @chart.segments key number {
+        if @ice[segment.to] != is_icy { continue }
+        (from, to) = (@chart.centers[segment.from], @chart.centers[segment.to])
         <line class.icy={is_icy} x1={from.x} y1={from.y} x2={to.x} y2={to.y}/>
       }
     }

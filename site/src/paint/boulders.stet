@@ -28,7 +28,7 @@ pub fn paint_ridges(pen: Pen, chart: Chart, scene: Scene) {
   }
 }
 
-// Those on the ice are painted last, and the marked rocks are painted over the rubble.
+// Those on the ice are painted last, and the lettered rocks are painted over the rubble.
 pub fn paint_boulders(pen: Pen, chart: Chart, scene: Scene, level: Level) {
   poses = List.filled_by(scene.after.boulders.size, boulder => scene.pose_of(chart, boulder))
   for is_riding in [false, true] {

@@ -49,7 +49,7 @@ fn paint_facet(pen: Pen, facet: Facet) {
 // The gravel that earlier ice has left, with a patch for each cell so that they can be counted.
 fn paint_bed(pen: Pen, chart: Chart) {
   pen.begin_path()
-  for link in chart.links { add_line(pen, chart.trace(link, 6)) }
+  for segment in chart.segments { add_line(pen, chart.trace(segment, 6)) }
   stroke(pen, "rgb(206 200 160 / 0.45)", 54.0)
   stroke(pen, "#cdc5a5", 36.0)
   for cirque in chart.valley.cirques {

@@ -1,6 +1,6 @@
 // Paints the meadows with their flags, and the signs that give each route's height at a fork.
 import browser
-import ../chart { Chart, Link }
+import ../chart { Chart, Segment }
 import ../forks { forks_of }
 import ../glacier { Glacier }
 import ../level { Errand }
@@ -54,10 +54,10 @@ pub fn paint_fork_signs(pen: Pen, chart: Chart, glacier: Glacier) {
   size = if chart.is_upright { 1.3 } else { 1.0 }
   for fork in forks_of(glacier) {
     for arm in fork.arms {
-      link = Link { from: fork.cell, to: arm.entrance }
-      paint_sign(pen, sign_place(chart, link), size, "{arm.height()} m", arm.is_taken)
+      segment = Segment { from: fork.cell, to: arm.entrance }
+      paint_sign(pen, sign_place(chart, segment), size, "{arm.height()} m", arm.is_taken)
       if arm.is_taken {
-        paint_arrow(pen, chart.along(link, 0.55), chart.heading_along(link, 0.55))
+        paint_arrow(pen, chart.along(segment, 0.55), chart.heading_along(segment, 0.55))
       }
     }
   }

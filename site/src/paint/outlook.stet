@@ -18,15 +18,12 @@ pub fn paint_forecast(pen: Pen, chart: Chart, level: Level, film: Film) {
     if then.after.boulders[boulder].cell == place.cell { continue }
     color = color_of(level.errands.get(boulder)?.rock)
     (from, to) = (now.pose_of(chart, boulder).at, then.pose_of(chart, boulder).at)
-    paint_trail(
-      pen,
-      trail_of(chart, film, boulder).filter(at => nearest(at, [from, to]) > 22.0),
-      color,
-    )
+    way = way_of(chart, film, boulder)
+    paint_dots(pen, way.filter(at => nearest(at, [from, to]) > 22.0), color)
     paint_ghost(pen, to, color, boulder)
   }
 
-  // The badges come last, so that no trail crosses a plus or a minus.
+  // The badges come last, so that no line of dots crosses a plus or a minus.
   for cell in changes { paint_badge(pen, chart.centers[cell], then.after.ice[cell]) }
 }
 
@@ -51,11 +48,12 @@ fn paint_badge(pen: Pen, center: Point, is_gain: Bool) {
   }
 }
 
-fn trail_of(chart: Chart, film: Film, boulder: Int) -> List<Point> {
+// Points along the way that a boulder would go in the century.
+fn way_of(chart: Chart, film: Film, boulder: Int) -> List<Point> {
   List.filled_by(25, step => film.scene_at(F64(step) / 24.0).pose_of(chart, boulder).at)
 }
 
-fn paint_trail(pen: Pen, points: [Point], color: Str) {
+fn paint_dots(pen: Pen, points: [Point], color: Str) {
   pen.set_line_dash([0.1, 8.0])
   stroke_line(pen, points, "white", 6.5)
   stroke_line(pen, points, color, 4.0)

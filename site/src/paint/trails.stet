@@ -1,15 +1,15 @@
-// Paints each marked rock's trail, and the ring where it ends up.
+// Paints each lettered rock's trail, and the ring where it ends up.
 import browser
-import ../chart { Chart, Link }
+import ../chart { Chart, Segment }
 import ../level { Level }
 import ../placement { lane_at, ring_place, ring_radius }
 import ../point { Point, distance }
 import ../scene { Scene }
 import ./pen { Pen, add_circle, ink, stroke, stroke_line }
 
-const pieces_in_link = 12
+const pieces_in_segment = 12
 
-// A trail is a solid line, since the forecast's is dotted.
+// A trail is a solid line, so that it can't be taken for the forecast's dots.
 pub fn paint_trails(pen: Pen, chart: Chart, scene: Scene, level: Level, trails: [List<Int>]) {
   for rock, cells in trails {
     if cells.size == 1 { continue }
@@ -34,9 +34,9 @@ pub fn paint_trails(pen: Pen, chart: Chart, scene: Scene, level: Level, trails: 
 fn points_along(chart: Chart, cells: [Int], rock: Int) -> List<Point> {
   var points = List<Point>()
   for i in 1..cells.size {
-    link = Link { from: cells[i - 1], to: cells[i] }
-    for piece in (if i == 1 { 0 } else { 1 })..=pieces_in_link {
-      points.push(lane_at(chart, link, F64(piece) / F64(pieces_in_link), rock))
+    segment = Segment { from: cells[i - 1], to: cells[i] }
+    for piece in (if i == 1 { 0 } else { 1 })..=pieces_in_segment {
+      points.push(lane_at(chart, segment, F64(piece) / F64(pieces_in_segment), rock))
     }
   }
 
@@ -46,9 +46,10 @@ fn points_along(chart: Chart, cells: [Int], rock: Int) -> List<Point> {
 // How far along its trail a rock has come. In a film that can be partway between two cells.
 fn pieces_behind(scene: Scene, cells: [Int], rock: Int) -> Int {
   (was, now) = (scene.before.boulders[rock].cell, scene.after.boulders[rock].cell)
-  links = cells.find(was) else panic("the rock is off its trail")
+  segments = cells.find(was) else panic("the rock is off its trail")
   share = if was == now { 0.0 } else { scene.share }
-  links * pieces_in_link + (share * F64(pieces_in_link)).to_int_clamped(0, pieces_in_link)
+  segments * pieces_in_segment
+    + (share * F64(pieces_in_segment)).to_int_clamped(0, pieces_in_segment)
 }
 
 // A rock that has come to the end of its trail takes its ring's place.
