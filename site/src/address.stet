@@ -3,15 +3,15 @@ import browser
 import page
 import ./link { Request, request_in }
 
-// The page's own address, with no query or fragment.
-pub fn own() -> Text { window.location.origin + window.location.pathname }
+// The page's address, with no query or fragment.
+pub fn plain() -> Text { window.location.origin + window.location.pathname }
 
 pub fn request() -> Request { request_in(Window.address()) }
 
-// Otherwise a reload would open the link again, in place of the tab's own game.
+// Otherwise a reload would open the link again, in place of the game that was on the screen.
 pub fn forget_link() {
   if request() is not :nothing {
-    window.history.replace_state(window.history.state, "", own())
+    window.history.replace_state(window.history.state, "", plain())
   }
 }
 

@@ -51,24 +51,60 @@ pub fn Records.first_unsolved(self, from: Int) -> Int {
   valley
 }
 
-// A game, as it's saved. A valley's moves are numbered from 1, in whichever tabs they're made, and
-// `move` is the one that left the game like this. An old save has no such number.
+// Whose a game is. One that came by a link isn't the player's until it becomes its valley's kept
+// game. Until then, it's a `tried_link` if the player has played or edited a century in it.
+pub type Owner = player | link | tried_link
+
+// A game, as it's saved. Its two counts start from 1 and run through all the tabs. An old save has
+// 0 for both.
 pub data Bookmark {
   valley: Int = 1,
   climates: List<Climate> = [],
+  owner: Owner = :player,
+  // Settles which game a valley keeps. It counts the player's moves there, but none in a link's
+  // game.
+  move_number: Int = 0,
+  // Settles which valley a new tab opens. It rises with those moves in any valley, and with each
+  // choice of a valley.
+  recency: Int = 0,
+}
+
+// A bookmark in the words that players' browsers have it in, which can't change. Only the two
+// functions below use them.
+pub data StoredBookmark is Json {
+  valley: Int = 1,
+  climates: List<Climate> = [],
   move: Int = 0,
-  // A game that came by a link is someone else's, until it becomes its valley's kept game.
   is_borrowed: Bool = false,
-  // Whether the player has played or edited a century in such a game.
   is_tried: Bool = false,
-  // Each move in a game of the player's own, and each choice of a valley, is a turn. These are
-  // numbered from 1 too, through all the valleys, and this is the game's last.
   turn: Int = 0,
 }
 
-Bookmark is Json
+pub Bookmark is StandIn {
+  fn stand_in(self) -> StoredBookmark {
+    StoredBookmark {
+      valley: @valley,
+      climates: @climates,
+      move: @move_number,
+      is_borrowed: @owner != :player,
+      is_tried: @owner == :tried_link,
+      turn: @recency,
+    }
+  }
 
-pub fn Bookmark.can_earn_record(self) -> Bool { not @is_borrowed or @is_tried }
+  fn from_stand_in(take stored: StoredBookmark) -> Bookmark? {
+    StoredBookmark { valley, climates, move, is_borrowed, is_tried, turn } = take stored
+    owner: Owner = if not is_borrowed { :player } else if is_tried { :tried_link } else { :link }
+    Bookmark { valley, climates, owner, move_number: move, recency: turn }
+  }
+}
+
+// Storing a bookmark loses nothing.
+pub proof fn bookmarks_read_back(bookmark: Bookmark) {
+  claim Bookmark.from_stand_in(bookmark.stand_in()) == some(bookmark)
+}
+
+pub fn Bookmark.can_earn_record(self) -> Bool { @owner != :link }
 
 // A game is unfinished if it has centuries and isn't won.
 pub fn Bookmark.is_unfinished(self, puzzle: Puzzle) -> Bool {
@@ -83,11 +119,11 @@ pub fn Bookmark.is_unfinished(self, puzzle: Puzzle) -> Bool {
 // Notes that a century has been played or edited. Nothing else makes a link's game the player's.
 pub fn Bookmark.note_century(edit self, puzzle: Puzzle, games: KeptGames) {
   spec has_own = games.game_in(old @valley).is_unfinished(puzzle)
-  claim @is_borrowed == (old @is_borrowed and has_own) and @can_earn_record()
-  claim identical(self, Bookmark { ..old self, is_borrowed: @is_borrowed, is_tried: @is_tried })
+  claim (@owner != :player) == (old @owner != :player and has_own) and @can_earn_record()
+  claim identical(self, Bookmark { ..old self, owner: @owner })
 
-  @is_borrowed = @is_borrowed and games.game_in(@valley).is_unfinished(puzzle)
-  @is_tried = @is_borrowed
+  if @owner == :player { return }
+  @owner = if games.game_in(@valley).is_unfinished(puzzle) { :tried_link } else { :player }
 }
 
 // The pages of one tab's history, by name. The tab's bookmark has the game of the `latest` page to
@@ -95,13 +131,13 @@ pub fn Bookmark.note_century(edit self, puzzle: Puzzle, games: KeptGames) {
 pub data Pages { latest: Text = "", left: Map<Text, Bookmark> = Map() }
 Pages is Json
 
-// The game that a page opens with. One that's new to the tab takes up the tab's own.
+// The game that a page opens with. One that's new to the tab takes up the tab's bookmark.
 pub fn Pages.game_on(self, page: Str, tab_game: Bookmark?) -> Bookmark? {
   if @left.get(page) is some(game) { game } else { tab_game }
 }
 
-// Hands the tab's bookmark over to a page, which is about to save its own game there.
-pub fn Pages.turn_to(edit self, page: Str, tab_game: Bookmark) {
+// Hands the tab's bookmark over to a page, which is about to save its game there.
+pub fn Pages.hand_over_to(edit self, page: Str, tab_game: Bookmark) {
   claim @latest == page and not @left.has(page)
 
   // Whatever it saves, the other pages will come back as they were.
@@ -121,7 +157,7 @@ pub data KeptGames { latest: Map<Int, Bookmark> = Map() }
 KeptGames is Json { is_saved = true }
 
 // No player counts this high, and counting on from a damaged number could overflow.
-const most_turns = 1 << 53
+const count_limit = 1 << 53
 
 pub fn read_games(text: Str) -> KeptGames? {
   saved = try json.try_decode<RawGames>(text)
@@ -129,7 +165,9 @@ pub fn read_games(text: Str) -> KeptGames? {
   for entry in saved.latest {
     alone = json.try_decode<KeptGames>(json.encode(RawGames { latest: [entry] })) else continue
     for valley, game in take alone.latest {
-      if max(game.move, game.turn) < most_turns { games.add(Bookmark { ..game, valley }) }
+      if max(game.move_number, game.recency) < count_limit {
+        games.add(Bookmark { ..game, valley })
+      }
     }
   }
 
@@ -144,42 +182,50 @@ pub fn KeptGames.game_in(self, valley: Int) -> Bookmark {
 pub fn KeptGames.add(edit self, game: Bookmark) {
   spec kept = (old @latest).get(game.valley)
   claim @latest.get(game.valley) == match kept {
-    _ if game.is_borrowed => kept
-    some(other) => some(if game.move > other.move { game } else { other })
-    none => if game.move <= 0 and game.climates.is_empty() { none } else { some(game) }
+    _ if game.owner != :player => kept
+    some(other) => some(if game.move_number > other.move_number { game } else { other })
+    none => if game.move_number <= 0 and game.climates.is_empty() { none } else { some(game) }
   }
 
   // No game is lost or changed, except by a later move in its own valley.
   claim every valley, before in old @latest {
-    @latest.get(valley) == some(before) or (valley == game.valley and game.move > before.move)
+    @latest.get(valley) == some(before)
+      or (valley == game.valley and game.move_number > before.move_number)
   }
 
   // No other valley is given a game.
   claim every valley, _ in @latest { valley == game.valley or (old @latest).has(valley) }
 
   // A link can neither replace a game of the player's nor pass for one.
-  claim if game.is_borrowed { identical(self, old self) }
+  claim if game.owner != :player { identical(self, old self) }
 
-  if game.is_borrowed { return }
+  if game.owner != :player { return }
   is_later = match @latest.get(game.valley) {
-    some(other) => game.move > other.move
-    none => game.move > 0 or not game.climates.is_empty()
+    some(other) => game.move_number > other.move_number
+    none => game.move_number > 0 or not game.climates.is_empty()
   }
 
   if is_later { @latest[game.valley] = game }
 }
 
-// The game for a new tab, given the bookmark of the last turn. In an old save that can be behind
-// its valley's kept game, or be a link's.
-pub fn KeptGames.for_new_tab(self, last: Bookmark, puzzle: Puzzle) -> Bookmark {
-  spec own = @game_in(last.valley)
+// The game for a new tab, given the most recent bookmark. In an old save that can be behind its
+// valley's kept game, or be a link's.
+pub fn KeptGames.for_new_tab(self, recent: Bookmark, puzzle: Puzzle) -> Bookmark {
+  spec own = @game_in(recent.valley)
   claim if own.is_unfinished(puzzle) { result == own }
 
   // Nor is it ever an older game than the kept one, or a link's.
-  claim result == own or (result == last and last.move >= own.move and not last.is_borrowed)
+  claim result == own
+    or (result == recent and recent.move_number >= own.move_number and recent.owner == :player)
 
-  kept = @game_in(last.valley)
-  if kept.is_unfinished(puzzle) or kept.move > last.move or last.is_borrowed { kept } else { last }
+  kept = @game_in(recent.valley)
+  if kept.is_unfinished(puzzle)
+      or kept.move_number > recent.move_number
+      or recent.owner != :player {
+    kept
+  } else {
+    recent
+  }
 }
 
 // The valleys from a number on that are solved or begun.

@@ -30,7 +30,7 @@ table climate_of(letter: u8) -> Climate? {
   else       => none
 }
 
-// `page` is the page's own address, with no query or fragment.
+// `page` is the page's plain address, with no query or fragment.
 pub fn GameLink.address_on(self, page: Str) -> Text {
   var query = ""
   url.add_param(edit query, "valley", "{@valley}")

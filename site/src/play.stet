@@ -26,12 +26,12 @@ live saved_records =
 
 live saved_games = storage.slot(games_key, KeptGames {}, from_text: read_games, shows_notice: false)
 
-// Each page of a tab comes back to its own game, and a new tab opens the valley of the last turn.
+// Each page of a tab comes back to its game, and a new tab opens the most recent valley.
 var page_name = address.page_name()
 live shared_bookmark = storage.slot(bookmark_key, Bookmark {}, shows_notice: false)
-live own_bookmark = storage.slot(tab_key, Bookmark {}, area: :tab, shows_notice: false)
+live tab_bookmark = storage.slot(tab_key, Bookmark {}, area: :tab, shows_notice: false)
 live pages = storage.slot(pages_key, Pages {}, area: :tab, shows_notice: false)
-live page_game = @pages.value.game_on(@page_name, @own_bookmark.found)
+live page_game = @pages.value.game_on(@page_name, @tab_bookmark.found)
 
 pub var level = level_numbered(@page_game?.valley else @shared_bookmark.value.valley)
 pub var chronicle = Chronicle(@level.puzzle(), [])
@@ -48,11 +48,11 @@ pub live advice = if @message is some(:hint(hint)) { some(hint) } else { none }
 // Whether the moment shown was come to by a look, and not by a move.
 pub var has_looked = false
 
-// The wins, the games and the last turn of this visit. Each save adds them all, in case an earlier
-// one failed.
+// The wins, the games and the most recent bookmark of this visit. Each save adds them all, in case
+// an earlier one failed.
 var wins = Records {}
-var own_games = KeptGames {}
-var last_turn = Bookmark {}
+var moved_games = KeptGames {}
+var most_recent = Bookmark {}
 
 // `game` has every century, and `shown` only those before the moment that the page is showing.
 pub live game = @chronicle.version.game
@@ -65,7 +65,7 @@ pub live records = @saved_records.value
 pub live is_unsaved = @saved_records.has_failed
   or @saved_games.has_failed
   or @shared_bookmark.has_failed
-  or @own_bookmark.has_failed
+  or @tab_bookmark.has_failed
   or @pages.has_failed
   or sound.is_unsaved
 
@@ -82,7 +82,7 @@ task resume {
   // Until it's moved, a link's game is only in the address.
   request = address.request()
   if request is :game(link) {
-    set_up(level_numbered(link.valley), Bookmark { climates: link.climates, is_borrowed: true })
+    set_up(level_numbered(link.valley), Bookmark { climates: link.climates, owner: :link })
   } else {
     save_page()
   }
@@ -90,12 +90,12 @@ task resume {
   if request is :mangled { @message = :bad_link }
 }
 
-// A bookmark can be from an old save, or outlast a game or a turn whose save failed.
+// A bookmark can be from an old save, or outlast a move or a choice whose save failed.
 fn gather_bookmarks() {
   latest = [stored(bookmark_key, Bookmark {}), stored(tab_key, Bookmark {}, area: :tab)]
   for found in latest.list() + stored(pages_key, Pages {}, area: :tab).left.values() {
-    @own_games.add(found)
-    if found.turn > @last_turn.turn { @last_turn = found }
+    @moved_games.add(found)
+    if found.recency > @most_recent.recency { @most_recent = found }
   }
 }
 
@@ -112,16 +112,16 @@ pub fn open_valley(id: Int) {
 
   // If that game is on the screen already, it keeps its hint and what could be redone. A link's
   // game is another game, even with the same centuries.
-  if id == @level.id and climates == @game.climates and not @bookmark.is_borrowed {
+  if id == @level.id and climates == @game.climates and @bookmark.owner == :player {
     look_at(climates.size)
-    @bookmark.move = kept.move
+    @bookmark.move_number = kept.move_number
   } else {
     set_up(opened, Bookmark { ..kept, climates })
     jump()
   }
 
   address.forget_link()
-  note_turn()
+  make_most_recent()
   save()
 }
 
@@ -166,7 +166,7 @@ pub fn remove() {
 fn finish_move() {
   @message = none
   @has_looked = false
-  if @bookmark.is_borrowed {
+  if @bookmark.owner != :player {
     gather_bookmarks()
     @bookmark.note_century(@level.puzzle(), kept_games())
   }
@@ -223,20 +223,20 @@ fn jump() {
 fn note_move() {
   @bookmark.climates = @game.climates
   address.forget_link()
-  if @bookmark.is_borrowed { return }
+  if @bookmark.owner != :player { return }
 
   // When the storage is nearly full, a move can reach the shared bookmark alone.
   var games = stored_games()
   games.add(stored(bookmark_key, Bookmark {}))
-  @bookmark.move = games.game_in(@level.id).move + 1
-  note_turn()
-  @own_games.latest[@level.id] = @bookmark
+  @bookmark.move_number = games.game_in(@level.id).move_number + 1
+  make_most_recent()
+  @moved_games.latest[@level.id] = @bookmark
 }
 
-// A turn is numbered in the same way, for the same reason.
-fn note_turn() {
-  @bookmark.turn = stored(bookmark_key, Bookmark {}).turn + 1
-  @last_turn = @bookmark
+// Recency is counted in the same way, for the same reason.
+fn make_most_recent() {
+  @bookmark.recency = stored(bookmark_key, Bookmark {}).recency + 1
+  @most_recent = @bookmark
 }
 
 fn save() {
@@ -249,21 +249,24 @@ fn save() {
 // what's stored.
 fn save_page() {
   var all = stored(pages_key, Pages {}, area: :tab)
-  all.turn_to(@page_name, stored(tab_key, Bookmark {}, area: :tab))
+  all.hand_over_to(@page_name, stored(tab_key, Bookmark {}, area: :tab))
   @pages.set(all)
-  @own_bookmark.set(@bookmark)
+  @tab_bookmark.set(@bookmark)
 }
 
 fn save_for_all_tabs() {
-  if @last_turn.turn > stored(bookmark_key, Bookmark {}).turn { @shared_bookmark.set(@last_turn) }
-  if not @own_games.latest.is_empty() { @saved_games.set(kept_games()) }
+  if @most_recent.recency > stored(bookmark_key, Bookmark {}).recency {
+    @shared_bookmark.set(@most_recent)
+  }
+
+  if not @moved_games.latest.is_empty() { @saved_games.set(kept_games()) }
   save_wins()
 }
 
 // This doesn't go by the slot, which hears of no other tab's moves once its own save has failed.
 pub fn kept_games() -> KeptGames {
   var games = stored_games()
-  for _, own in @own_games.latest { games.add(own) }
+  for _, moved in @moved_games.latest { games.add(moved) }
   games
 }
 

@@ -30,7 +30,7 @@ action share() {
   restart if running
 
   asked = (@game_link, play.moment)
-  text = @game_link?.address_on(address.own()) else return
+  text = @game_link?.address_on(address.plain()) else return
   if await Copier.write(text) is :copied {
     // A browser may ask before it copies, and the game can move on meanwhile.
     if (@game_link, play.moment) == asked { play.say(:copied) }

@@ -56,16 +56,16 @@ pub view ValleyPicker(on.close) {
 
 // Shows a few at a time, beginning with those round the valley that's open.
 view MadeUpValleys(ids: List<Int>, kept: KeptGames, on.pick: Int) {
-  var turned_to: Int? = none
+  var chosen: Int? = none
   live pages = ids.chunks(tiles_in_page).map(page => page.list())
   live home = @pages.find_last_where(page => page[0] <= play.level.id) else 0
 
   // Another tab can shorten the list, by starting a game over.
-  live shown = min(@turned_to else @home, @pages.size - 1)
+  live shown = min(@chosen else @home, @pages.size - 1)
 
   <div class="valleys">
     for id in @pages[@shown] {
-      <MadeUpTile id={id} kept={kept} may_focus={@turned_to is none} on.pick={on.pick(id)}/>
+      <MadeUpTile id={id} kept={kept} may_focus={@chosen is none} on.pick={on.pick(id)}/>
     }
   </div>
   if @pages.size == 1 { return }
@@ -74,18 +74,18 @@ view MadeUpValleys(ids: List<Int>, kept: KeptGames, on.pick: Int) {
       class="ghost icon"
       aria-label="Earlier valleys"
       disabled={@shown == 0}
-      on.click={@turned_to = @shown - 1}
+      on.click={@chosen = @shown - 1}
     >
       <Icon name={icons.chevron_left}/>
     </button>
-    <select aria-label="Valleys to show" value={@shown} on.change={@turned_to = value}>
+    <select aria-label="Valleys to show" value={@shown} on.change={@chosen = value}>
       for number, page in @pages key number { <option value={number}>{span_of(page)}</option> }
     </select>
     <button
       class="ghost icon"
       aria-label="Later valleys"
       disabled={@shown == @pages.size - 1}
-      on.click={@turned_to = @shown + 1}
+      on.click={@chosen = @shown + 1}
     >
       <Icon name={icons.chevron_right}/>
     </button>

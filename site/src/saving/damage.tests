@@ -99,7 +99,7 @@ test "whichever entries are damaged, and however, just the others show and stay 
       record_entries.push(damaged(valley, "{best}", edit rng))
     }
 
-    game = Bookmark { valley, climates: climates_of("W"), move: 1 + rng.below(9) }
+    game = Bookmark { valley, climates: climates_of("W"), move_number: 1 + rng.below(9) }
     if rng.chance(0.5) {
       games.latest[valley] = game
       game_entries.push("[{valley},{json.encode(game)}]")
