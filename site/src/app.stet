@@ -6,8 +6,8 @@ import ./help { Help }
 import ./map_view { MapView }
 import ./notebook { Brief, Notebook }
 import ./play
+import ./saves
 import ./sharing { BrowserCopier, Copier, ShareButton }
-import ./sound
 import ./timeline { Timeline }
 import ./valley_picker { ValleyPicker }
 import ./verdict { Notice, Triumph }
@@ -53,8 +53,13 @@ view Masthead() {
     <button class="ghost" aria-label="How to play" on.click={@is_helping = true}>
       <Icon name={icons.book_open}/><span class="wide-only">"How to play"</span>
     </button>
-    <button class="ghost" aria-label="Sound" aria-pressed={sound.is_on} on.click={sound.toggle()}>
-      <Icon name={if sound.is_on { icons.volume_2 } else { icons.volume_x }}/>
+    <button
+      class="ghost"
+      aria-label="Sound"
+      aria-pressed={saves.is_sound_on}
+      on.click={saves.toggle_sound()}
+    >
+      <Icon name={if saves.is_sound_on { icons.volume_2 } else { icons.volume_x }}/>
     </button>
   </header>
   if @is_picking { <ValleyPicker on.close={@is_picking = false}/> }

@@ -1,4 +1,4 @@
-// What's kept from one visit to the next.
+// What's kept from one visit to the next, and the rules for it. saves.stet does the storing.
 import json { Json, RawJson }
 import ./century { Climate }
 import ./game { Game }

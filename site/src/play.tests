@@ -2,6 +2,7 @@ import json
 import random
 import test_tabs { css }
 import ./campaign { levels }
+import ./journal { Bookmark }
 import ./model { model_after }
 import ./playing { open_game }
 import ./session { Move, Session, make_in }

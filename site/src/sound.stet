@@ -1,20 +1,10 @@
 // A few quiet sounds, all made from plain tones.
 import browser
-import storage
+import ./saves
 import ./scene { Scene }
-
-live is_wanted = storage.slot("glacier.sound", true, shows_notice: false)
-pub live is_on = @is_wanted.value
-pub live is_unsaved = @is_wanted.has_failed
 
 // A browser allows sound only after a click or a key press, so this is made for the first note.
 var audio: AudioContext? = none
-
-pub fn toggle() { @is_wanted.set(not @is_on) }
-
-pub fn save_again() {
-  if @is_unsaved { @is_wanted.set(@is_on) }
-}
 
 // Ice groans as it advances and drips as it melts, and a boulder thuds as it lands.
 pub fn accompany(scene: Scene) {
@@ -35,7 +25,7 @@ pub fn celebrate() {
 
 // A tone slides from one pitch to another as it dies away. Its times are in seconds.
 fn tone(from: F64, to: F64, delay: F64, length: F64, loudness: F64) {
-  if not @is_on { return }
+  if not saves.is_sound_on { return }
   if @audio is none and window.supports("AudioContext") { @audio = AudioContext() }
   context = @audio else return
   start = context.current_time + delay

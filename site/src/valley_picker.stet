@@ -1,6 +1,5 @@
 // The dialog in which a valley is chosen.
 import icons { Icon }
-import storage
 import widgets/dialog
 import ./campaign { level_numbered, levels }
 import ./chart { Chart }
@@ -8,18 +7,18 @@ import ./game { Game }
 import ./journal { KeptGames, visited_valleys }
 import ./level { Level }
 import ./play
+import ./saves
 import ./stars { Stars }
 
 // A made-up valley has to be made before its par is known, and that can take a tenth of a second.
 const tiles_in_page = 4
 
 pub view ValleyPicker(on.close) {
-  var kept = play.kept_games()
-  live other_tabs = storage.watch(play.games_key, on.outside_change: @kept = play.kept_games())
+  live kept = saves.follow_kept_games()
   live earned = levels.sum(stars_in)
-  live explored = play.records.best.count((id, _) => id > levels.size)
-  live frontier = play.records.first_unsolved(levels.size + 1)
-  live visited = visited_valleys(play.records, @kept, levels.size + 1)
+  live explored = saves.records.best.count((id, _) => id > levels.size)
+  live frontier = saves.records.first_unsolved(levels.size + 1)
+  live visited = visited_valleys(saves.records, @kept.games, levels.size + 1)
 
   fn pick(id: Int) {
     play.open_valley(id)
@@ -36,7 +35,7 @@ pub view ValleyPicker(on.close) {
     </header>
     <div class="valleys">
       for level in levels {
-        <ValleyTile level={level} kept={@kept} on.pick={pick(level.id)}/>
+        <ValleyTile level={level} kept={@kept.games} on.pick={pick(level.id)}/>
       }
     </div>
     <footer class="uncharted">
@@ -49,7 +48,7 @@ pub view ValleyPicker(on.close) {
       </button>
     </footer>
     if not @visited.is_empty() {
-      <MadeUpValleys ids={@visited} kept={@kept} on.pick={pick(value)}/>
+      <MadeUpValleys ids={@visited} kept={@kept.games} on.pick={pick(value)}/>
     }
   </dialog.Dialog>
 }
@@ -103,7 +102,7 @@ view MadeUpTile(id: Int, kept: KeptGames, may_focus: Bool, on.pick) {
 }
 
 fn stars_in(level: Level) -> Int {
-  play.records.best.get(level.id).map(best => level.stars_for(best)) else 0
+  saves.records.best.get(level.id).map(best => level.stars_for(best)) else 0
 }
 
 view ValleyTile(level: Level, kept: KeptGames, may_focus: Bool = true, on.pick) {
@@ -123,7 +122,7 @@ view ValleyTile(level: Level, kept: KeptGames, may_focus: Bool = true, on.pick) 
     <span id="record-{level.id}" class="record">
       if @used > 0 { <span class="used">"{@used} used"</span> }
       <Stars count={stars_in(level)}/>
-      if play.records.best.get(level.id) is some(best) {
+      if saves.records.best.get(level.id) is some(best) {
         <small>"Best {best}, par {level.par}"</small>
       } else {
         <small>"Par {level.par}"</small>

@@ -3,6 +3,7 @@ import icons { Icon }
 import ./play
 import ./puzzle { Standing }
 import ./rocks { Rock }
+import ./saves
 import ./sharing { LinkToCopy }
 import ./stars { Stars }
 
@@ -48,7 +49,7 @@ pub view Notice() {
       }
     } else if play.is_at_rest and play.shown.stranded_rock() is some(rock) {
       <p>{mishap(play.level.errands[rock].rock, play.shown.standing(rock))}</p>
-    } else if play.is_unsaved {
+    } else if saves.has_failed {
       <p>"Your changes couldn't be saved on this device."</p>
     }
   </div>
