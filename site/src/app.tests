@@ -1,7 +1,16 @@
 import test_tabs { css }
-import ./playing { open_game }
+import ./playing { message_in, open_game, play_centuries }
 
 with test_tabs
+
+test "the first win goes as README.md shows it" {
+  tab = open_game()
+  play_centuries(tab, "SSW")
+  expect tab.texts(css("#result > *")) == ["Found, after 3 centuries", "It can't be done in fewer."]
+  expect tab.count(css(".triumph .earned")) == 3
+  tab.click("Share")
+  expect message_in(tab) == "Link copied." and tab.copied() == "https://page.test/?valley=1&run=SSW"
+}
 
 test "the keys play centuries, undo, redo and start over" {
   tab = open_game()
