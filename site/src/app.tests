@@ -1,5 +1,5 @@
 import test_tabs { css }
-import ./playing { message_in, open_game, play_centuries }
+import ./playing { message_in, open_game, play_centuries, tally_in }
 
 with test_tabs
 
@@ -17,7 +17,7 @@ test "the keys play centuries, undo, redo and start over" {
   for key in ["1", "2", "3", "z", "z", "y"] { tab.press(key) }
   expect tab.texts(css(".ledger dd")) == ["6", "+3", "−1", "8"]
   tab.press("r")
-  expect tab.texts(css(".tally")) == ["0 used, par 3"]
+  expect tally_in(tab) == "0 used, par 3"
 }
 
 test "the keys still work after the button that had the focus is disabled" {

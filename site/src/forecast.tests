@@ -3,7 +3,7 @@ import ./campaign { levels }
 import ./chart { Chart }
 import ./colors { blueschist, granite, ice_gained, ice_lost, jasper, porphyry, rubble, sandstone }
 import ./paint/pen { lump }
-import ./playing { color_on, open_game, open_valley, play_centuries }
+import ./playing { color_on, open_game, open_valley, play_centuries, tally_in }
 import ./point { Point, point }
 
 // The cells of a valley in which all of some spots have this color.
@@ -50,7 +50,7 @@ test "pointing at a century shows the cells that it would change, and changes no
   expect badged(tab, ice_lost) == [4, 5]
   tab.hover(css("h1"))
   expect badged(tab, ice_lost) == []
-  expect tab.texts(css(".tally")) == ["0 used, par 3"]
+  expect tally_in(tab) == "0 used, par 3"
 }
 
 test "the forecast outlines the granite where it would end up" with test_tabs {

@@ -1,5 +1,5 @@
 import test_tabs { css }
-import ./playing { open_game }
+import ./playing { open_game, tally_in }
 
 test "the rules open over the game, which no key can play until they're closed" with test_tabs {
   tab = open_game()
@@ -8,9 +8,9 @@ test "the rules open over the game, which no key can play until they're closed" 
   expect tab.has_text(css("dialog"), "A mild century")
   tab.press("1")
   tab.press("escape")
-  expect tab.count(css("dialog")) == 0 and tab.texts(css(".tally")) == ["0 used, par 3"]
+  expect tab.count(css("dialog")) == 0 and tally_in(tab) == "0 used, par 3"
   tab.press("1")
-  expect tab.texts(css(".tally")) == ["1 used, par 3"]
+  expect tally_in(tab) == "1 used, par 3"
 }
 
 test "the rules say how far along an arm a ridge counts" with test_tabs {

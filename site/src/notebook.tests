@@ -1,5 +1,5 @@
 import test_tabs { css }
-import ./playing { open_game, open_valley, play_centuries }
+import ./playing { description_in, open_game, open_valley, play_centuries, tally_in }
 
 with test_tabs
 
@@ -13,19 +13,18 @@ test "the notebook follows the rock, the centuries and the ice" {
   play_centuries(tab, "SWMW")
   expect tab.texts(css(".rocks small")) == ["Lying in the valley"]
   expect tab.texts(css(".ledger dd")) == ["6", "+3", "−5", "4"]
-  expect tab.texts(css(".tally")) == ["4 used, par 3"]
+  expect tally_in(tab) == "4 used, par 3"
   expect tab.count(css(".timeline .warm")) == 2 and tab.count(css(".timeline .unused")) == 0
 }
 
 test "the map is described in words" {
   tab = open_game()
   play_centuries(tab, "S")
-  expect tab.attribute(css("#scene"), "aria-label") == some(
-    "A map of the valley. High Dale has 7 steps, 7 of them under ice, and leads to Larch Arm and "
+  expect description_in(tab)
+    == "A map of the valley. High Dale has 7 steps, 7 of them under ice, and leads to Larch Arm and "
       + "Alder Arm. Larch Arm has 8 steps, 0 of them under ice, and ends in a lake. Alder Arm has "
       + "8 steps, 1 of them under ice, and ends in a lake. Granite rides at High Dale 7, and its "
       + "meadow is at Alder Arm 2."
-  )
 }
 
 test "a ridge changes the heights in the notebook, and the route that's marked" {

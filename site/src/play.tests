@@ -4,7 +4,7 @@ import test_tabs { css }
 import ./campaign { levels }
 import ./journal { Bookmark }
 import ./model { model_after }
-import ./playing { open_game }
+import ./playing { open_game, tally_in }
 import ./session { Move, Session, make_in }
 
 with test_tabs
@@ -41,7 +41,7 @@ test "random keys and reloads leave the page and its saves where a model has the
     if is_won { best = min(used, best else used) }
 
     units = model.ice().count(is_icy => is_icy)
-    expect tab.texts(css(".tally")) == ["{used} used, par 3"]
+    expect tally_in(tab) == "{used} used, par 3"
     expect tab.texts(css(".ledger dd")) == ["6", "+{model.snowfall}", "−{model.melt}", "{units}"]
     expect tab.count(css(".rocks .delivered")) == Int(is_won)
     expect tab.is_disabled("Undo") == session.behind.is_empty()

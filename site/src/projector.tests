@@ -1,5 +1,5 @@
 import test_tabs { wait }
-import ./playing { open_game, painted_ice }
+import ./playing { open_game, painted_ice, pick_valley }
 
 with test_tabs
 
@@ -27,8 +27,7 @@ test "a valley that's opened while the ice is moving shows its own ice" {
   set_time_limit(120s)
   tab = open_game()
   for _ in 0..3 { tab.press("1") }
-  tab.click("Valleys")
-  tab.click("The Conveyor")
+  pick_valley(tab, "The Conveyor")
   wait(100ms)
   expect painted_ice(tab, 2) == [0, 1, 2, 3, 4]
 }

@@ -1,7 +1,7 @@
 import test_tabs { BoundingBox, BrowserTab, css, wait }
 import ./measuring { is_in_window, is_within }
 import ./playing {
-  century_numbered, description_in, hint_in, moment_described_in, open_game, open_saved,
+  century_numbered, description_in, hint_in, message_in, moment_described_in, open_game, open_saved,
   open_valley, pick_valley, play_centuries, tally_in, timeline_in,
 }
 
@@ -117,7 +117,7 @@ test "on a phone, a finger can take out the first of 40 centuries, and put one i
 
   // A hint brings its century into view, and leaves the end there too.
   tab.tap("Hint")
-  expect tab.texts(css(".notice p")) == ["There's no way from here. Change century 1."]
+  expect message_in(tab) == "There's no way from here. Change century 1."
   expect can_reach(tab, 1) and can_reach(tab, 40)
   tab.tap(century_numbered(1))
   expect can_reach(tab, 1) and can_reach(tab, 2)

@@ -1,6 +1,6 @@
 import test_tabs { css }
 import ./model { Model }
-import ./playing { open_valley, play_centuries }
+import ./playing { description_in, open_valley, play_centuries }
 import ./solver { solve }
 
 test "an uncharted valley can be solved in par, and no sooner" {
@@ -24,7 +24,7 @@ test "the last charted valley leads to an uncharted one, which is the same after
   tab.click("Next valley")
   expect tab.texts(css(".eyebrow")) == ["Valley 13"]
   tab.click("Snowy century")
-  map = tab.attribute(css("#scene"), "aria-label")
+  map = description_in(tab)
   tab.reload()
-  expect tab.attribute(css("#scene"), "aria-label") == map
+  expect description_in(tab) == map
 }

@@ -1,14 +1,13 @@
 import random
 import test_tabs { BrowserTab, css }
 import ./campaign { level_numbered }
-import ./playing { open_game, open_with_saves, play_centuries, tally_in }
+import ./playing { open_game, open_with_saves, pick_valley, play_centuries, tally_in }
 
 with test_tabs
 
 test "a made-up valley that's solved can be played again, for more stars" {
   tab = open_game()
-  tab.click("Valleys")
-  tab.click("Explore valley 13")
+  pick_valley(tab, "Explore valley 13")
   play_centuries(tab, "SSMSMMSMMMW")
   tab.click("Next valley")
   tab.click("Valleys")

@@ -2,7 +2,7 @@ import test_tabs { BoundingBox, BrowserTab, css, wait }
 import ./campaign { levels }
 import ./chart { Chart }
 import ./measuring { fixtures_of, is_in_window, is_within }
-import ./playing { century_numbered, open_game, open_valley, play_centuries }
+import ./playing { century_numbered, message_in, open_game, open_valley, play_centuries, tally_in }
 
 with test_tabs
 
@@ -13,7 +13,7 @@ test "a win in par earns three stars, and leads on to the next valley" {
   expect tab.count(css(".triumph .earned")) == 3
   expect tab.has_text(css(".rocks"), "Pink with feldspar.")
   tab.press("enter")
-  expect tab.texts(css("h2")) == ["The Conveyor"] and tab.texts(css(".tally")) == ["0 used, par 5"]
+  expect tab.texts(css("h2")) == ["The Conveyor"] and tally_in(tab) == "0 used, par 5"
 }
 
 test "a slower win earns fewer, and can be undone" {
@@ -46,10 +46,10 @@ test "the page says when a rock has gone too far, until that's undone" {
 test "a warning says to change a century, at the end and while looking back" {
   tab = open_game()
   play_centuries(tab, "SSSSS")
-  expect tab.texts(css(".notice p")) == ["The granite has gone into a lake. Change a century."]
+  expect message_in(tab) == "The granite has gone into a lake. Change a century."
   tab.click(century_numbered(4))
-  expect tab.texts(css(".notice p"))
-    == ["The granite has missed its meadow, and ice can't flow back. Change a century."]
+  expect message_in(tab)
+    == "The granite has missed its meadow, and ice can't flow back. Change a century."
 }
 
 test "the page names the rock that's caught in a ridge" {
@@ -86,7 +86,7 @@ test "on a phone that's on its side, a hint leaves The Trident's three lakes in 
   tab.resize(667, 375)
   play_centuries(tab, "WW")
   tab.click("Hint")
-  expect tab.texts(css(".notice p")) == ["There's no way from here. Change century 1."]
+  expect message_in(tab) == "There's no way from here. Change century 1."
   expect lakes_in_view(tab, Chart(levels[11], false), 375.0) == 3
 }
 

@@ -13,7 +13,7 @@ test "a reload comes back to the same century, which can still be undone" {
   tab = open_valley("Turned Aside")
   play_centuries(tab, "SW")
   tab.reload()
-  expect tab.texts(css("h2")) == ["Turned Aside"] and tab.texts(css(".tally")) == ["2 used, par 5"]
+  expect tab.texts(css("h2")) == ["Turned Aside"] and tally_in(tab) == "2 used, par 5"
   tab.click("Undo")
   expect tab.texts(css(".ledger dd")) == ["8", "+2", "−0", "10"]
 }
@@ -24,7 +24,7 @@ test "a reload comes back to its own tab's game, whatever another tab has played
   _ = open_valley("The Conveyor")
   first.reload()
   expect first.texts(css("h2")) == ["The Trident"]
-  expect first.texts(css(".tally")) == ["4 used, par 10"]
+  expect tally_in(first) == "4 used, par 10"
 }
 
 test "Back from a link shows the game that was left, as does a reload, and Forward the link's" {

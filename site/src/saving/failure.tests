@@ -1,8 +1,8 @@
 // Saves that fail, as when the storage is full.
 import test_tabs { css }
 import ../playing {
-  game_in, losing_saves, open_game, open_valley, pick_valley, play_centuries, record_in, screen_in,
-  tally_in, timeline_in, unfinished_in,
+  game_in, losing_saves, message_in, open_game, open_valley, pick_valley, play_centuries, record_in,
+  screen_in, tally_in, timeline_in, unfinished_in,
 }
 
 with test_tabs
@@ -11,7 +11,7 @@ test "the page says that a save has failed until a move has saved it, but a hint
   tab = open_game()
   tab.set_storage_full(true)
   tab.click(each("Warm century", "Sound"))
-  expect tab.texts(css(".notice p")) == ["Your changes couldn't be saved on this device."]
+  expect message_in(tab) == "Your changes couldn't be saved on this device."
   expect not tab.is_visible("Dismiss")
   tab.click("Hint")
   expect tab.has_text(css(".notice p"), "From here it takes")

@@ -1,8 +1,8 @@
 // Each valley's kept game, in one tab and in several.
 import test_tabs { BrowserTab, TabStorageArea, css }
 import ../playing {
-  open_game, open_saved, open_valley, pick_valley, play_centuries, record_in, tally_in, timeline_in,
-  unfinished_in,
+  message_in, open_game, open_saved, open_valley, pick_valley, play_centuries, record_in, tally_in,
+  timeline_in, unfinished_in,
 }
 
 with test_tabs
@@ -18,7 +18,7 @@ test "a valley keeps its game through a look at another, and a reload" {
   expect tally_in(tab) == "4 used, par 10"
   expect listed == ["2. The Conveyor: 2 used", "12. The Trident: 4 used"]
   tab.click("Hint")
-  expect tab.texts(css(".notice p")) == ["Try a snowy century. From here it takes 6 in all."]
+  expect message_in(tab) == "Try a snowy century. From here it takes 6 in all."
   for _ in 0..4 { tab.click("Undo") }
   expect tally_in(tab) == "0 used, par 10" and tab.is_disabled("Undo")
 }
@@ -29,10 +29,9 @@ test "choosing the valley that's half played leaves it as it is, and another sta
   tab.click("Valleys")
   tab.press("1")
   tab.click("The First Ride")
-  expect tab.texts(css(".tally")) == ["1 used, par 3"]
-  tab.click("Valleys")
-  tab.click("The Trident")
-  expect tab.texts(css(".tally")) == ["0 used, par 10"] and tab.is_disabled("Undo")
+  expect tally_in(tab) == "1 used, par 3"
+  pick_valley(tab, "The Trident")
+  expect tally_in(tab) == "0 used, par 10" and tab.is_disabled("Undo")
 }
 
 test "Next valley takes up that valley's game, and a valley that was won opens fresh" {

@@ -231,7 +231,8 @@ fn Browser.browse_at_random(edit self, edit rng: Rng) {
   }
 }
 
-fn expect_same_as_model(seed: Int, take_step: fn(edit Browser, edit Rng)) {
+// Compares the page with the model after each of 50 steps.
+fn take_random_steps(seed: Int, take_step: fn(edit Browser, edit Rng)) {
   var rng = random.new(seed)
   var browser = Browser {
     seats: List.filled_by(3, _ => Seat { tab: open_game(), screen: opened(1, [], :mine) }),
@@ -249,17 +250,17 @@ fn expect_same_as_model(seed: Int, take_step: fn(edit Browser, edit Rng)) {
 
 test "however the tabs play, choose valleys and reload, the page agrees with the model" {
   set_time_limit(5m)
-  expect_same_as_model(each(0..6), (browser, rng) => browser.play_at_random(edit rng))
+  take_random_steps(each(0..6), (browser, rng) => browser.play_at_random(edit rng))
 }
 
 test "however the tabs open links, go Back, lose saves and close, the page agrees with the model" {
   set_time_limit(5m)
-  expect_same_as_model(each(0..4), (browser, rng) => browser.browse_at_random(edit rng))
+  take_random_steps(each(0..4), (browser, rng) => browser.browse_at_random(edit rng))
 }
 
 test "when those two kinds of step are mixed, the page agrees with the model" {
   set_time_limit(5m)
-  expect_same_as_model(each(6..8), (browser, rng) => {
+  take_random_steps(each(6..8), (browser, rng) => {
     if rng.chance(0.4) {
       browser.play_at_random(edit rng)
     } else {
